@@ -1,0 +1,127 @@
+// Lays the placemats edge to edge, in centered rows, and seats a guest at each.
+import math { tau }
+import ./geometry { Dot, Rect, Vec, to_mm, vec }
+import ./paper { Paper }
+
+pub type GuestCount = Int where it >= 1
+
+// The edge of a sheet at which its guest sits. North is the top of the table.
+pub table Side | x: Int | y: Int {
+  south        | 0      | 1
+  north        | 0      | -1
+  west         | -1     | 0
+  east         | 1      | 0
+}
+
+// `is_outer` says that the guest's edge of the sheet is also the edge of the table.
+pub data Sheet { rect: Rect, side: Side, is_outer: Bool }
+
+// The first sheet is the host's, in the middle of the table. The others follow clockwise.
+pub data Seating { sheets: List<Sheet> }
+
+// Returns the ways to lay the table, best first.
+pub fn options(count: GuestCount, paper: Paper) -> List<Seating> {
+  var seatings = List<Seating>()
+  for row_count in 1..=min(count, 2 * count.isqrt() + 1) {
+    seatings.push(seat_guests(lay_rows(count, row_count, paper.long, paper.short)))
+    seatings.push(seat_guests(lay_rows(count, row_count, paper.short, paper.long)))
+  }
+
+  // A layout and the same one turned sideways tie, and the one with fewer rows stays.
+  seatings.sort_by(seating => seating.awkwardness())
+  seatings.dedup_by(seating => seating.awkwardness())
+  seatings
+}
+
+// A good table is compact, has few notches in its edge, and leaves nobody sitting in the middle.
+fn Seating.awkwardness(self) -> F64 {
+  middle = @middle()
+  bounds = @bounds()
+  spread = @sheets.sum(sheet => (sheet.rect.center() - middle).length_squared()).round()
+  area = F64(bounds.right - bounds.left) * F64(bounds.bottom - bounds.top)
+  spread * area * if @sheets.all(sheet => sheet.is_outer) { 1.0 } else { 1.25 }
+}
+
+// Gives every row a sheet, and then adds each of the rest where it's nearest to the middle.
+fn lay_rows(count: Int, row_count: Int, width: Int, height: Int) -> List<Rect> {
+  var row_sizes = List.filled(row_count, 1)
+  for _ in row_count..count {
+    distances = List.filled_by(row_count, row => {
+      F64(row_sizes[row] * width).hypot(F64((2 * row + 1 - row_count) * height))
+    })
+
+    row = distances.find_min_by(distance => distance) else panic("there is a row")
+    row_sizes[row] += 1
+  }
+
+  var rects = List<Rect>()
+  for row, size in row_sizes {
+    for column in 0..size {
+      left = (2 * column - size) * (width / 2)
+      rects.push(Rect { left, top: row * height, right: left + width, bottom: (row + 1) * height })
+    }
+  }
+
+  rects
+}
+
+fn middle_of(rects: [Rect]) -> Vec {
+  var total = vec(0.0, 0.0)
+  for rect in rects { total += rect.center() }
+  total / F64(rects.size)
+}
+
+fn seat_guests(rects: [Rect]) -> Seating {
+  middle = middle_of(rects)
+  host = rects.min_by(rect => ((rect.center() - middle).length().round(), -rect.top))
+    else panic("there is a sheet")
+  bearing_of_host = bearing(host.center() - middle)
+  in_order = rects.sorted_by(rect => {
+    (rect != host, (bearing(rect.center() - middle) - bearing_of_host).floor_mod(tau))
+  })
+
+  Seating { sheets: in_order.map(rect => seat_guest(rect, rects, middle)) }
+}
+
+fn bearing(direction: Vec) -> F64 { direction.y.atan2(direction.x) }
+
+// A guest sits at a free edge if there is one, and faces the middle as nearly as possible.
+fn seat_guest(rect: Rect, rects: [Rect], middle: Vec) -> Sheet {
+  outward = rect.center() - middle
+  side = Side.all.min_by(side => {
+    (not is_free(rect, side, rects), -outward.dot(vec(F64(side.x), F64(side.y))).round())
+  }) else panic("there is a side")
+
+  Sheet { rect, side, is_outer: is_free(rect, side, rects) }
+}
+
+fn is_free(rect: Rect, side: Side, rects: [Rect]) -> Bool {
+  nudged = Rect {
+    left: rect.left + side.x,
+    top: rect.top + side.y,
+    right: rect.right + side.x,
+    bottom: rect.bottom + side.y,
+  }
+
+  not rects.any(other => other != rect and overlaps(nudged, other))
+}
+
+fn overlaps(a: Rect, b: Rect) -> Bool {
+  a.left < b.right and b.left < a.right and a.top < b.bottom and b.top < a.bottom
+}
+
+pub fn Seating.middle(self) -> Vec { middle_of(@sheets.map(sheet => sheet.rect)) }
+
+pub fn Seating.bounds(self) -> Rect {
+  var bounds = @sheets[0].rect
+  for sheet in @sheets {
+    bounds = Rect {
+      left: min(bounds.left, sheet.rect.left),
+      top: min(bounds.top, sheet.rect.top),
+      right: max(bounds.right, sheet.rect.right),
+      bottom: max(bounds.bottom, sheet.rect.bottom),
+    }
+  }
+
+  bounds
+}

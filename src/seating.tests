@@ -1,0 +1,31 @@
+import ./paper
+
+type SmallCount = Int where 1 <= it <= 40
+
+test "six guests make a table that's nearly square, with an edge for each" {
+  seating = options(6, paper.a4)[0]
+  expect seating.bounds() == Rect { left: -31_500, top: 0, right: 31_500, bottom: 59_400 }
+  expect seating.sheets.map(sheet => sheet.side) == [:south, :west, :west, :north, :east, :east]
+  expect seating.sheets.all(sheet => sheet.is_outer)
+}
+
+test "the middle sheet of three rows of three has no free edge, and is the host's" {
+  sheets = seat_guests(lay_rows(9, 3, 29_700, 21_000)).sheets
+  expect not sheets[0].is_outer and sheets[1..].all(sheet => sheet.is_outer)
+}
+
+test "at a family's table, everyone has an edge to sit at" {
+  expect options(each(1..9), paper.a4)[0].sheets.all(sheet => sheet.is_outer)
+}
+
+test "every guest has a whole sheet, and no two overlap" (count: SmallCount, size: Paper) {
+  for seating in options(count, size) {
+    expect seating.sheets.size == count
+    for i, sheet in seating.sheets {
+      width = sheet.rect.right - sheet.rect.left
+      height = sheet.rect.bottom - sheet.rect.top
+      expect (min(width, height), max(width, height)) == (size.short, size.long)
+      expect not seating.sheets[..i].any(other => overlaps(sheet.rect, other.rect))
+    }
+  }
+}

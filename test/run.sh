@@ -1,0 +1,6 @@
+#!/bin/sh
+# Tests the built program, $PROGRAM. It runs in an empty folder.
+set -e
+
+"$PROGRAM" --help | grep -q usage
+"$PROGRAM" Amma Appa Meera Ravi Paati Thatha | grep -q '630 by 594'
