@@ -125,3 +125,34 @@ pub fn Seating.bounds(self) -> Rect {
 
   bounds
 }
+
+// A sheet's page is the sheet as its guest sees it, with (0, 0) at the far left corner.
+pub fn Sheet.page(self) -> Rect {
+  width = @rect.right - @rect.left
+  height = @rect.bottom - @rect.top
+  match @side {
+    :south | :north => Rect { left: 0, top: 0, right: width, bottom: height }
+    :west | :east => Rect { left: 0, top: 0, right: height, bottom: width }
+  }
+}
+
+pub fn Sheet.to_page(self, dot: Dot) -> Dot {
+  claim @page().has(result) == @rect.has(dot)
+  claim @to_table(result) == dot
+
+  match @side {
+    :south => Dot { x: dot.x - @rect.left, y: dot.y - @rect.top }
+    :north => Dot { x: @rect.right - dot.x, y: @rect.bottom - dot.y }
+    :west => Dot { x: dot.y - @rect.top, y: @rect.right - dot.x }
+    :east => Dot { x: @rect.bottom - dot.y, y: dot.x - @rect.left }
+  }
+}
+
+pub fn Sheet.to_table(self, dot: Dot) -> Dot {
+  match @side {
+    :south => Dot { x: @rect.left + dot.x, y: @rect.top + dot.y }
+    :north => Dot { x: @rect.right - dot.x, y: @rect.bottom - dot.y }
+    :west => Dot { x: @rect.right - dot.y, y: @rect.top + dot.x }
+    :east => Dot { x: @rect.left + dot.y, y: @rect.bottom - dot.x }
+  }
+}

@@ -29,3 +29,13 @@ test "every guest has a whole sheet, and no two overlap" (count: SmallCount, siz
     }
   }
 }
+
+test "a page is its sheet turned to face the guest, and never mirrored" {
+  rect = Rect { left: 10, top: 20, right: 40, bottom: 90 }
+  sheet = Sheet { rect, side: each(Side.all), is_outer: true }
+  origin = sheet.to_table(Dot { x: 0, y: 0 }).vec()
+  rightward = sheet.to_table(Dot { x: 100, y: 0 }).vec() - origin
+  downward = sheet.to_table(Dot { x: 0, y: 100 }).vec() - origin
+  expect (downward - vec(F64(sheet.side.x), F64(sheet.side.y))).length() < 1e-9
+  expect rightward.cross(downward).is_near(1.0, 1e-9)
+}
