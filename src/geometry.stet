@@ -25,3 +25,70 @@ pub fn Dot.vec(self) -> Vec { vec(to_mm(@x), to_mm(@y)) }
 pub fn Rect.has(self, dot: Dot) -> Bool { @left <= dot.x <= @right and @top <= dot.y <= @bottom }
 
 pub fn Rect.center(self) -> Vec { vec(to_mm(@left + @right), to_mm(@top + @bottom)) / 2.0 }
+
+// The unit vector at this angle, clockwise from the right.
+pub fn heading(angle: F64) -> Vec { vec(angle.cos(), angle.sin()) }
+
+// Rounds a count or a position that was worked out in floats.
+pub fn whole(number: F64) -> Int { number.round().to_int() else panic("a count isn't finite") }
+
+pub data Disc { center: Vec, radius: F64 }
+
+// Returns how far along a ray from the origin it enters the disc and leaves it, or none if it
+// misses. `direction` is a unit vector, and the origin is outside the disc.
+pub fn Disc.span(self, direction: Vec) -> (F64, F64)? {
+  along = @center.dot(direction)
+  aside = @center.cross(direction).abs()
+  if along <= 0.0 or aside >= @radius { return none }
+  half = (@radius * @radius - aside * aside).sqrt()
+  (along - half, along + half)
+}
+
+// Returns points at equal distances along the path, starting with its first.
+pub fn resample(path: [Vec], step: F64) -> List<Vec> {
+  var points: List<Vec> = [path[0]], ahead = step
+  for i in 1..path.size {
+    length = (path[i] - path[i - 1]).length()
+    while ahead <= length {
+      points.push(path[i - 1].mix(path[i], ahead / length))
+      ahead += step
+    }
+
+    ahead -= length
+  }
+
+  points
+}
+
+// Replaces each value by a bell-shaped average, which is roughly `radius` values wide to each side.
+// The values form a ring, with the last next to the first.
+pub fn blur_ring(values: [F64], radius: Int) -> List<F64> {
+  average_ring(average_ring(average_ring(values, radius), radius), radius)
+}
+
+fn average_ring(values: [F64], radius: Int) -> List<F64> {
+  var total = 0.0, averages = List<F64>()
+  for i in -radius..=radius { total += values[i.floor_mod(values.size)] }
+  for i in 0..values.size {
+    averages.push(total / F64(2 * radius + 1))
+    total += values[(i + radius + 1) % values.size] - values[(i - radius).floor_mod(values.size)]
+  }
+
+  averages
+}
+
+test "a ray enters and leaves a disc, or misses it" {
+  disc = Disc { center: vec(10.0, 3.0), radius: 5.0 }
+  expect disc.span(vec(1.0, 0.0)) == (6.0, 14.0)
+  expect disc.span(each(vec(-1.0, 0.0), vec(0.0, 1.0))) is none
+}
+
+test "resampling carries its stride around a corner" {
+  expect resample([vec(0.0, 0.0), vec(4.0, 0.0), vec(4.0, 4.0)], 3.0)
+    == [vec(0.0, 0.0), vec(3.0, 0.0), vec(4.0, 2.0)]
+}
+
+test "a blur spreads a spike both ways around the ring" {
+  expect blur_ring([27.0, 0.0, 0.0, 0.0, 0.0, 0.0, 0.0, 0.0], 1)
+    == [7.0, 6.0, 3.0, 1.0, 0.0, 1.0, 3.0, 6.0]
+}

@@ -1,22 +1,38 @@
 import cli
-import ./geometry { to_mm }
+import io
+import ./dosa
 import ./paper { Paper }
+import ./placemats
+import ./scale { Scale }
 import ./seating
 
 // Draws one enormous dosa across a placemat for each guest.
 data Options {
   guests: Guests,           // who is coming to breakfast; the first gets the plate
   paper: Paper = paper.a4,  // a0 to a6, letter, legal, tabloid, or millimeters such as 300x450
+  nib: Nib = 2.0,           // the width of the felt-tip, in millimeters
+  out: cli.File?,           // the folder to save in (placemats by default)
 }
 
-Options is cli.Cli { guests as "GUEST", paper as "-p --paper SIZE" }
+Options is cli.Cli {
+  guests as "GUEST", paper as "-p --paper SIZE", nib as "-n --nib MM", out as "-o --out FOLDER"
+}
 
 type Guests = List<Text> where it.size > 0
+type Nib = F64 where 0.1 <= it <= 1000.0, "must be from 0.1 to 1000 millimeters"
+
+fn save(folder: Path, files: [placemats.File]) {
+  io.make_folders(folder)
+  for file in files { io.save("{folder}/{file.name}", file.contents) }
+}
 
 fn main() -> u8 {
   options = cli.read<Options>("dosa") catch e { return cli.report(e) }
-  bounds = seating.options(options.guests.size, options.paper)[0].bounds()
-  width = to_mm(bounds.right - bounds.left)
-  Console.print("The table is {width} by {to_mm(bounds.bottom - bounds.top)} mm.")
+  scale = Scale(options.paper, options.nib)
+  layout = seating.options(options.guests.size, options.paper)[0]
+  files = placemats.files(options.guests, layout, dosa.pour(layout, scale), scale)
+  folder: Path = if options.out is some(out) { out.path() } else { "placemats" }
+  save(folder, files) catch e { return io.report(3, "dosa: {e}") }
+  for file in files { Console.print(file.name) }
   0
 }

@@ -1,17 +1,29 @@
 // These tests run the real main on a simulated machine.
-import server/scenarios { CommandResult, run_command }
+import server/scenarios { CommandResult, read_file, run_command, write_file }
 
 fn with_tool(scene: fn()) { scenarios.run(main, autostart: false, scene) }
 
-test "lays a table for the guests" with scenarios {
+test "saves a placemat for each guest, and the whole table" with scenarios {
   with_tool(() => {
-    expect run_command("Amma Appa -p a3")
-      == CommandResult { stdout: "The table is 594 by 420 mm.\n" }
+    expect run_command("Amma Amma -p a3 -o mats")
+      == CommandResult { stdout: "1-amma.svg\n2-amma.svg\ntable.svg\n" }
+    expect (read_file("mats/2-amma.svg") else "").contains(`width="420mm" height="297mm"`)
+    expect (read_file("mats/table.svg") else "").contains(`width="594mm" height="420mm"`)
+  })
+}
+
+test "says so when it can't save" with scenarios {
+  with_tool(() => {
+    write_file("placemats", "in the way")
+    result = run_command("Amma Appa")
+    expect result.exit_code == 3 and result.stdout == "" and result.stderr.contains("placemats")
   })
 }
 
 test "refuses a wrong command line" with scenarios {
   with_tool(() => {
-    expect run_command(each("", "Amma --paper napkin", "Amma --ghee")).exit_code == 2
+    expect run_command(
+      each("", "Amma --paper napkin", "Amma --nib 0", "Amma --nib nan", "Amma --ghee")
+    ).exit_code == 2
   })
 }

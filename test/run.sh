@@ -3,4 +3,5 @@
 set -e
 
 "$PROGRAM" --help | grep -q usage
-"$PROGRAM" Amma Appa Meera Ravi Paati Thatha | grep -q '630 by 594'
+"$PROGRAM" Amma Appa Meera Ravi Paati Thatha > listing
+test "$(ls placemats | wc -l)" = 7

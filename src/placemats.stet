@@ -1,0 +1,48 @@
+// Turns a breakfast into files: a placemat for each guest, and a picture of the whole table.
+import unicode
+import ./dosa { Dosa }
+import ./scale { Scale }
+import ./seating { Seating }
+import ./svg { Stroke }
+
+pub data File { name: Text, contents: Text }
+
+pub fn files(guests: [Text], seating: Seating, dosa: Dosa, scale: Scale) -> List<File> {
+  var files = List<File>(), everything = List<Stroke>()
+  for seat, sheet in seating.sheets {
+    strokes = strokes_on(seat, dosa)
+    on_page =
+      strokes.map(stroke => Stroke { ..stroke, dots: stroke.dots.map(dot => sheet.to_page(dot)) })
+    files.push(File {
+      name: file_name(seat, guests[seat]),
+      contents: svg.document(guests[seat], sheet.page(), scale.nib, on_page),
+    })
+
+    everything.append(strokes)
+  }
+
+  whole_table = svg.document("One dosa", seating.bounds(), scale.nib, everything)
+  files.push(File { name: "table.svg", contents: whole_table })
+  files
+}
+
+fn strokes_on(seat: Int, dosa: Dosa) -> List<Stroke> {
+  dosa.pieces
+    .filter(piece => piece.sheet == seat)
+    .map(piece => Stroke { pen: :golden, dots: copy dosa.line[piece.first..=piece.last] })
+}
+
+// The seat's number keeps namesakes apart. The name is only a hint, so it's kept short and plain.
+fn file_name(seat: Int, guest: Str) -> Text {
+  var name = "{seat + 1}"
+  for word in unicode.words(unicode.nfd(guest)) {
+    letters = word.lower_ascii().bytes.filter(byte => byte.is_letter() or byte.is_digit())
+    if not letters.is_empty() { name.add("-{letters.utf8_lossy()}") }
+  }
+
+  "{name.first_bytes(40)}.svg"
+}
+
+expect file_name(0, "Zoë O'Neill") == "1-zoe-oneill.svg"
+expect file_name(11, "../../etc") == "12-etc.svg"
+expect file_name(2, "அம்மா") == "3.svg"

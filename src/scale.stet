@@ -1,0 +1,23 @@
+// The sizes of things, in millimeters. Dishes go by the paper, and the line goes by the nib.
+import ./geometry { to_mm }
+import ./paper { Paper }
+
+// `page` is the paper's short edge. `grain` is the nib that the line is spaced for. It's wider than
+// `nib` only for a very fine pen, so that the work per sheet is bounded.
+pub data Scale { nib: F64, grain: F64, page: F64 }
+
+pub fn Scale.new(paper: Paper, nib: F64) -> Scale {
+  page = to_mm(paper.short)
+  Scale { nib, grain: max(nib, page / 200.0), page }
+}
+
+// The distance between two dots along the line.
+pub fn Scale.step(self) -> F64 { 0.4 * @grain }
+
+// The closest that two lines are designed to come, from the middle of one to that of the other.
+pub fn Scale.spacing(self) -> F64 { 1.8 * @grain }
+
+// The bare paper between the table's edge and the last turn.
+pub fn Scale.margin(self) -> F64 { 0.025 * @page + 4.0 * @grain }
+
+pub fn Scale.plate_radius(self) -> F64 { 0.135 * @page }

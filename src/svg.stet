@@ -1,0 +1,59 @@
+// Writes drawings as SVG at their true size, with an Inkscape layer for each pen. Plotters'
+// software reads the number that begins a layer's name.
+import markup
+import ./geometry { Dot, Rect, dots_per_mm, to_mm }
+
+pub table Pen | color: Str {
+  golden      | "#dd9f3c"
+}
+
+pub data Stroke { pen: Pen, dots: List<Dot> }
+
+pub fn document(title: Str, page: Rect, nib: F64, strokes: [Stroke]) -> Text {
+  width = to_mm(page.right - page.left)
+  height = to_mm(page.bottom - page.top)
+  layers = Pen.all
+    .filter(pen => strokes.any(stroke => stroke.pen == pen))
+    .map(pen => layer(pen, nib, strokes))
+  picture: Html = """
+    <svg xmlns="http://www.w3.org/2000/svg" xmlns:inkscape="http://www.inkscape.org/namespaces/inkscape" width="{width}mm" height="{height}mm" viewBox="{to_mm(page.left)} {to_mm(page.top)} {width} {height}" style="background:#fffdf7">
+    <title>{title}</title>
+    {layers}</svg>
+
+    """
+  picture.xml()
+}
+
+fn layer(pen: Pen, nib: F64, strokes: [Stroke]) -> Html {
+  label = markup.attribute_text("{Int(pen) + 1} {pen.name}")
+  var paths = List<Html>()
+  for stroke in strokes {
+    if stroke.pen == pen { paths.push("<path d=\"{path_data(stroke.dots)}\"/>\n") }
+  }
+
+  """
+    <g id="{pen.name}" inkscape:groupmode="layer" inkscape:label="{label}" fill="none" stroke="{pen.color}" stroke-width="{nib}" stroke-linecap="round" stroke-linejoin="round">
+    {paths}</g>
+
+    """
+}
+
+fn path_data(dots: [Dot]) -> Text {
+  var text = ""
+  for i, dot in dots {
+    text.add(if i == 0 { "M" } else if i == 1 { " L" } else { " " })
+    text.add("{to_mm(dot.x)},{to_mm(dot.y)}")
+  }
+
+  text
+}
+
+test "a drawing has its true size, exact numbers and an escaped title" {
+  page = Rect { left: 0, top: 0, right: 21_590, bottom: 27_940 }
+  stroke = Stroke { pen: :golden, dots: [Dot { x: 0, y: 7 }, Dot { x: 21_590, y: -1_001 }] }
+  text = document("<Ravi & Meera>", page, 2.5, [stroke])
+  expect text.contains(`width="215.9mm" height="279.4mm" viewBox="0 0 215.9 279.4"`)
+  expect text.contains(`stroke-width="2.5"`)
+  expect text.contains(`<path d="M0,0.07 L215.9,-10.01"/>`)
+  expect text.contains("<title>&lt;Ravi &amp; Meera&gt;</title>")
+}
