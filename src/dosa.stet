@@ -12,7 +12,7 @@ pub fn pour(seating: Seating, scale: Scale) -> Dosa {
   spiral = Spiral(Outline(seating, scale), scale, 3.0)
   sheets = seating.sheets.map(sheet => sheet.rect)
   dots = resample(spiral.points(), scale.step()).map(point => Dot.nearest(point))
-  line = joins.mark(dots, sheets[0])
+  line = joins.mark(dots, sheets)
   pieces = joins.cut(line, sheets) else panic("the outline is on the table")
   Dosa { line, pieces }
 }

@@ -4,24 +4,22 @@ import ./geometry { Dot, Rect }
 // The dots of the line from `first` to `last`, with both included.
 pub data Piece { sheet: Size, first: Size, last: Size }
 
-// Adds a dot wherever the line crosses a place where a join could be, so that no step straddles two
-// sheets of this size. Rows may be offset by half a sheet, and a step must be shorter than that.
-pub fn mark(line: [Dot], sheet: Rect) -> List<Dot> {
-  in_rows = mark_multiples(line, sheet.bottom - sheet.top)
-  transposed(mark_multiples(transposed(in_rows), (sheet.right - sheet.left) / 2))
+// Adds a dot wherever the line comes level with a sheet's edge, so that no step straddles a join.
+pub fn mark(take line: List<Dot>, sheets: [Rect]) -> List<Dot> {
+  var marked = line
+  for y in Set.of(sheets.map(sheet => sheet.top)) { marked = mark_level(marked, y) }
+  marked = transposed(marked)
+  for x in Set.of(sheets.map(sheet => sheet.left)) { marked = mark_level(marked, x) }
+  transposed(marked)
 }
 
 fn transposed(line: [Dot]) -> List<Dot> { line.map(dot => Dot { x: dot.y, y: dot.x }) }
 
-// Adds a dot wherever y passes a multiple of `period`.
-fn mark_multiples(line: [Dot], period: Int) -> List<Dot> {
+fn mark_level(line: [Dot], y: Int) -> List<Dot> {
   var marked = List<Dot>()
   for to in line {
-    if marked.last() is some(from) {
-      y = (max(from.y, to.y) - 1).floor_div(period) * period
-      if y > min(from.y, to.y) {
-        marked.push(Dot { x: from.x + (to.x - from.x) * (y - from.y) / (to.y - from.y), y })
-      }
+    if marked.last() is some(from) and min(from.y, to.y) < y < max(from.y, to.y) {
+      marked.push(Dot { x: from.x + (to.x - from.x) * (y - from.y) / (to.y - from.y), y })
     }
 
     marked.push(to)

@@ -19,12 +19,22 @@ pub data Sheet { rect: Rect, side: Side, is_outer: Bool }
 // The first sheet is the host's, in the middle of the table. The others follow clockwise.
 pub data Seating { sheets: List<Sheet> }
 
+// The size of each sheet in a row.
+data Row { width: Int, height: Int }
+
 // Returns the ways to lay the table, best first.
 pub fn options(count: GuestCount, paper: Paper) -> List<Seating> {
   var seatings = List<Seating>()
+  landscape = Row { width: paper.long, height: paper.short }
+  portrait = Row { width: paper.short, height: paper.long }
   for row_count in 1..=min(count, 2 * count.isqrt() + 1) {
-    seatings.push(seat_guests(lay_rows(count, row_count, paper.long, paper.short)))
-    seatings.push(seat_guests(lay_rows(count, row_count, paper.short, paper.long)))
+    for usual in [landscape, portrait] {
+      // Turning the middle row can even out the rows, as three portraits match two landscapes.
+      for middle in [landscape, portrait] {
+        rows = List.filled_by(row_count, row => if row == row_count / 2 { middle } else { usual })
+        seatings.push(seat_guests(lay_rows(count, rows)))
+      }
+    }
   }
 
   // A layout and the same one turned sideways tie, and the one with fewer rows stays.
@@ -43,22 +53,23 @@ fn Seating.awkwardness(self) -> F64 {
 }
 
 // Gives every row a sheet, and then adds each of the rest where it's nearest to the middle.
-fn lay_rows(count: Int, row_count: Int, width: Int, height: Int) -> List<Rect> {
-  var row_sizes = List.filled(row_count, 1)
-  for _ in row_count..count {
-    distances = List.filled_by(row_count, row => {
-      F64(row_sizes[row] * width).hypot(F64((2 * row + 1 - row_count) * height))
+fn lay_rows(count: Int, rows: [Row]) -> List<Rect> {
+  tops = List.filled_by(rows.size + 1, i => rows[..i].sum(row => row.height))
+  var sizes = List.filled(rows.size, 1)
+  for _ in rows.size..count {
+    distances = List.filled_by(rows.size, i => {
+      F64(sizes[i] * rows[i].width).hypot(F64(tops[i] + tops[i + 1] - tops[rows.size]))
     })
 
-    row = distances.find_min_by(distance => distance) else panic("there is a row")
-    row_sizes[row] += 1
+    nearest = distances.find_min_by(distance => distance) else panic("there is a row")
+    sizes[nearest] += 1
   }
 
   var rects = List<Rect>()
-  for row, size in row_sizes {
-    for column in 0..size {
-      left = (2 * column - size) * (width / 2)
-      rects.push(Rect { left, top: row * height, right: left + width, bottom: (row + 1) * height })
+  for i, row in rows {
+    for column in 0..sizes[i] {
+      left = (2 * column - sizes[i]) * (row.width / 2)
+      rects.push(Rect { left, top: tops[i], right: left + row.width, bottom: tops[i + 1] })
     }
   }
 
@@ -73,8 +84,10 @@ fn middle_of(rects: [Rect]) -> Vec {
 
 fn seat_guests(rects: [Rect]) -> Seating {
   middle = middle_of(rects)
-  host = rects.min_by(rect => ((rect.center() - middle).length().round(), -rect.top))
-    else panic("there is a sheet")
+  host = rects.min_by(rect => {
+    (not rect.has(Dot.nearest(middle)), (rect.center() - middle).length().round(), -rect.top)
+  }) else panic("there is a sheet")
+
   bearing_of_host = bearing(host.center() - middle)
   in_order = rects.sorted_by(rect => {
     (rect != host, (bearing(rect.center() - middle) - bearing_of_host).floor_mod(tau))

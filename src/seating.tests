@@ -9,8 +9,13 @@ test "six guests make a table that's nearly square, with an edge for each" {
   expect seating.sheets.all(sheet => sheet.is_outer)
 }
 
+test "five guests make a table that's nearly a rectangle, with one row turned" {
+  expect options(5, paper.a4)[0].bounds()
+    == Rect { left: -31_500, top: 0, right: 31_500, bottom: 50_700 }
+}
+
 test "the middle sheet of three rows of three has no free edge, and is the host's" {
-  sheets = seat_guests(lay_rows(9, 3, 29_700, 21_000)).sheets
+  sheets = seat_guests(lay_rows(9, List.filled(3, Row { width: 29_700, height: 21_000 }))).sheets
   expect not sheets[0].is_outer and sheets[1..].all(sheet => sheet.is_outer)
 }
 
