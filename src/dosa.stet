@@ -1,18 +1,28 @@
-// Pours the dosa, and divides it among the sheets.
-import ./geometry { Dot, resample }
+// A dosa that has passed inspection. Nothing else can be made into placemats.
+import ./clearance
+import ./geometry { Dot, Rect }
 import ./joins { Piece }
-import ./outline { Outline }
-import ./scale { Scale }
-import ./seating { Seating }
-import ./spiral { Spiral }
 
-pub data Dosa { line: List<Dot>, pieces: List<Piece> }
+pub type Dosa {
+  pub readonly line: List<Dot>,
+  pub readonly sheets: List<Rect>,
+  pub readonly gap: Size,
+  pub readonly pieces: List<Piece>,
+}
+  claim clearance.never_crosses(@line) and clearance.has_room(@line, @gap)
+  claim joins.is_unbroken(@pieces, @line.size)
+  claim every piece in @pieces { joins.lies_on_its_sheet(piece, @line, @sheets) }
 
-pub fn pour(seating: Seating, scale: Scale) -> Dosa {
-  spiral = Spiral(Outline(seating, scale), scale, 3.0)
-  sheets = seating.sheets.map(sheet => sheet.rect)
-  dots = resample(spiral.points(), scale.step()).map(point => Dot.nearest(point))
-  line = joins.mark(dots, sheets)
-  pieces = joins.cut(line, sheets) else panic("the outline is on the table")
-  Dosa { line, pieces }
+pub type Flaw = off_the_table | crowded
+
+// `gap` is the least distance between two turns, in dots.
+pub fn inspect(line: [Dot], sheets: [Rect], gap: Size) -> Dosa {
+  require line.size >= 2
+  claim if succeeds {
+    result.line == line and result.sheets == sheets and result.gap == gap
+  }
+
+  pieces = joins.cut(line, sheets) else fail Flaw.off_the_table
+  if not clearance.is_clear(line, gap) { fail Flaw.crowded }
+  Dosa { line: copy line, sheets: copy sheets, gap, pieces }
 }

@@ -1,6 +1,6 @@
 import cli
 import io
-import ./dosa
+import ./kitchen
 import ./paper { Paper }
 import ./placemats
 import ./scale { Scale }
@@ -30,7 +30,11 @@ fn main() -> u8 {
   options = cli.read<Options>("dosa") catch e { return cli.report(e) }
   scale = Scale(options.paper, options.nib)
   layout = seating.options(options.guests.size, options.paper)[0]
-  files = placemats.files(options.guests, layout, dosa.pour(layout, scale), scale)
+  dosa = kitchen.pour(layout, scale) catch _ {
+    return io.report(1, "dosa: there's no room for the turns; try larger paper or a finer nib")
+  }
+
+  files = placemats.files(options.guests, layout, dosa, scale)
   folder: Path = if options.out is some(out) { out.path() } else { "placemats" }
   save(folder, files) catch e { return io.report(3, "dosa: {e}") }
   for file in files { Console.print(file.name) }

@@ -17,6 +17,10 @@ pub fn Scale.step(self) -> F64 { 0.4 * @grain }
 // The closest that two lines are designed to come, from the middle of one to that of the other.
 pub fn Scale.spacing(self) -> F64 { 1.8 * @grain }
 
+// The closest that two dots on different turns may ever be. The steps between the dots can be a
+// little closer, which still leaves half a nib of bare paper between two strokes.
+pub fn Scale.least_gap(self) -> F64 { 1.55 * @grain }
+
 // The bare paper between the table's edge and the last turn.
 pub fn Scale.margin(self) -> F64 { 0.025 * @page + 4.0 * @grain }
 

@@ -1,0 +1,117 @@
+// Judges a finished line exactly, dot by dot, with no regard for how it was made.
+import ./geometry { Dot }
+
+// Dots that are at most this many steps apart along the line are one stroke of the pen, and not two
+// turns, so they needn't keep their distance.
+pub const neighbors = 12
+
+pub spec fn has_room(line: [Dot], gap: Int) -> Bool {
+  every i in 0..line.size, j in i + neighbors + 1..line.size {
+    x = line[i].x - line[j].x
+    y = line[i].y - line[j].y
+    x * x + y * y >= gap * gap
+  }
+}
+
+// No step touches any other, apart from the one before it and the one after.
+pub spec fn never_crosses(line: [Dot]) -> Bool {
+  every i in 0..line.size - 1, j in i + 2..line.size - 1 {
+    not steps_touch(line[i], line[i + 1], line[j], line[j + 1])
+  }
+}
+
+// The textbook test: the boxes around the two steps overlap, and each straddles the other's line.
+pub fn steps_touch(a: Dot, b: Dot, c: Dot, d: Dot) -> Bool {
+  min(a.x, b.x) <= max(c.x, d.x)
+    and min(c.x, d.x) <= max(a.x, b.x)
+    and min(a.y, b.y) <= max(c.y, d.y)
+    and min(c.y, d.y) <= max(a.y, b.y)
+    and straddles(a, b, c, d)
+    and straddles(c, d, a, b)
+}
+
+fn straddles(a: Dot, b: Dot, c: Dot, d: Dot) -> Bool {
+  side_of_c = (b.x - a.x) * (c.y - a.y) - (b.y - a.y) * (c.x - a.x)
+  side_of_d = (b.x - a.x) * (d.y - a.y) - (b.y - a.y) * (d.x - a.x)
+  min(side_of_c, side_of_d) <= 0 <= max(side_of_c, side_of_d)
+}
+
+// The larger of the distances along x and along y.
+fn apart(a: Dot, b: Dot) -> Int { max((a.x - b.x).abs(), (a.y - b.y).abs()) }
+
+pub fn is_clear(line: [Dot], gap: Size) -> Bool {
+  claim result == (has_room(line, gap) and never_crosses(line))
+
+  var stride = 1
+  for i in 1..line.size { stride = max(stride, apart(line[i - 1], line[i])) }
+  for i in 0..line.size {
+    if not is_clear_from(line, i, gap, stride) { return false }
+  }
+
+  true
+}
+
+spec fn is_far(a: Dot, b: Dot, distance: Int) -> Bool {
+  (a.x - b.x).abs() > distance or (a.y - b.y).abs() > distance
+}
+
+spec fn has_stride(line: [Dot], stride: Int) -> Bool {
+  every i in 1..line.size { not is_far(line[i - 1], line[i], stride) }
+}
+
+spec fn is_clear_pair(line: [Dot], i: Int, j: Int, gap: Int) -> Bool {
+  x = line[i].x - line[j].x
+  y = line[i].y - line[j].y
+  (j <= i + neighbors or x * x + y * y >= gap * gap)
+    and (j + 1 >= line.size or not steps_touch(line[i], line[i + 1], line[j], line[j + 1]))
+}
+
+// Compares dot i with all that follow it. No step is longer than `stride`, so a dot that's far away
+// clears the next few as well, and most are never looked at.
+fn is_clear_from(line: [Dot], i: Size, gap: Size, stride: Int) -> Bool {
+  proved require i < line.size and stride >= 1 and has_stride(line, stride)
+  claim result == every j in i + 2..line.size { is_clear_pair(line, i, j, gap) }
+
+  safe = max(gap, 2 * stride)
+  var j = i + 2
+  while j < line.size {
+    invariant j >= i + 2
+    invariant every k in i + 2..min(j, line.size) { is_clear_pair(line, i, k, gap) }
+
+    distance = apart(line[i], line[j])
+    if distance > safe {
+      skipped = (distance - safe - 1) / stride
+      prove every k in j..min(j + skipped + 1, line.size) { is_clear_pair(line, i, k, gap) } by {
+        drifts_slowly(line, j, k, stride)
+        prove (k - j) * stride <= skipped * stride
+        far_is_clear(line, i, k, gap, stride)
+      }
+
+      j += skipped + 1
+    } else {
+      x = line[i].x - line[j].x
+      y = line[i].y - line[j].y
+      if j > i + neighbors and x * x + y * y < gap * gap { return false }
+      if j + 1 < line.size and steps_touch(line[i], line[i + 1], line[j], line[j + 1]) {
+        return false
+      }
+
+      j += 1
+    }
+  }
+
+  true
+}
+
+proof fn drifts_slowly(line: [Dot], from: Int, to: Int, stride: Int) {
+  require 0 <= from <= to < line.size, has_stride(line, stride)
+  claim not is_far(line[from], line[to], (to - from) * stride)
+
+  if to > from { drifts_slowly(line, from, to - 1, stride) }
+}
+
+proof fn far_is_clear(line: [Dot], i: Int, j: Int, gap: Int, stride: Int) {
+  require 0 <= i < j < line.size, gap >= 0, has_stride(line, stride)
+  require is_far(line[i], line[j], max(gap, 2 * stride))
+  claim is_clear_pair(line, i, j, gap)
+}
