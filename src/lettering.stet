@@ -1,0 +1,139 @@
+// Letters a guest's name so that it fits on the placemat, and can be read with the fat nib.
+import unicode
+import ./alphabet
+import ./geometry { Vec, vec }
+import ./scale { Scale }
+import ./sketch { Sketch }
+
+// A line of text that the alphabet can't draw, which is left to a font. It's centered on the
+// baseline between two points.
+pub data Typeset { text: Text, from: Vec, to: Vec, size: F64 }
+
+// Everything lies between (0, 0) and `size`.
+pub data Lettering { strokes: Sketch, typeset: List<Typeset>, size: Vec }
+
+pub data NameTooLong { name: Text }
+
+const max_lines = 3
+
+// These are in the alphabet's units. A line has room for accents above and below its capitals.
+const letter_gap = 2.5
+const space_width = 1.5
+const overhang = 2.2  // An accent can stick out this far from a narrow letter.
+const headroom = 3.2
+const line_height = 13.6
+const font_size = 9.0
+
+// `name` has something in it besides spaces.
+pub fn letter(name: Str, scale: Scale) -> Lettering {
+  capitals = unicode.nfd(unicode.upper(name))
+  is_drawn = can_draw(capitals)
+  words = unicode.words(if is_drawn { capitals[..] } else { name })
+  (lines, unit) = fit(words, is_drawn, scale) else fail NameTooLong { name }
+
+  width = lines.map(line => width_of(line, is_drawn)).max() else panic("a name isn't blank")
+  var strokes = Sketch(), typeset = List<Typeset>()
+  for i, line in lines {
+    top = headroom + line_height * F64(i)
+    if is_drawn {
+      left = (width - width_of(line, is_drawn)) / 2.0
+      strokes.append(sketch.placed(draw(line).0, unit, vec(left, top) * unit))
+    } else {
+      from = vec(0.0, top + alphabet.height - 1.0) * unit
+      typeset.push(Typeset {
+        text: line,
+        from,
+        to: from + vec(width * unit, 0.0),
+        size: font_size * unit,
+      })
+    }
+  }
+
+  Lettering { strokes, typeset, size: vec(width, line_height * F64(lines.size)) * unit }
+}
+
+// Two accents on one letter would be drawn on top of each other, so they're left to a font too.
+fn can_draw(capitals: Str) -> Bool {
+  unicode.words(capitals).all(word => unicode.graphemes(word).all(grapheme => {
+    match grapheme.char_list() {
+      [base] => alphabet.letter(base) is not none
+      [base, mark] => alphabet.letter(base) is not none and alphabet.accent(mark) is not none
+      else => false
+    }
+  }))
+}
+
+// Returns the lines, and the size of the alphabet's unit in millimeters. It prefers one line, then
+// smaller letters, and splits a word only as a last resort.
+fn fit(words: [Str], is_drawn: Bool, scale: Scale) -> (List<Text>, F64)? {
+  room = 0.6 * scale.page
+  smallest = max(0.55 * scale.nib, 0.003 * scale.page)
+  largest = max(0.0075 * scale.page, smallest)
+  for line_count in 1..=max_lines {
+    for shrink in 0..=8 {
+      unit = largest + (smallest - largest) * F64(shrink) / 8.0
+      lines = wrap(words, room / unit, is_drawn)
+      if lines.size <= line_count and lines.all(line => width_of(line, is_drawn) * unit <= room) {
+        return (lines, unit)
+      }
+    }
+  }
+
+  parts = words.flat_map(word => split(word, room / smallest, is_drawn))
+  lines = wrap(parts.map(part => part[..]), room / smallest, is_drawn)
+  if lines.size <= max_lines { (lines, smallest) } else { none }
+}
+
+fn wrap(words: [Str], room: F64, is_drawn: Bool) -> List<Text> {
+  var lines = List<Text>()
+  for word in words {
+    if lines.last() is some(line) and width_of("{line} {word}", is_drawn) <= room {
+      lines[lines.size - 1].add(" {word}")
+    } else {
+      lines.push(word)
+    }
+  }
+
+  lines
+}
+
+// Cuts a word that's too wide into parts that fit, with a hyphen after each but the last.
+fn split(word: Str, room: F64, is_drawn: Bool) -> List<Text> {
+  if width_of(word, is_drawn) <= room { return [word] }
+  var parts = List<Text>(), part = ""
+  for grapheme in unicode.graphemes(word) {
+    if not part.is_empty() and width_of("{part}{grapheme}-", is_drawn) > room {
+      parts.push("{part.trim_suffix("-")}-")
+      part.clear()
+    }
+
+    part.add(grapheme)
+  }
+
+  parts + [part]
+}
+
+// The font isn't known, so text that's left to it gets a generous guess.
+fn width_of(line: Str, is_drawn: Bool) -> F64 {
+  if is_drawn { draw(line).1 } else { font_size * F64(line.char_count()) }
+}
+
+// Returns the strokes of one line, and its width.
+fn draw(line: Str) -> (Sketch, F64) {
+  var strokes = Sketch(), left = 0.0, middle = 0.0
+  for char in line.chars {
+    if alphabet.accent(char) is some(notation) {
+      strokes.append(sketch.placed(sketch.parse(notation), 1.0, vec(middle, 0.0)))
+    } else if alphabet.letter(char) is some(notation) {
+      shape = sketch.parse(notation)
+      width = shape.flat_map(stroke => stroke.map(point => point.x)).max() else panic("it has ink")
+      strokes.append(sketch.placed(shape, 1.0, vec(left + overhang, 0.0)))
+      middle = left + overhang + width / 2.0
+      left += width + letter_gap
+    } else {
+      left += space_width + letter_gap
+    }
+  }
+
+  (strokes, left - letter_gap + 2.0 * overhang)
+}
