@@ -24,15 +24,35 @@ pub fn Dot.vec(self) -> Vec { vec(to_mm(@x), to_mm(@y)) }
 
 pub fn Rect.has(self, dot: Dot) -> Bool { @left <= dot.x <= @right and @top <= dot.y <= @bottom }
 
+// The distance from a point inside to the nearest edge, which is negative outside.
+pub fn Rect.depth(self, point: Vec) -> F64 {
+  min(
+    min(point.x - to_mm(@left), to_mm(@right) - point.x),
+    min(point.y - to_mm(@top), to_mm(@bottom) - point.y),
+  )
+}
+
+// The middles of the cells of a grid over the rectangle, with this many to a side.
+pub fn Rect.grid(self, cells: Int) -> List<Vec> {
+  corner = vec(to_mm(@left), to_mm(@top))
+  cell = vec(to_mm(@right - @left), to_mm(@bottom - @top)) / F64(cells)
+  List.filled_by(cells * cells, i => corner + cell.times(vec(F64(i % cells), F64(i / cells)) + 0.5))
+}
+
 pub fn Rect.center(self) -> Vec { vec(to_mm(@left + @right), to_mm(@top + @bottom)) / 2.0 }
 
 // The unit vector at this angle, clockwise from the right.
 pub fn heading(angle: F64) -> Vec { vec(angle.cos(), angle.sin()) }
 
+pub fn bearing(direction: Vec) -> F64 { direction.y.atan2(direction.x) }
+
 // Rounds a count or a position that was worked out in floats.
 pub fn whole(number: F64) -> Int { number.round().to_int() else panic("a count isn't finite") }
 
 pub data Disc { center: Vec, radius: F64 }
+
+// The distance from the disc's edge to the point, which is negative inside it.
+pub fn Disc.distance(self, point: Vec) -> F64 { (point - @center).length() - @radius }
 
 // Returns how far along a ray from the origin it enters the disc and leaves it, or none if it
 // misses. `direction` is a unit vector, and the origin is outside the disc.

@@ -11,6 +11,7 @@ data Options {
   guests: Guests,           // who is coming to breakfast; the first gets the plate
   paper: Paper = paper.a4,  // a0 to a6, letter, legal, tabloid, or millimeters such as 300x450
   nib: Nib = 2.0,           // the width of the felt-tip, in millimeters
+  seed: Int = 1,            // another number gives another dosa
   out: cli.File?,           // the folder to save in (placemats by default)
 }
 
@@ -30,11 +31,11 @@ fn main() -> u8 {
   options = cli.read<Options>("dosa") catch e { return cli.report(e) }
   scale = Scale(options.paper, options.nib)
   layout = seating.options(options.guests.size, options.paper)[0]
-  dosa = kitchen.pour(layout, scale) catch _ {
+  breakfast = kitchen.serve(layout, scale, options.seed) catch _ {
     return io.report(1, "dosa: there's no room for the turns; try larger paper or a finer nib")
   }
 
-  files = placemats.files(options.guests, layout, dosa, scale)
+  files = placemats.files(options.guests, breakfast, scale)
   folder: Path = if options.out is some(out) { out.path() } else { "placemats" }
   save(folder, files) catch e { return io.report(3, "dosa: {e}") }
   for file in files { Console.print(file.name) }

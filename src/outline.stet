@@ -1,11 +1,12 @@
 // Finds where the dosa starts, and how far it can spread in each direction.
 import math { tau }
-import ./geometry { Disc, Dot, Vec, blur_ring, heading, resample, to_mm, vec, whole }
+import ./geometry { Disc, Dot, Vec, bearing, blur_ring, heading, resample, to_mm, vec, whole }
 import ./scale { Scale }
 import ./seating { Seating }
 
-// `spokes` are unit vectors at equal angles, and `reach` is the dosa's radius along each.
-pub data Outline { center: Vec, spokes: List<Vec>, reach: List<F64> }
+// `spokes` are unit vectors at equal angles, and `reach` is the dosa's radius along each. A ripple
+// may go beyond that, as far as `room`.
+pub data Outline { center: Vec, spokes: List<Vec>, reach: List<F64>, room: List<F64> }
 
 // The plate stands against an edge of the host's sheet, as near as it can to the middle of the
 // table. That shares out the closest turns, and leaves the host some room for dishes.
@@ -33,7 +34,12 @@ pub fn Outline.new(seating: Seating, scale: Scale) -> Outline {
     walls.filter_map(disc => disc.span(spoke)?.0).min() else panic("the edge is all around")
   })
 
-  Outline { center, spokes, reach: puddle(room, scale) }
+  Outline { center, spokes, reach: puddle(room, scale), room }
+}
+
+// The spoke that passes nearest to a point.
+pub fn Outline.spoke_at(self, point: Vec) -> Int {
+  whole(bearing(point - @center) / tau * F64(@spokes.size)).floor_mod(@spokes.size)
 }
 
 // Lets a puddle swell as far as the room on each spoke allows. It stays smooth, and so keeps out of

@@ -1,16 +1,16 @@
 // Turns a breakfast into files: a placemat for each guest, and a picture of the whole table.
 import unicode
 import ./dosa { Dosa }
+import ./kitchen { Breakfast }
 import ./scale { Scale }
-import ./seating { Seating }
 import ./svg { Stroke }
 
 pub data File { name: Text, contents: Text }
 
-pub fn files(guests: [Text], seating: Seating, dosa: Dosa, scale: Scale) -> List<File> {
+pub fn files(guests: [Text], breakfast: Breakfast, scale: Scale) -> List<File> {
   var files = List<File>(), everything = List<Stroke>()
-  for seat, sheet in seating.sheets {
-    strokes = strokes_on(seat, dosa)
+  for seat, sheet in breakfast.seating.sheets {
+    strokes = strokes_on(seat, breakfast.dosa) + breakfast.dishes[seat]
     on_page =
       strokes.map(stroke => Stroke { ..stroke, dots: stroke.dots.map(dot => sheet.to_page(dot)) })
     files.push(File {
@@ -21,7 +21,7 @@ pub fn files(guests: [Text], seating: Seating, dosa: Dosa, scale: Scale) -> List
     everything.append(strokes)
   }
 
-  whole_table = svg.document("One dosa", seating.bounds(), scale.nib, everything)
+  whole_table = svg.document("One dosa", breakfast.seating.bounds(), scale.nib, everything)
   files.push(File { name: "table.svg", contents: whole_table })
   files
 }

@@ -25,3 +25,5 @@ pub fn Scale.least_gap(self) -> F64 { 1.55 * @grain }
 pub fn Scale.margin(self) -> F64 { 0.025 * @page + 4.0 * @grain }
 
 pub fn Scale.plate_radius(self) -> F64 { 0.135 * @page }
+
+pub fn Scale.bowl_radius(self) -> F64 { 0.085 * @page }

@@ -1,6 +1,6 @@
 // Lays the placemats edge to edge, in centered rows, and seats a guest at each.
 import math { tau }
-import ./geometry { Dot, Rect, Vec, to_mm, vec }
+import ./geometry { Dot, Rect, Vec, bearing, vec }
 import ./paper { Paper }
 
 pub type GuestCount = Int where it >= 1
@@ -95,8 +95,6 @@ fn seat_guests(rects: [Rect]) -> Seating {
 
   Seating { sheets: in_order.map(rect => seat_guest(rect, rects, middle)) }
 }
-
-fn bearing(direction: Vec) -> F64 { direction.y.atan2(direction.x) }
 
 // A guest sits at a free edge if there is one, and faces the middle as nearly as possible.
 fn seat_guest(rect: Rect, rects: [Rect], middle: Vec) -> Sheet {

@@ -1,10 +1,12 @@
 // A small notation for pen strokes. "M0,0" puts the pen down, and "4,0" draws a straight line.
 // "Q4,0" is a point that a curve bends toward, and the curve passes midway between two in a row.
-import ./geometry { Vec, vec }
+import math { tau }
+import ./geometry { Vec, heading, vec }
 
 pub type Sketch = List<List<Vec>>
 
 const curve_steps = 8
+const ring_steps = 96
 
 // The notation is only ever the program's own, so a mistake in it is a bug.
 pub fn parse(notation: Str) -> Sketch {
@@ -38,6 +40,19 @@ fn add_curve(edit stroke: List<Vec>, toward: Vec, to: Vec) {
     t = F64(i) / F64(curve_steps)
     stroke.push(from.mix(toward, t).mix(toward.mix(to, t), t))
   }
+}
+
+// A closed curve about the origin, with a radius for each angle.
+pub fn ring(radius: fn(F64) -> F64) -> List<Vec> {
+  List.filled_by(ring_steps + 1, i => {
+    angle = tau * F64(i) / F64(ring_steps)
+    heading(angle) * radius(angle)
+  })
+}
+
+// Turns the strokes clockwise about the origin.
+pub fn turned(strokes: [List<Vec>], angle: F64) -> Sketch {
+  strokes.map(stroke => stroke.map(point => point.rotate(heading(angle))))
 }
 
 // Scales the strokes about the origin, and then moves them.

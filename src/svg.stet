@@ -1,13 +1,20 @@
 // Writes drawings as SVG at their true size, with an Inkscape layer for each pen. Plotters'
 // software reads the number that begins a layer's name.
 import markup
-import ./geometry { Dot, Rect, dots_per_mm, to_mm }
+import ./geometry { Dot, Rect, Vec, to_mm }
 
 pub table Pen | color: Str {
   golden      | "#dd9f3c"
+  coffee      | "#4d2c17"
+  steel       | "#8495a3"
+  chutney     | "#62993f"
 }
 
 pub data Stroke { pen: Pen, dots: List<Dot> }
+
+pub fn inked(pen: Pen, sketch: [List<Vec>]) -> List<Stroke> {
+  sketch.map(points => Stroke { pen, dots: points.map(point => Dot.nearest(point)) })
+}
 
 pub fn document(title: Str, page: Rect, nib: F64, strokes: [Stroke]) -> Text {
   width = to_mm(page.right - page.left)
