@@ -1,6 +1,8 @@
 import cli
 import io
+import unicode
 import ./kitchen
+import ./lettering
 import ./paper { Paper }
 import ./placemats
 import ./scale { Scale }
@@ -19,7 +21,8 @@ Options is cli.Cli {
   guests as "GUEST", paper as "-p --paper SIZE", nib as "-n --nib MM", out as "-o --out FOLDER"
 }
 
-type Guests = List<Text> where it.size > 0
+type Name = Text where not unicode.words(it).is_empty(), "can't be blank"
+type Guests = List<Name> where it.size > 0
 type Nib = F64 where 0.1 <= it <= 1000.0, "must be from 0.1 to 1000 millimeters"
 
 fn save(folder: Path, files: [placemats.File]) {
@@ -30,14 +33,28 @@ fn save(folder: Path, files: [placemats.File]) {
 fn main() -> u8 {
   options = cli.read<Options>("dosa") catch e { return cli.report(e) }
   scale = Scale(options.paper, options.nib)
+  names = options.guests.map(guest => lettering.letter(guest, scale)) catch e {
+    return io.report(
+      1,
+      "dosa: the name {e.name} is too long; try a nickname, larger paper or a finer nib",
+    )
+  }
+
   layout = seating.options(options.guests.size, options.paper)[0]
-  breakfast = kitchen.serve(layout, scale, options.seed) catch _ {
+  breakfast = kitchen.serve(names, layout, scale, options.seed) catch _ {
     return io.report(1, "dosa: there's no room for the turns; try larger paper or a finer nib")
   }
 
   files = placemats.files(options.guests, breakfast, scale)
   folder: Path = if options.out is some(out) { out.path() } else { "placemats" }
   save(folder, files) catch e { return io.report(3, "dosa: {e}") }
+  for seat, name in names {
+    if name.typeset.is_empty() { continue }
+    Log.line(
+      "dosa: the name in {files[seat].name} is set in a font; convert it to paths before you plot"
+    )
+  }
+
   for file in files { Console.print(file.name) }
   0
 }

@@ -23,7 +23,23 @@ test "says so when it can't save" with scenarios {
 test "refuses a wrong command line" with scenarios {
   with_tool(() => {
     expect run_command(
-      each("", "Amma --paper napkin", "Amma --nib 0", "Amma --nib nan", "Amma --ghee")
+      each("", "Amma --paper napkin", "Amma ' '", "Amma --nib 0", "Amma --nib nan", "Amma --ghee")
     ).exit_code == 2
+  })
+}
+
+test "refuses a name that can't be read on the page" with scenarios {
+  with_tool(() => {
+    result = run_command("Amma {"Ravi".repeat(20)}")
+    expect result.exit_code == 1 and result.stderr.contains("is too long")
+    expect read_file("placemats/1-amma.svg") is none
+  })
+}
+
+test "warns of a name that's left to a font, and escapes it" with scenarios {
+  with_tool(() => {
+    result = run_command("Amma 李<明")
+    expect result.exit_code == 0 and result.stderr.contains("2.svg is set in a font")
+    expect (read_file("placemats/2.svg") else "").contains(">李&lt;明</text>")
   })
 }

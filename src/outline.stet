@@ -23,10 +23,15 @@ pub fn plate_center(seating: Seating, scale: Scale) -> Vec {
   choices.min_by(choice => (choice - middle).length().round()) else panic("there is a choice")
 }
 
-pub fn Outline.new(seating: Seating, scale: Scale) -> Outline {
+// `outside` are the things that stand beyond the dosa's edge.
+pub fn Outline.new(seating: Seating, outside: [Disc], scale: Scale) -> Outline {
   center = plate_center(seating, scale)
-  walls =
-    edge_of(seating, scale.margin()).map(disc => Disc { ..disc, center: disc.center - center })
+  padded = outside.map(disc => Disc { ..disc, radius: disc.radius + 2.5 * scale.spacing() })
+  walls = (edge_of(seating, scale.margin()) + padded).map(disc => Disc {
+    ..disc,
+    center: disc.center - center,
+  })
+
   farthest = walls.map(disc => disc.center.length()).max() else panic("a table has an edge")
   spoke_count = whole(tau * farthest / scale.grain)
   spokes = List.filled_by(spoke_count, i => heading(tau * F64(i) / F64(spoke_count)))

@@ -3,7 +3,7 @@ import ./seating
 
 test "the outline stays on the table, and reaches every sheet" {
   layout = seating.options(each(1..=12), paper.a4)[0]
-  outline = Outline(layout, Scale(paper.a4, 2.0))
+  outline = Outline(layout, [], Scale(paper.a4, 2.0))
   dots = List.filled_by(outline.spokes.size, i => {
     Dot.nearest(outline.center + outline.spokes[i] * outline.reach[i])
   })

@@ -3,22 +3,22 @@ import unicode
 import ./dosa { Dosa }
 import ./kitchen { Breakfast }
 import ./scale { Scale }
-import ./svg { Stroke }
+import ./svg { Drawing, Stroke }
 
 pub data File { name: Text, contents: Text }
 
 pub fn files(guests: [Text], breakfast: Breakfast, scale: Scale) -> List<File> {
-  var files = List<File>(), everything = List<Stroke>()
+  var files = List<File>(), everything = Drawing {}
   for seat, sheet in breakfast.seating.sheets {
-    strokes = strokes_on(seat, breakfast.dosa) + breakfast.dishes[seat]
-    on_page =
-      strokes.map(stroke => Stroke { ..stroke, dots: stroke.dots.map(dot => sheet.to_page(dot)) })
+    var drawing = Drawing { strokes: strokes_on(seat, breakfast.dosa) }
+    drawing.add(breakfast.dishes[seat])
+    on_page = drawing.moved(dot => sheet.to_page(dot))
     files.push(File {
       name: file_name(seat, guests[seat]),
       contents: svg.document(guests[seat], sheet.page(), scale.nib, on_page),
     })
 
-    everything.append(strokes)
+    everything.add(drawing)
   }
 
   whole_table = svg.document("One dosa", breakfast.seating.bounds(), scale.nib, everything)

@@ -4,7 +4,7 @@ import ./seating
 const on_a4 = Scale(paper.a4, 2.0)
 
 test "the line clears a bowl, and each later turn has a lower and wider bump" {
-  outline = Outline(seating.options(6, paper.a4)[0], on_a4)
+  outline = Outline(seating.options(6, paper.a4)[0], [], on_a4)
   count = outline.spokes.size
   plain = Spiral(outline, on_a4, 3.0)
   bowl = Disc {
@@ -30,7 +30,7 @@ test "the line clears a bowl, and each later turn has a lower and wider bump" {
 }
 
 test "the turns on the plate stay where they are" {
-  outline = Outline(seating.options(6, paper.a4)[0], on_a4)
+  outline = Outline(seating.options(6, paper.a4)[0], [], on_a4)
   plain = Spiral(outline, on_a4, 3.0)
   var eased = copy plain
   ease_around(edit eased, [[Disc { center: outline.center + 45.0, radius: 18.0 }]], outline, on_a4)

@@ -4,7 +4,7 @@ import ./seating
 const on_a4 = Scale(paper.a4, 2.0)
 
 fn outline_for(count: seating.GuestCount) -> Outline {
-  Outline(seating.options(count, paper.a4)[0], on_a4)
+  Outline(seating.options(count, paper.a4)[0], [], on_a4)
 }
 
 fn Spiral.gap(self, i: Int) -> F64 { @radii[i + @spokes.size] - @radii[i] }

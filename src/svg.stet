@@ -1,7 +1,7 @@
 // Writes drawings as SVG at their true size, with an Inkscape layer for each pen. Plotters'
 // software reads the number that begins a layer's name.
 import markup
-import ./geometry { Dot, Rect, Vec, to_mm }
+import ./geometry { Dot, Rect, Vec, bearing, to_mm }
 
 pub table Pen | color: Str {
   golden      | "#dd9f3c"
@@ -12,16 +12,37 @@ pub table Pen | color: Str {
 
 pub data Stroke { pen: Pen, dots: List<Dot> }
 
+// Text in the coffee pen, centered on the baseline between two dots. `size` is in millimeters.
+pub data Caption { text: Text, from: Dot, to: Dot, size: F64 }
+
+pub data Drawing { strokes: List<Stroke> = [], captions: List<Caption> = [] }
+
+pub fn Drawing.add(edit self, other: Drawing) {
+  @strokes.extend(other.strokes)
+  @captions.extend(other.captions)
+}
+
+pub fn Drawing.moved(self, move: fn(Dot) -> Dot) -> Drawing {
+  Drawing {
+    strokes: @strokes.map(stroke => Stroke { pen: stroke.pen, dots: stroke.dots.map(move) }),
+    captions: @captions.map(caption => Caption {
+      ..caption,
+      from: move(caption.from),
+      to: move(caption.to),
+    }),
+  }
+}
+
 pub fn inked(pen: Pen, sketch: [List<Vec>]) -> List<Stroke> {
   sketch.map(points => Stroke { pen, dots: points.map(point => Dot.nearest(point)) })
 }
 
-pub fn document(title: Str, page: Rect, nib: F64, strokes: [Stroke]) -> Text {
+pub fn document(title: Str, page: Rect, nib: F64, drawing: Drawing) -> Text {
   width = to_mm(page.right - page.left)
   height = to_mm(page.bottom - page.top)
   layers = Pen.all
-    .filter(pen => strokes.any(stroke => stroke.pen == pen))
-    .map(pen => layer(pen, nib, strokes))
+    .filter(pen => drawing.strokes.any(stroke => stroke.pen == pen))
+    .map(pen => layer(pen, nib, drawing))
   picture: Html = """
     <svg xmlns="http://www.w3.org/2000/svg" xmlns:inkscape="http://www.inkscape.org/namespaces/inkscape" width="{width}mm" height="{height}mm" viewBox="{to_mm(page.left)} {to_mm(page.top)} {width} {height}" style="background:#fffdf7">
     <title>{title}</title>
@@ -31,16 +52,29 @@ pub fn document(title: Str, page: Rect, nib: F64, strokes: [Stroke]) -> Text {
   picture.xml()
 }
 
-fn layer(pen: Pen, nib: F64, strokes: [Stroke]) -> Html {
+fn layer(pen: Pen, nib: F64, drawing: Drawing) -> Html {
   label = markup.attribute_text("{Int(pen) + 1} {pen.name}")
   var paths = List<Html>()
-  for stroke in strokes {
+  for stroke in drawing.strokes {
     if stroke.pen == pen { paths.push("<path d=\"{path_data(stroke.dots)}\"/>\n") }
+  }
+
+  if pen is :coffee {
+    paths.append(drawing.captions.map(caption => text_element(caption)))
   }
 
   """
     <g id="{pen.name}" inkscape:groupmode="layer" inkscape:label="{label}" fill="none" stroke="{pen.color}" stroke-width="{nib}" stroke-linecap="round" stroke-linejoin="round">
     {paths}</g>
+
+    """
+}
+
+fn text_element(caption: Caption) -> Html {
+  middle = Dot.nearest(caption.from.vec().mix(caption.to.vec(), 0.5)).vec()
+  degrees = bearing(caption.to.vec() - caption.from.vec()).to_degrees().round_to(1)
+  """
+    <text transform="translate({middle.x} {middle.y}) rotate({degrees})" font-family="sans-serif" font-size="{caption.size.round_to(2)}" text-anchor="middle" fill="{Pen.coffee.color}" stroke="none">{caption.text}</text>
 
     """
 }
@@ -58,7 +92,7 @@ fn path_data(dots: [Dot]) -> Text {
 test "a drawing has its true size, exact numbers and an escaped title" {
   page = Rect { left: 0, top: 0, right: 21_590, bottom: 27_940 }
   stroke = Stroke { pen: :golden, dots: [Dot { x: 0, y: 7 }, Dot { x: 21_590, y: -1_001 }] }
-  text = document("<Ravi & Meera>", page, 2.5, [stroke])
+  text = document("<Ravi & Meera>", page, 2.5, Drawing { strokes: [stroke] })
   expect text.contains(`width="215.9mm" height="279.4mm" viewBox="0 0 215.9 279.4"`)
   expect text.contains(`stroke-width="2.5"`)
   expect text.contains(`<path d="M0,0.07 L215.9,-10.01"/>`)
