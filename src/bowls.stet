@@ -25,13 +25,13 @@ pub fn place(sheet: Rect, outline: Outline, others: [Disc], scale: Scale, edit r
 
 fn elbow_room(spot: Vec, sheet: Rect, outline: Outline, others: [Disc], scale: Scale) -> F64 {
   spoke = outline.spoke_at(spot)
-  radius = (spot - outline.center).length()
+  radius = (spot - outline.plate.center).length()
   bowl = scale.bowl_radius()
 
   // The bump needs turns beyond it to ripple through, and the close turns by the plate can't give
   // way.
   var room =
-    min(0.6 * (outline.reach[spoke] - radius - bowl), 0.6 * (radius - scale.plate_radius() - bowl))
+    min(0.6 * (outline.reach[spoke] - radius - bowl), 0.6 * (radius - outline.plate.radius - bowl))
   room = min(room, 1.3 * (sheet.depth(spot) - bowl))
 
   // Two things on one spoke squeeze the same turns, so a distance along it counts for less.

@@ -1,5 +1,5 @@
-import ./outline
 import ./paper
+import ./plate
 import ./seating
 
 test "a card is on its own sheet, and under its discs" {
@@ -7,7 +7,7 @@ test "a card is on its own sheet, and under its discs" {
   layout = seating.options(each(1, 6, 12), paper.a4)[0]
   name = lettering.letter(each("I", "Zoë", "Sri Venkatanarasimharaju Varipeta", "அம்மா"), on_a4)
   for sheet in layout.sheets {
-    card = place(name, sheet, outline.plate_center(layout, on_a4), on_a4) else panic("it fits")
+    card = place(name, sheet, plate.place(layout, on_a4).center, on_a4) else panic("it fits")
     dots = card.drawing.strokes.flat_map(stroke => stroke.dots)
       + card.drawing.captions.flat_map(caption => [caption.from, caption.to])
     for dot in dots {

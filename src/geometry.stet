@@ -46,6 +46,12 @@ pub fn heading(angle: F64) -> Vec { vec(angle.cos(), angle.sin()) }
 
 pub fn bearing(direction: Vec) -> F64 { direction.y.atan2(direction.x) }
 
+// Goes smoothly from 0 to 1 as t does, and stays level before and after.
+pub fn ease(t: F64) -> F64 {
+  inside = t.clamp(0.0, 1.0)
+  inside * inside * (3.0 - 2.0 * inside)
+}
+
 // Rounds a count or a position that was worked out in floats.
 pub fn whole(number: F64) -> Int { number.round().to_int() else panic("a count isn't finite") }
 

@@ -2,11 +2,12 @@
 import random { Rng }
 import ./bowls
 import ./cards
-import ./dosa { Dosa, KeepOut }
+import ./dosa { Dosa, KeepOut, Terms }
 import ./geometry { Disc, Dot, resample, to_dots }
 import ./joins
 import ./lettering { Lettering }
 import ./outline { Outline }
+import ./plate
 import ./ripples { Island }
 import ./scale { Scale }
 import ./seating { Seating }
@@ -30,23 +31,26 @@ data Setting {
 pub fn serve(names: [Lettering], seating: Seating, scale: Scale, seed: Int) -> Breakfast {
   var rng = random.new(seed)
   setting = set_table(names, seating, scale, edit rng) else fail NoRoom {}
-  Breakfast { seating, dosa: pour(setting, seating, scale), dishes: setting.dishes }
+  poured = pour(setting, seating, scale, edit rng)
+  var dishes = setting.dishes
+  dishes[0].strokes.append(plate.draw(setting.outline.plate, poured.line, scale))
+  Breakfast { seating, dosa: poured, dishes }
 }
 
 fn set_table(names: [Lettering], seating: Seating, scale: Scale, edit rng: Rng) -> Setting? {
-  plate = outline.plate_center(seating, scale)
+  dish = plate.place(seating, scale)
   var dishes = List<Drawing>()
   var standing = List<Disc>()
   var outside = List<Disc>()
   var islands = List<Island>()
   for seat, sheet in seating.sheets {
-    card = try cards.place(names[seat], sheet, plate, scale)
+    card = try cards.place(names[seat], sheet, dish.center, scale)
     dishes.push(card.drawing)
     standing.extend(card.discs)
     if sheet.is_outer { outside.extend(card.discs) } else { islands.push(card.discs) }
   }
 
-  puddle = Outline(seating, outside, scale)
+  puddle = Outline(seating, dish, outside, scale)
   for seat, sheet in seating.sheets {
     bowl = bowls.place(sheet.rect, puddle, standing, scale, edit rng)
     dishes[seat].strokes.append(bowls.draw(bowl, edit rng))
@@ -57,8 +61,9 @@ fn set_table(names: [Lettering], seating: Seating, scale: Scale, edit rng: Rng) 
   Setting { outline: puddle, dishes, standing, islands }
 }
 
-fn pour(setting: Setting, seating: Seating, scale: Scale) -> Dosa {
-  var spiral = Spiral(setting.outline, scale, 3.0)
+fn pour(setting: Setting, seating: Seating, scale: Scale, edit rng: Rng) -> Dosa {
+  var spiral = Spiral(setting.outline, scale, 3.0) else fail NoRoom {}
+  spiral.wobble(scale, edit rng)
   ripples.ease_around(edit spiral, setting.islands, setting.outline, scale)
   dots = resample(spiral.points(), scale.step()).map(point => Dot.nearest(point))
 
@@ -67,5 +72,7 @@ fn pour(setting: Setting, seating: Seating, scale: Scale) -> Dosa {
     KeepOut { center: Dot.nearest(disc.center), radius: to_dots(disc.radius + scale.least_gap()) }
   })
 
-  dosa.inspect(joins.mark(dots, sheets), sheets, to_dots(scale.least_gap()), keep_out)
+  plate_width = to_dots(2.0 * setting.outline.plate.radius + scale.nib)
+  terms = Terms { sheets, gap: to_dots(scale.least_gap()), keep_out, plate_width }
+  dosa.inspect(joins.mark(dots, sheets), terms)
 }

@@ -1,31 +1,16 @@
-// Finds where the dosa starts, and how far it can spread in each direction.
+// Finds how far the dosa can spread from its plate in each direction.
 import math { tau }
-import ./geometry { Disc, Dot, Vec, bearing, blur_ring, heading, resample, to_mm, vec, whole }
+import ./geometry { Disc, Dot, Vec, bearing, blur_ring, heading, resample, whole }
 import ./scale { Scale }
 import ./seating { Seating }
 
 // `spokes` are unit vectors at equal angles, and `reach` is the dosa's radius along each. A ripple
 // may go beyond that, as far as `room`.
-pub data Outline { center: Vec, spokes: List<Vec>, reach: List<F64>, room: List<F64> }
-
-// The plate stands against an edge of the host's sheet, as near as it can to the middle of the
-// table. That shares out the closest turns, and leaves the host some room for dishes.
-pub fn plate_center(seating: Seating, scale: Scale) -> Vec {
-  host = seating.sheets[0].rect
-  middle = seating.middle()
-  if seating.sheets.size == 1 { return middle }
-
-  inset = scale.plate_radius() + 2.0 * scale.spacing()
-  low = vec(to_mm(host.left) + inset, to_mm(host.top) + inset)
-  high = vec(to_mm(host.right) - inset, to_mm(host.bottom) - inset)
-  near = middle.max(low).min(high)
-  choices = [vec(near.x, low.y), vec(near.x, high.y), vec(low.x, near.y), vec(high.x, near.y)]
-  choices.min_by(choice => (choice - middle).length().round()) else panic("there is a choice")
-}
+pub data Outline { plate: Disc, spokes: List<Vec>, reach: List<F64>, room: List<F64> }
 
 // `outside` are the things that stand beyond the dosa's edge.
-pub fn Outline.new(seating: Seating, outside: [Disc], scale: Scale) -> Outline {
-  center = plate_center(seating, scale)
+pub fn Outline.new(seating: Seating, plate: Disc, outside: [Disc], scale: Scale) -> Outline {
+  center = plate.center
   padded = outside.map(disc => Disc { ..disc, radius: disc.radius + 2.5 * scale.spacing() })
   walls = (edge_of(seating, scale.margin()) + padded).map(disc => Disc {
     ..disc,
@@ -39,12 +24,12 @@ pub fn Outline.new(seating: Seating, outside: [Disc], scale: Scale) -> Outline {
     walls.filter_map(disc => disc.span(spoke)?.0).min() else panic("the edge is all around")
   })
 
-  Outline { center, spokes, reach: puddle(room, scale), room }
+  Outline { plate, spokes, reach: puddle(room, scale), room }
 }
 
 // The spoke that passes nearest to a point.
 pub fn Outline.spoke_at(self, point: Vec) -> Int {
-  whole(bearing(point - @center) / tau * F64(@spokes.size)).floor_mod(@spokes.size)
+  whole(bearing(point - @plate.center) / tau * F64(@spokes.size)).floor_mod(@spokes.size)
 }
 
 // Lets a puddle swell as far as the room on each spoke allows. It stays smooth, and so keeps out of

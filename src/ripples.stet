@@ -1,7 +1,7 @@
 // Parts the turns around whatever stands in the dosa's way. Each turn that's pushed aside passes a
 // lower and wider bump on to the next.
 import math { tau }
-import ./geometry { Disc, blur_ring, whole }
+import ./geometry { Disc, blur_ring, ease, whole }
 import ./outline { Outline }
 import ./scale { Scale }
 import ./spiral { Spiral }
@@ -121,8 +121,7 @@ fn push(edit spiral: Spiral, start: Window, way: Way, need: [F64], scale: Scale)
 
 // Goes smoothly to 0 at both ends of a window, so that a wide bump leaves no step there.
 fn fade(offset: Int, size: Int) -> F64 {
-  t = min(F64(min(offset, size - 1 - offset)) / (0.15 * F64(size)), 1.0)
-  t * t * (3.0 - 2.0 * t)
+  ease(F64(min(offset, size - 1 - offset)) / (0.15 * F64(size)))
 }
 
 // Returns a smooth bump that's about as high as `need` everywhere, or higher.

@@ -1,14 +1,11 @@
-import ./paper
-import ./seating
-
-const on_a4 = Scale(paper.a4, 2.0)
+import ./fixtures { bare_outline, on_a4, plain_spiral }
 
 test "the line clears a bowl, and each later turn has a lower and wider bump" {
-  outline = Outline(seating.options(6, paper.a4)[0], [], on_a4)
+  outline = bare_outline(6)
   count = outline.spokes.size
-  plain = Spiral(outline, on_a4, 3.0)
+  plain = plain_spiral(outline)
   bowl = Disc {
-    center: outline.center + outline.spokes[each(0, count * 5 / 8)] * 170.0,
+    center: plain.center + outline.spokes[each(0, count * 5 / 8)] * 170.0,
     radius: 18.0,
   }
 
@@ -30,9 +27,9 @@ test "the line clears a bowl, and each later turn has a lower and wider bump" {
 }
 
 test "the turns on the plate stay where they are" {
-  outline = Outline(seating.options(6, paper.a4)[0], [], on_a4)
-  plain = Spiral(outline, on_a4, 3.0)
+  outline = bare_outline(6)
+  plain = plain_spiral(outline)
   var eased = copy plain
-  ease_around(edit eased, [[Disc { center: outline.center + 45.0, radius: 18.0 }]], outline, on_a4)
+  ease_around(edit eased, [[Disc { center: plain.center + 45.0, radius: 18.0 }]], outline, on_a4)
   expect eased.radii[..plain.plate_end] == plain.radii[..plain.plate_end]
 }

@@ -24,6 +24,6 @@ pub fn Scale.least_gap(self) -> F64 { 1.55 * @grain }
 // The bare paper between the table's edge and the last turn.
 pub fn Scale.margin(self) -> F64 { 0.025 * @page + 4.0 * @grain }
 
-pub fn Scale.plate_radius(self) -> F64 { 0.135 * @page }
+pub fn Scale.rim_width(self) -> F64 { max(2.1 * @grain, 0.02 * @page) }
 
-pub fn Scale.bowl_radius(self) -> F64 { 0.085 * @page }
+pub fn Scale.bowl_radius(self) -> F64 { 0.09 * @page }

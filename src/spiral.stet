@@ -1,25 +1,38 @@
 // The path of the ladle, as a radius on each spoke for each turn.
 import math { tau }
-import ./geometry { Vec, whole }
+import random { Rng }
+import ./geometry { Vec, ease, vec, whole }
+import ./noise { Noise }
 import ./outline { Outline }
+import ./plate
 import ./scale { Scale }
 
 // The radius at index i is on spoke `i % spokes.size`, so the next turn is `spokes.size` later.
-// The line is on the plate before index `plate_end`.
+// The line is on the plate, or going around its rim, before index `plate_end`.
 pub data Spiral { center: Vec, spokes: List<Vec>, radii: List<F64>, plate_end: Int }
 
 // The batter has done half of its thinning after this many turns beyond the plate.
 const thinning_turns = 9.0
 
+// The part of a turn in which the line crosses the plate's rim.
+const crossing_turns = 0.14
+
 // Starts round and close, and opens out until it takes the outline's shape. `openness` is how much
-// wider, in spacings, the gaps finally grow where the outline is nearest.
-pub fn Spiral.new(outline: Outline, scale: Scale, openness: F64) -> Spiral {
+// wider, in spacings, the gaps finally grow where the outline is nearest. Returns none if there's
+// no room for a turn on the plate, or for two beyond it.
+pub fn Spiral.new(outline: Outline, scale: Scale, openness: F64) -> Spiral? {
   pitch = 1.08 * scale.spacing()
   start = 0.4 * pitch
-  plate_turns = scale.plate_radius() / pitch
+  (well, beyond_rim) = plate.bare_band(outline.plate, scale)
+  plate_turns = (well - start) / pitch
+  close_radius = beyond_rim - pitch * plate_turns  // Where the turns beyond the rim seem to start.
   nearest = outline.reach.min() else panic("there is a spoke")
+  if plate_turns < 1.0 or nearest < beyond_rim + 2.0 * pitch { return none }
+
   var turns = plate_turns + 1.0
-  while start + pitch * turns + openness * scale.spacing() * opening(turns - plate_turns)
+  while close_radius
+        + pitch * (turns + 0.05)
+        + openness * scale.spacing() * opening(turns - plate_turns)
       < nearest {
     turns += 0.05
   }
@@ -27,15 +40,33 @@ pub fn Spiral.new(outline: Outline, scale: Scale, openness: F64) -> Spiral {
   spoke_count = outline.spokes.size
   radii = List.filled_by(whole(turns * F64(spoke_count)), i => {
     turn = F64(i) / F64(spoke_count)
-    spare = outline.reach[i % spoke_count] - start - pitch * turns
-    start + pitch * turn + spare * opening(turn - plate_turns) / opening(turns - plate_turns)
+    over_rim = (beyond_rim - well) * ease((turn - plate_turns) / crossing_turns + 0.5)
+    spare = outline.reach[i % spoke_count] - close_radius - pitch * turns
+    start
+      + pitch * turn
+      + over_rim
+      + spare * opening(turn - plate_turns) / opening(turns - plate_turns)
   })
 
-  Spiral {
-    center: outline.center,
-    spokes: outline.spokes,
-    radii,
-    plate_end: whole(plate_turns * F64(spoke_count)),
+  plate_end = whole((plate_turns + 0.5) * F64(spoke_count))
+  Spiral { center: outline.plate.center, spokes: outline.spokes, radii, plate_end }
+}
+
+// Gives the line an unsteady hand. Neighboring turns sway together, and each also strays a little
+// on its own, by a share of the room that it has.
+pub fn Spiral.wobble(edit self, scale: Scale, edit rng: Rng) {
+  sway = Noise(0.55 * scale.page, edit rng)
+  tremor = Noise(0.25 * scale.page, edit rng)
+  count = @spokes.size
+  steady = copy @radii
+  for i in @plate_end + count / 2..steady.size {
+    point = @spokes[i % count] * steady[i]
+    room = max(steady[i] - steady[i - count] - scale.spacing(), 0.0)
+    confidence = ease(F64(i - @plate_end - count) / F64(count))
+    drift = vec(0.11 * scale.page * F64(i) / F64(count), 0.0)
+    swing = min(0.035 * (steady[i] - steady[@plate_end]), 0.018 * scale.page)
+    @radii[i] += confidence
+      * (swing * sway.at(point) + min(0.16 * room, scale.grain) * tremor.at(point + drift))
   }
 }
 

@@ -1,20 +1,33 @@
-import ./paper
-import ./seating
-
-const on_a4 = Scale(paper.a4, 2.0)
-
-fn outline_for(count: seating.GuestCount) -> Outline {
-  Outline(seating.options(count, paper.a4)[0], [], on_a4)
-}
+import ./fixtures { bare_outline, on_a4, plain_spiral }
 
 fn Spiral.gap(self, i: Int) -> F64 { @radii[i + @spokes.size] - @radii[i] }
 
 test "the turns are close at the center, and open outward as far as the outline" {
-  outline = outline_for(each(2, 6, 7))
-  spiral = Spiral(outline, on_a4, 3.0)
+  outline = bare_outline(each(2, 6, 7))
+  spiral = plain_spiral(outline)
   count = spiral.spokes.size
   expect spiral.gap(0) < 2.0 * on_a4.nib
   expect spiral.gap(spiral.radii.size - count - 1) > 4.0 * on_a4.nib
-  for i in count..spiral.radii.size - count { expect spiral.gap(i) > spiral.gap(i - count) - 1e-9 }
+  for i in spiral.plate_end + count..spiral.radii.size - count {
+    expect spiral.gap(i) > spiral.gap(i - count)
+  }
+
   for i, radius in spiral.radii { expect radius <= outline.reach[i % count] }
+}
+
+test "the line hides only a little of the plate's rim" {
+  outline = bare_outline(each(1, 2, 6))
+  spiral = plain_spiral(outline)
+  outer = outline.plate.radius + on_a4.nib
+  inner = outline.plate.radius - on_a4.rim_width() - on_a4.nib
+  expect 0 < spiral.radii.count(radius => inner < radius < outer) < spiral.spokes.size / 10
+}
+
+test "the wobble is gentle, and leaves the turns apart" (seed: u8) {
+  plain = plain_spiral(bare_outline(2))
+  var wobbly = copy plain, rng = random.new(seed)
+  wobbly.wobble(on_a4, edit rng)
+  moves = List.filled_by(plain.radii.size, i => (wobbly.radii[i] - plain.radii[i]).abs())
+  expect 1.0 < (moves.max() else 0.0) < 6.0
+  for i in 0..plain.radii.size - plain.spokes.size { expect wobbly.gap(i) > on_a4.least_gap() }
 }
