@@ -50,15 +50,15 @@ fn set_table(names: [Lettering], seating: Seating, scale: Scale, edit rng: Rng) 
     if sheet.is_outer { outside.extend(card.discs) } else { islands.push(card.discs) }
   }
 
-  puddle = Outline(seating, dish, outside, scale)
+  oval = Outline(seating, dish, outside, scale)
   for seat, sheet in seating.sheets {
-    bowl = bowls.place(sheet.rect, puddle, standing, scale, edit rng)
+    bowl = bowls.place(sheet.rect, oval, standing, scale, edit rng)
     dishes[seat].strokes.append(bowls.draw(bowl, edit rng))
     standing.push(bowl)
     islands.push([bowl])
   }
 
-  Setting { outline: puddle, dishes, standing, islands }
+  Setting { outline: oval, dishes, standing, islands }
 }
 
 fn pour(setting: Setting, seating: Seating, scale: Scale, edit rng: Rng) -> Dosa {

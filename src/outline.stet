@@ -1,6 +1,6 @@
 // Finds how far the dosa can spread from its plate in each direction.
 import math { tau }
-import ./geometry { Disc, Dot, Vec, bearing, blur_ring, heading, resample, whole }
+import ./geometry { Disc, Dot, Vec, bearing, heading, resample, vec, whole }
 import ./scale { Scale }
 import ./seating { Seating }
 
@@ -24,7 +24,7 @@ pub fn Outline.new(seating: Seating, plate: Disc, outside: [Disc], scale: Scale)
     walls.filter_map(disc => disc.span(spoke)?.0).min() else panic("the edge is all around")
   })
 
-  Outline { plate, spokes, reach: puddle(room, scale), room }
+  Outline { plate, spokes, reach: oval(spokes, room, scale), room }
 }
 
 // The spoke that passes nearest to a point.
@@ -32,25 +32,37 @@ pub fn Outline.spoke_at(self, point: Vec) -> Int {
   whole(bearing(point - @plate.center) / tau * F64(@spokes.size)).floor_mod(@spokes.size)
 }
 
-// Lets a puddle swell as far as the room on each spoke allows. It stays smooth, and so keeps out of
-// the corners.
-fn puddle(room: [F64], scale: Scale) -> List<F64> {
+// Fits an oval into the room. Each quarter is that of a superellipse, so the shape is always
+// convex, whatever stands around it.
+fn oval(spokes: [Vec], room: [F64], scale: Scale) -> List<F64> {
   // A larger table has to be followed more closely, or its corner sheets would go without.
-  size = max(room.sum() / F64(room.size) / scale.page, 1.6)
-  stiffness = 0.36 / size  // The width of the blur, in radians.
-  swell = 1.0 + (size - 0.9) * stiffness * stiffness / 2.0
-  var reach = copy room, walls = copy room
-  for _ in 0..120 {
-    for i, edit radius in reach { radius = min(radius * swell, walls[i]) }
-    reach = blur_ring(reach, whole(stiffness / tau * F64(room.size)))
+  squareness = max(2.3, 1.6 * room.sum() / F64(room.size) / scale.page)
+  shares = spokes.map(spoke => spoke.abs().map(part => part.pow(squareness)))
 
-    // The blur spills over a notch in the table's edge, so the wall there is moved in to allow for
-    // it.
-    for i, edit wall in walls { wall -= 0.5 * max(reach[i] - room[i], 0.0) }
+  // The half-axes go right, down, left and up. They start at full stretch, and each round draws in
+  // the two beside the spoke that sticks out most.
+  var axes = List.filled_by(4, i => room[i * room.size / 4])
+  loop {
+    weights = axes.map(axis => axis.pow(-squareness))
+    pulls = List.filled_by(spokes.size, i => {
+      (across, along) = axes_beside(spokes[i])
+      shares[i].times(vec(weights[across], weights[along]))
+    })
+
+    reach = pulls.map(pull => (pull.x + pull.y).pow(-1.0 / squareness))
+    excess = List.filled_by(room.size, i => reach[i] / room[i])
+    worst = excess.find_max_by(ratio => ratio) else panic("there is a spoke")
+    if excess[worst] <= 1.0 { return reach }
+
+    (across, along) = axes_beside(spokes[worst])
+    shrink = pulls[worst] * ((0.001 + 0.2 * excess[worst].ln()) / (pulls[worst].x + pulls[worst].y))
+    axes[across] /= 1.0 + shrink.x
+    axes[along] /= 1.0 + shrink.y
   }
+}
 
-  fit = List.filled_by(room.size, i => room[i] / reach[i]).min() else panic("there is a spoke")
-  reach.map(radius => radius * fit)
+fn axes_beside(spoke: Vec) -> (Int, Int) {
+  (if spoke.x >= 0.0 { 0 } else { 2 }, if spoke.y >= 0.0 { 1 } else { 3 })
 }
 
 // Lines the edge of the table with overlapping discs.

@@ -13,3 +13,15 @@ test "the outline stays on the table, and reaches every sheet" {
   expect dots.all(dot => layout.sheets.any(sheet => sheet.rect.has(dot)))
   expect layout.sheets.all(sheet => not sheet.is_outer or dots.any(dot => sheet.rect.has(dot)))
 }
+
+test "the outline has no dent, even beside a tumbler" {
+  layout = seating.options(6, paper.a4)[0]
+  on_a4 = Scale(paper.a4, 2.0)
+  tumbler = Disc { center: vec(80.0, 550.0), radius: 18.0 }
+  outline = Outline(layout, plate.place(layout, on_a4), [tumbler], on_a4)
+  points = List.filled_by(outline.spokes.size, i => outline.spokes[i] * outline.reach[i])
+  for i in 2..points.size {
+    expect (points[i - 1] - points[i - 2]).cross(points[i] - points[i - 1]) > 0.0
+    expect tumbler.distance(outline.plate.center + points[i]) > 0.0
+  }
+}
