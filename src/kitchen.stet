@@ -5,6 +5,7 @@ import ./cards
 import ./dosa { Dosa, KeepOut, Terms }
 import ./geometry { Disc, Dot, resample, to_dots }
 import ./joins
+import ./lace
 import ./lettering { Lettering }
 import ./outline { Outline }
 import ./plate
@@ -65,7 +66,9 @@ fn pour(setting: Setting, seating: Seating, scale: Scale, edit rng: Rng) -> Dosa
   var spiral = Spiral(setting.outline, scale, 3.0) else fail NoRoom {}
   spiral.wobble(scale, edit rng)
   ripples.ease_around(edit spiral, setting.islands, setting.outline, scale)
-  dots = resample(spiral.points(), scale.step()).map(point => Dot.nearest(point))
+  stitches = lace.stitches(spiral, setting.outline, setting.standing, scale, edit rng)
+  line = lace.weave(stitches, List.filled(stitches.size, 1.2), scale)
+  dots = resample(line, scale.step()).map(point => Dot.nearest(point))
 
   sheets = seating.sheets.map(sheet => sheet.rect)
   keep_out = setting.standing.map(disc => {
