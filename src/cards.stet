@@ -10,6 +10,10 @@ import ./svg { Caption, Drawing, inked }
 // The discs cover all of the drawing, and run from the far end of the name to the tumbler.
 pub data Card { drawing: Drawing, discs: List<Disc> }
 
+pub fn Card.name_discs(self) -> [Disc] { @discs[..@discs.size - tumbler_discs.size] }
+
+pub fn Card.tumbler_discs(self) -> [Disc] { @discs[@discs.size - tumbler_discs.size..] }
+
 // The tumbler stands in its davara, with the middle of the base at (0, 0). These are millimeters on
 // A4 paper.
 const tumbler_steel = """

@@ -1,5 +1,5 @@
-// Frills the outer turns into lace. Each turn has a lane of its own, half way to its neighbors, and
-// winds from side to side in it. The tighter it winds, the more ink it takes.
+// Frills the last few turns. Each has a lane of its own, half way to its neighbors, and winds from
+// side to side in it.
 import math { tau }
 import random { Rng }
 import ./geometry { Disc, Vec, ease, whole }
@@ -8,55 +8,81 @@ import ./outline { Outline }
 import ./scale { Scale }
 import ./spiral { Spiral }
 
-// A point of the plain spiral, with what the lace needs to know there.
-pub data Stitch {
-  point: Vec,
-  length: F64,     // The distance from the stitch before.
-  width: F64,      // How far the line may swing to each side.
-  crispness: F64,  // From 0 in the creamy center to 1 at the edge.
-  stride: F64,     // How much longer than usual a frill is here.
-}
+const frilled_turns = 6.0
 
-pub fn stitches(
+pub fn frill(
   spiral: Spiral,
   outline: Outline,
   standing: [Disc],
   scale: Scale,
   edit rng: Rng,
-) -> List<Stitch> {
+) -> List<Vec> {
   points = spiral.points()
+  swings = swings_of(spiral, points, outline, standing, scale)
+  stretch = Noise(11.0 * scale.grain, edit rng)
+  shrink = Noise(17.0 * scale.grain, edit rng)
+  var line = List<Vec>(), phase = 0.0
+  for i in 1..points.size {
+    from = points[i - 1]
+    if swings[i] == 0.0 {
+      line.push(from)
+      continue
+    }
+
+    length = (points[i] - from).length()
+    ahead = (points[i] - from) / length
+    swing = swings[i] * (0.8 + 0.2 * shrink.at(from))
+    wavelength = 9.0 * scale.grain * (0.45 * stretch.at(from)).exp()
+    parts = whole(length / (0.2 * scale.grain) + 0.51)
+    for part in 0..parts {
+      // Running ahead on the crests and lagging between them rounds a zigzag into scallops.
+      lead = -swing * (0.15 * (2.0 * phase).sin() + 0.4 * phase.cos())
+      on_turn = from.mix(points[i], F64(part) / F64(parts))
+      line.push(on_turn + ahead * lead - ahead.perpendicular() * (swing * phase.sin()))
+      phase += tau * length / F64(parts) / wavelength
+    }
+  }
+
+  line
+}
+
+// How far the line may swing to each side of each point.
+fn swings_of(
+  spiral: Spiral,
+  points: [Vec],
+  outline: Outline,
+  standing: [Disc],
+  scale: Scale,
+) -> List<F64> {
   count = spiral.spokes.size
-  unevenness = Noise(9.0 * scale.grain, edit rng)
-  var stitches = List<Stitch>()
-  for i, point in points {
+  var swings = List.filled_by(points.size, i => {
+    turns_left = F64(points.size - i) / F64(count)
+    crispness =
+      ease(2.0 * outline.outness(points[i], scale) - 1.0) * ease(1.0 - turns_left / frilled_turns)
+    if crispness == 0.0 { return 0.0 }
+
     to_turns = min(
       distance_to_turn(spiral, points, i, i - count),
       distance_to_turn(spiral, points, i, i + count),
     )
-    var width = min((to_turns - scale.spacing()) / 2.0, scale.lace_width())
-    for disc in standing { width = min(width, disc.distance(point) - scale.spacing()) }
+    var swing = min(crispness * scale.lace_width(), (to_turns - scale.spacing()) / 2.0)
+    for disc in standing {
+      swing = min(swing, disc.distance(points[i]) - scale.spacing())
+    }
 
-    outness =
-      (spiral.radii[i] - outline.plate.radius) / (outline.reach[i % count] - outline.plate.radius)
-    stitches.push(Stitch {
-      point,
-      length: (point - points[max(i - 1, 0)]).length(),
-      width: max(width, 0.0),
-      crispness: ease((outness - 0.4) / 0.6),
-      stride: (0.4 * unevenness.at(point)).exp(),
-    })
-  }
+    max(swing, 0.0)
+  })
 
   // A lane narrows gradually, well before whatever is in its way.
-  for i in 1..stitches.size {
-    stitches[i].width = min(stitches[i].width, stitches[i - 1].width + 0.2 * stitches[i].length)
+  for i in 1..swings.size {
+    swings[i] = min(swings[i], swings[i - 1] + 0.2 * (points[i] - points[i - 1]).length())
   }
 
-  for i in reverse 1..stitches.size {
-    stitches[i - 1].width = min(stitches[i - 1].width, stitches[i].width + 0.2 * stitches[i].length)
+  for i in reverse 1..swings.size {
+    swings[i - 1] = min(swings[i - 1], swings[i] + 0.2 * (points[i] - points[i - 1]).length())
   }
 
-  stitches
+  swings
 }
 
 // The distance from point i to the turn that crosses its spoke at index `other`, if there's one.
@@ -72,40 +98,4 @@ fn distance_to_turn(spiral: Spiral, points: [Vec], i: Int, other: Int) -> F64 {
   }
 
   nearest.sqrt()
-}
-
-// Returns the lacy line. `frills` has a number for each stitch, which is roughly the extra length
-// that's wanted at full crispness, as a share of the plain length.
-pub fn weave(stitches: [Stitch], frills: [F64], scale: Scale) -> List<Vec> {
-  var line = List<Vec>(), phase = 0.0
-  for i in 1..stitches.size {
-    stitch = stitches[i]
-    from = stitches[i - 1].point
-    ahead = (stitch.point - from) / stitch.length
-    (swing, wavelength) = frill_shape(stitch, frills[i], scale)
-    steepness = min(2.6 * swing / wavelength, 1.0)
-    parts = whole(stitch.length / (0.1 * scale.grain) + 0.51)
-    for part in 0..parts {
-      // Running ahead on the crests and lagging between them rounds a zigzag into scallops.
-      lead = steepness * wavelength * (0.085 * -(2.0 * phase).sin() - 0.06 * phase.cos())
-      line.push(
-        from.mix(stitch.point, F64(part) / F64(parts))
-          + ahead * lead
-          - ahead.perpendicular() * (swing * phase.sin())
-      )
-      phase += tau * stitch.length / F64(parts) / wavelength
-    }
-  }
-
-  line
-}
-
-// A frill first swings wider, and once it fills its lane it draws closer together.
-fn frill_shape(stitch: Stitch, frill: F64, scale: Scale) -> (F64, F64) {
-  stretch = 1.0 + frill * stitch.crispness
-  slope = (stretch * stretch - 1.0).sqrt() / 4.6
-  longest = 10.0 * scale.grain
-  swing = min(stitch.width, slope * longest * stitch.stride)
-  wavelength = if slope * longest > stitch.width { stitch.width / slope } else { longest }
-  (swing, max(wavelength * stitch.stride, 3.1 * scale.spacing() * max(stitch.stride, 1.0)))
 }

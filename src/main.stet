@@ -6,7 +6,6 @@ import ./lettering
 import ./paper { Paper }
 import ./placemats
 import ./scale { Scale }
-import ./seating
 
 // Draws one enormous dosa across a placemat for each guest.
 data Options {
@@ -40,8 +39,7 @@ fn main() -> u8 {
     )
   }
 
-  layout = seating.options(options.guests.size, options.paper)[0]
-  breakfast = kitchen.serve(names, layout, scale, options.seed) catch _ {
+  breakfast = kitchen.serve(names, options.paper, scale, options.seed) catch _ {
     return io.report(1, "dosa: there's no room for the turns; try larger paper or a finer nib")
   }
 

@@ -4,27 +4,50 @@ import ./geometry { Disc, Dot, Vec, bearing, heading, resample, vec, whole }
 import ./scale { Scale }
 import ./seating { Seating }
 
-// `spokes` are unit vectors at equal angles, and `reach` is the dosa's radius along each. A ripple
-// may go beyond that, as far as `room`.
+// `spokes` are unit vectors at equal angles, and `reach` is the dosa's radius along each. `room` is
+// how far the last turn may really go, which is less beside a tumbler and more in a corner.
 pub data Outline { plate: Disc, spokes: List<Vec>, reach: List<F64>, room: List<F64> }
 
-// `outside` are the things that stand beyond the dosa's edge.
-pub fn Outline.new(seating: Seating, plate: Disc, outside: [Disc], scale: Scale) -> Outline {
-  center = plate.center
-  padded = outside.map(disc => Disc { ..disc, radius: disc.radius + 2.5 * scale.spacing() })
-  walls = (edge_of(seating, scale.margin()) + padded).map(disc => Disc {
-    ..disc,
-    center: disc.center - center,
-  })
+// Names and tumblers stand outside the dosa, at the table's edge. The oval keeps clear of the
+// names, but a tumbler may take a bite out of it. `fullness` is 1 for the roundest oval, and more
+// for one that goes further into the corners. Returns none if there's no room around the plate.
+pub fn Outline.new(
+  seating: Seating,
+  plate: Disc,
+  names: [Disc],
+  tumblers: [Disc],
+  fullness: F64,
+  scale: Scale,
+) -> Outline? {
+  hard_walls = edge_of(seating, scale.margin()) + padded(names, scale)
+  walls = hard_walls + padded(tumblers, scale)
+  middle = seating.middle()
+  if walls.any(disc => min(disc.distance(plate.center), disc.distance(middle)) <= 0.0) {
+    return none
+  }
 
-  farthest = walls.map(disc => disc.center.length()).max() else panic("a table has an edge")
-  spoke_count = whole(tau * farthest / scale.grain)
-  spokes = List.filled_by(spoke_count, i => heading(tau * F64(i) / F64(spoke_count)))
-  room = spokes.map(spoke => {
-    walls.filter_map(disc => disc.span(spoke)?.0).min() else panic("the edge is all around")
-  })
+  farthest = walls.map(disc => disc.distance(plate.center)).max() else panic("a table has an edge")
+  spokes = spread_spokes(whole(tau * farthest / scale.grain))
+  shape = Oval.fit(middle, hard_walls, fullness, scale)
+  Outline {
+    plate,
+    spokes,
+    reach: spokes.map(spoke => shape.reach(plate.center, spoke)),
+    room: spokes.map(spoke => room_along(plate.center, spoke, walls)),
+  }
+}
 
-  Outline { plate, spokes, reach: oval(spokes, room, scale), room }
+fn padded(discs: [Disc], scale: Scale) -> List<Disc> {
+  discs.map(disc => Disc { ..disc, radius: disc.radius + 2.0 * scale.spacing() })
+}
+
+fn spread_spokes(count: Int) -> List<Vec> {
+  List.filled_by(count, i => heading(tau * F64(i) / F64(count)))
+}
+
+fn room_along(from: Vec, spoke: Vec, walls: [Disc]) -> F64 {
+  walls.filter_map(disc => Disc { ..disc, center: disc.center - from }.span(spoke)?.0).min()
+    else panic("the edge is all around")
 }
 
 // The spoke that passes nearest to a point.
@@ -32,37 +55,58 @@ pub fn Outline.spoke_at(self, point: Vec) -> Int {
   whole(bearing(point - @plate.center) / tau * F64(@spokes.size)).floor_mod(@spokes.size)
 }
 
-// Fits an oval into the room. Each quarter is that of a superellipse, so the shape is always
-// convex, whatever stands around it.
-fn oval(spokes: [Vec], room: [F64], scale: Scale) -> List<F64> {
+// How far a point is toward the edge, from 0 throughout the creamy center to 1 on the outline.
+pub fn Outline.outness(self, point: Vec, scale: Scale) -> F64 {
+  reach = @reach[@spoke_at(point)]
+  creamy = min(0.35 * scale.page, 0.5 * reach)
+  (((point - @plate.center).length() - creamy) / (reach - creamy)).clamp(0.0, 1.0)
+}
+
+// Each quarter is that of a superellipse, so the shape is always convex. The half-axes go right,
+// down, left and up.
+data Oval { center: Vec, axes: List<F64>, squareness: F64 }
+
+// Starts at full stretch, and keeps drawing in the two axes beside the spoke that sticks out most.
+fn Oval.fit(center: Vec, walls: [Disc], fullness: F64, scale: Scale) -> Oval {
+  spokes = spread_spokes(720)
+  room = spokes.map(spoke => room_along(center, spoke, walls))
+
   // A larger table has to be followed more closely, or its corner sheets would go without.
-  squareness = max(2.3, 1.6 * room.sum() / F64(room.size) / scale.page)
-  shares = spokes.map(spoke => spoke.abs().map(part => part.pow(squareness)))
-
-  // The half-axes go right, down, left and up. They start at full stretch, and each round draws in
-  // the two beside the spoke that sticks out most.
-  var axes = List.filled_by(4, i => room[i * room.size / 4])
+  squareness = fullness * max(2.4, 1.7 * room.sum() / F64(room.size) / scale.page)
+  var oval = Oval { center, axes: List.filled_by(4, i => room[i * room.size / 4]), squareness }
   loop {
-    weights = axes.map(axis => axis.pow(-squareness))
-    pulls = List.filled_by(spokes.size, i => {
-      (across, along) = axes_beside(spokes[i])
-      shares[i].times(vec(weights[across], weights[along]))
-    })
-
-    reach = pulls.map(pull => (pull.x + pull.y).pow(-1.0 / squareness))
-    excess = List.filled_by(room.size, i => reach[i] / room[i])
-    worst = excess.find_max_by(ratio => ratio) else panic("there is a spoke")
-    if excess[worst] <= 1.0 { return reach }
+    pulls = List.filled_by(room.size, i => oval.pull(spokes[i] * room[i]))
+    worst = pulls.find_min_by(pull => pull.x + pull.y) else panic("there is a spoke")
+    total = pulls[worst].x + pulls[worst].y
+    if total >= 1.0 { return oval }
 
     (across, along) = axes_beside(spokes[worst])
-    shrink = pulls[worst] * ((0.001 + 0.2 * excess[worst].ln()) / (pulls[worst].x + pulls[worst].y))
-    axes[across] /= 1.0 + shrink.x
-    axes[along] /= 1.0 + shrink.y
+    shrink = pulls[worst] / total * (0.002 - 0.2 * total.ln() / squareness)
+    oval.axes[across] /= 1.0 + shrink.x
+    oval.axes[along] /= 1.0 + shrink.y
   }
 }
 
-fn axes_beside(spoke: Vec) -> (Int, Int) {
-  (if spoke.x >= 0.0 { 0 } else { 2 }, if spoke.y >= 0.0 { 1 } else { 3 })
+// The two terms of the superellipse's equation, which add up to less than 1 inside it.
+fn Oval.pull(self, offset: Vec) -> Vec {
+  (across, along) = axes_beside(offset)
+  offset.abs().over(vec(@axes[across], @axes[along])).map(part => part.pow(@squareness))
+}
+
+// The distance to the oval's edge from a point inside it, found by bisection.
+fn Oval.reach(self, from: Vec, spoke: Vec) -> F64 {
+  var inside = 0.0, outside = @axes.sum()
+  for _ in 0..32 {
+    halfway = (inside + outside) / 2.0
+    pull = @pull(from + spoke * halfway - @center)
+    if pull.x + pull.y < 1.0 { inside = halfway } else { outside = halfway }
+  }
+
+  inside
+}
+
+fn axes_beside(offset: Vec) -> (Int, Int) {
+  (if offset.x >= 0.0 { 0 } else { 2 }, if offset.y >= 0.0 { 1 } else { 3 })
 }
 
 // Lines the edge of the table with overlapping discs.

@@ -5,7 +5,8 @@ import ./seating
 test "the outline stays on the table, and reaches every sheet" {
   layout = seating.options(each(1..=12), paper.a4)[0]
   on_a4 = Scale(paper.a4, 2.0)
-  outline = Outline(layout, plate.place(layout, on_a4), [], on_a4)
+  outline =
+    Outline(layout, plate.place(layout, on_a4), [], [], 1.0, on_a4) else panic("there is room")
   dots = List.filled_by(outline.spokes.size, i => {
     Dot.nearest(outline.plate.center + outline.spokes[i] * outline.reach[i])
   })
@@ -14,14 +15,15 @@ test "the outline stays on the table, and reaches every sheet" {
   expect layout.sheets.all(sheet => not sheet.is_outer or dots.any(dot => sheet.rect.has(dot)))
 }
 
-test "the outline has no dent, even beside a tumbler" {
+test "the outline has no dent, even beside a name" {
   layout = seating.options(6, paper.a4)[0]
   on_a4 = Scale(paper.a4, 2.0)
-  tumbler = Disc { center: vec(80.0, 550.0), radius: 18.0 }
-  outline = Outline(layout, plate.place(layout, on_a4), [tumbler], on_a4)
+  name = Disc { center: vec(80.0, 550.0), radius: 18.0 }
+  outline =
+    Outline(layout, plate.place(layout, on_a4), [name], [], 1.0, on_a4) else panic("there is room")
   points = List.filled_by(outline.spokes.size, i => outline.spokes[i] * outline.reach[i])
   for i in 2..points.size {
     expect (points[i - 1] - points[i - 2]).cross(points[i] - points[i - 1]) > 0.0
-    expect tumbler.distance(outline.plate.center + points[i]) > 0.0
+    expect name.distance(outline.plate.center + points[i]) > 0.0
   }
 }

@@ -18,6 +18,10 @@ table Way | sign: Int | memory: F64 | softening: F64 {
 // A push smaller than this many spacings isn't worth making.
 const negligible = 0.02
 
+// A steep flank needs a wider gap, which makes the next flank steeper. This stops that running
+// away.
+const steepest = 1.5
+
 // One island's ripples can wash a turn back against another, so all are gone over several times.
 // On a crowded table that may not be enough, which the inspection will find.
 const rounds = 6
@@ -111,7 +115,7 @@ fn push(edit spiral: Spiral, start: Window, way: Way, need: [F64], scale: Scale)
     crowding = window.measure(spiral, i => {
       if not 1 <= i - stride < spiral.radii.size { return 0.0 }
       gap = sign * (spiral.radii[i] - spiral.radii[i - stride])
-      scale.spacing() * spiral.slant(i - stride) - gap - remembered[i - window.first]
+      scale.spacing() * min(spiral.slant(i - stride), steepest) - gap - remembered[i - window.first]
     })
 
     bump = cover(crowding, whole(window.blur), scale)

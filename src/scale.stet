@@ -22,10 +22,10 @@ pub fn Scale.spacing(self) -> F64 { 1.8 * @grain }
 pub fn Scale.least_gap(self) -> F64 { 1.55 * @grain }
 
 // The farthest that the lace swings to each side of a turn.
-pub fn Scale.lace_width(self) -> F64 { 4.0 * @grain }
+pub fn Scale.lace_width(self) -> F64 { 2.0 * @grain }
 
 // The distance from the table's edge to the last turn, before that is frilled.
-pub fn Scale.margin(self) -> F64 { 0.025 * @page + @lace_width() }
+pub fn Scale.margin(self) -> F64 { 0.03 * @page + @lace_width() }
 
 pub fn Scale.rim_width(self) -> F64 { max(2.1 * @grain, 0.02 * @page) }
 

@@ -12,32 +12,36 @@ import ./scale { Scale }
 pub data Spiral { center: Vec, spokes: List<Vec>, radii: List<F64>, plate_end: Int }
 
 // The batter has done half of its thinning after this many turns beyond the plate.
-const thinning_turns = 9.0
+const thinning_turns = 6.0
 
 // The part of a turn in which the line crosses the plate's rim.
 const crossing_turns = 0.14
 
 // Starts round and close, and opens out until it takes the outline's shape. `openness` is how much
 // wider, in spacings, the gaps finally grow where the outline is nearest. Returns none if there's
-// no room for a turn on the plate, or for two beyond it.
+// no room for a turn on the plate, or for a few beyond it.
 pub fn Spiral.new(outline: Outline, scale: Scale, openness: F64) -> Spiral? {
   pitch = 1.08 * scale.spacing()
   start = 0.4 * pitch
   (well, beyond_rim) = plate.bare_band(outline.plate, scale)
   plate_turns = (well - start) / pitch
   close_radius = beyond_rim - pitch * plate_turns  // Where the turns beyond the rim seem to start.
-  nearest = outline.reach.min() else panic("there is a spoke")
-  if plate_turns < 1.0 or nearest < beyond_rim + 2.0 * pitch { return none }
+  tightest = outline.reach.find_min_by(radius => radius) else panic("there is a spoke")
+  nearest = outline.reach[tightest]
+  if plate_turns < 1.0 or nearest < beyond_rim + 4.0 * pitch { return none }
 
-  var turns = plate_turns + 1.0
+  // The line ends just past the nearest part of the outline, on the host's side, where there's ink
+  // to spare.
+  spoke_count = outline.spokes.size
+  var turns = (plate_turns + 1.0).ceil() + F64(tightest) / F64(spoke_count) + 0.05
   while close_radius
-        + pitch * (turns + 0.05)
-        + openness * scale.spacing() * opening(turns - plate_turns)
+        + pitch * (turns + 1.0)
+        + openness * scale.spacing() * opening(turns + 1.0 - plate_turns, turns + 1.0 - plate_turns)
       < nearest {
-    turns += 0.05
+    turns += 1.0
   }
 
-  spoke_count = outline.spokes.size
+  last = turns - plate_turns
   radii = List.filled_by(whole(turns * F64(spoke_count)), i => {
     turn = F64(i) / F64(spoke_count)
     over_rim = (beyond_rim - well) * ease((turn - plate_turns) / crossing_turns + 0.5)
@@ -45,7 +49,7 @@ pub fn Spiral.new(outline: Outline, scale: Scale, openness: F64) -> Spiral? {
     start
       + pitch * turn
       + over_rim
-      + spare * opening(turn - plate_turns) / opening(turns - plate_turns)
+      + spare * opening(turn - plate_turns, last) / opening(last, last)
   })
 
   plate_end = whole((plate_turns + 0.5) * F64(spoke_count))
@@ -70,9 +74,12 @@ pub fn Spiral.wobble(edit self, scale: Scale, edit rng: Rng) {
   }
 }
 
-// The sum of all the widening up to this turn. Each turn adds more than the last, but less than 1.
-fn opening(turn: F64) -> F64 {
-  if turn <= 0.0 { 0.0 } else { turn - thinning_turns * (turn / thinning_turns).atan() }
+// The sum of all the widening up to this turn beyond the plate. Each turn adds more than the one
+// before, but less than 1. The widening stops during the `last` turn, which tucks the end in.
+fn opening(turn: F64, last: F64) -> F64 {
+  tail = max(turn - (last - 0.8), 0.0)
+  slowed = turn - tail * tail / 1.6
+  if slowed <= 0.0 { 0.0 } else { slowed - thinning_turns * (slowed / thinning_turns).atan() }
 }
 
 pub fn Spiral.point(self, i: Int) -> Vec { @center + @spokes[i % @spokes.size] * @radii[i] }

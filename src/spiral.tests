@@ -7,12 +7,18 @@ test "the turns are close at the center, and open outward as far as the outline"
   spiral = plain_spiral(outline)
   count = spiral.spokes.size
   expect spiral.gap(0) < 2.0 * on_a4.nib
-  expect spiral.gap(spiral.radii.size - count - 1) > 4.0 * on_a4.nib
-  for i in spiral.plate_end + count..spiral.radii.size - count {
+  expect spiral.gap(spiral.radii.size - 2 * count) > 4.0 * on_a4.nib
+  for i in spiral.plate_end + count..spiral.radii.size - 2 * count {
     expect spiral.gap(i) > spiral.gap(i - count)
   }
 
   for i, radius in spiral.radii { expect radius <= outline.reach[i % count] }
+}
+
+test "the end of the line is tucked in" {
+  spiral = plain_spiral(bare_outline(6))
+  last = spiral.radii.size - spiral.spokes.size - 1
+  expect on_a4.spacing() < spiral.gap(last) < spiral.gap(last - spiral.spokes.size)
 }
 
 test "the line hides only a little of the plate's rim" {
