@@ -42,13 +42,71 @@ fn apart(a: Dot, b: Dot) -> Int { max((a.x - b.x).abs(), (a.y - b.y).abs()) }
 pub fn is_clear(line: [Dot], gap: Size) -> Bool {
   claim result == (has_room(line, gap) and never_crosses(line))
 
-  var stride = 1
-  for i in 1..line.size { stride = max(stride, apart(line[i - 1], line[i])) }
+  stride = stride_of(line)
   for i in 0..line.size {
     if not is_clear_from(line, i, gap, stride) { return false }
   }
 
   true
+}
+
+// Every dot of one is at least `gap` from every dot of the other.
+pub spec fn are_apart(ones: [Dot], others: [Dot], gap: Int) -> Bool {
+  every one in ones, other in others { is_away(one, other, gap) }
+}
+
+pub spec fn is_away(a: Dot, b: Dot, gap: Int) -> Bool {
+  (a.x - b.x) * (a.x - b.x) + (a.y - b.y) * (a.y - b.y) >= gap * gap
+}
+
+// Whether all of these dots keep `gap` from the line.
+pub fn avoid(dots: [Dot], line: [Dot], gap: Size) -> Bool {
+  claim result == are_apart(dots, line, gap)
+
+  stride = stride_of(line)
+  for dot in dots {
+    if not avoids(dot, line, gap, stride) { return false }
+  }
+
+  true
+}
+
+fn avoids(dot: Dot, line: [Dot], gap: Size, stride: Int) -> Bool {
+  proved require stride >= 1 and has_stride(line, stride)
+  claim result == every other in line { is_away(dot, other, gap) }
+
+  var j = 0
+  while j < line.size {
+    invariant j >= 0
+    invariant every k in 0..min(j, line.size) { is_away(dot, line[k], gap) }
+
+    distance = apart(dot, line[j])
+    if distance > gap {
+      skipped = (distance - gap - 1) / stride
+      prove every k in j..min(j + skipped + 1, line.size) { is_away(dot, line[k], gap) } by {
+        drifts_slowly(line, j, k, stride)
+        prove (k - j) * stride <= skipped * stride
+        far_is_away(dot, line[k], gap)
+      }
+
+      j += skipped + 1
+    } else {
+      x = dot.x - line[j].x
+      y = dot.y - line[j].y
+      if x * x + y * y < gap * gap { return false }
+      j += 1
+    }
+  }
+
+  true
+}
+
+fn stride_of(line: [Dot]) -> Int {
+  claim result >= 1 and has_stride(line, result)
+
+  var stride = 1
+  for i in 1..line.size { stride = max(stride, apart(line[i - 1], line[i])) }
+  stride
 }
 
 spec fn is_far(a: Dot, b: Dot, distance: Int) -> Bool {
@@ -114,4 +172,9 @@ proof fn far_is_clear(line: [Dot], i: Int, j: Int, gap: Int, stride: Int) {
   require 0 <= i < j < line.size, gap >= 0, has_stride(line, stride)
   require is_far(line[i], line[j], max(gap, 2 * stride))
   claim is_clear_pair(line, i, j, gap)
+}
+
+proof fn far_is_away(a: Dot, b: Dot, gap: Int) {
+  require gap >= 0, is_far(a, b, gap)
+  claim is_away(a, b, gap)
 }

@@ -1,32 +1,49 @@
 // A dosa that has passed inspection. Nothing else can be made into placemats.
-import ./clearance
-import ./geometry { Dot, Rect }
+import ./clearance { are_apart }
+import ./geometry { Dot, Rect, to_mm }
 import ./joins { Piece }
 
-// The line stays at least `radius` dots from `center`.
-pub data KeepOut { center: Dot, radius: Int }
+// A ring of the lace, which stands alone between two turns of the line.
+pub data Pore { sheet: Size, dots: List<Dot> }
 
-// What a dosa is judged against. Lengths are in dots, and `gap` is the least between two turns.
+// All batter stays at least `radius` from `center`.
+pub data KeepOut { center: Dot, radius: Size }
+
+// What a dosa is judged against. Lengths are in dots, and `gap` is the least between two strokes.
 pub data Terms { sheets: List<Rect>, gap: Size, keep_out: List<KeepOut>, plate_width: Size }
 
 pub type Dosa {
   pub readonly line: List<Dot>,
-  pub readonly terms: Terms,
   pub readonly pieces: List<Piece>,
+  pub readonly pores: List<Pore>,
+  pub readonly terms: Terms,
+  pub readonly inks: List<Int>,  // Each sheet's share.
 }
-  claim clearance.never_crosses(@line) and clearance.has_room(@line, @terms.gap)
-  claim keeps_out(@line, @terms.keep_out)
-  claim dwarfs_its_plate(@line, @terms.plate_width)
   claim joins.is_unbroken(@pieces, @line.size)
   claim every piece in @pieces { joins.lies_on_its_sheet(piece, @line, @terms.sheets) }
+  claim clearance.never_crosses(@line) and clearance.has_room(@line, @terms.gap)
+  claim pores_have_room(@pores, @line, @terms)
+  claim keeps_out(@line, @pores, @terms.keep_out)
+  claim dwarfs_its_plate(@line, @terms.plate_width)
+  claim @inks.size == @terms.sheets.size
+  claim every sheet, ink in @inks { ink == ink_on(sheet, @line, @pieces, @pores) }
+  claim every mine in @inks, yours in @inks { mine > 0 and 10 * yours <= 11 * mine }
 
-pub type Flaw = off_the_table | crowded | in_a_dish | too_modest
+pub type Flaw = off_the_table | crowded | in_a_dish | too_modest | unfair
 
-pub spec fn keeps_out(line: [Dot], places: [KeepOut]) -> Bool {
-  every place in places, dot in line {
-    x = dot.x - place.center.x
-    y = dot.y - place.center.y
-    x * x + y * y >= place.radius * place.radius
+pub spec fn pores_have_room(pores: [Pore], line: [Dot], terms: Terms) -> Bool {
+  every i, pore in pores {
+    pore.sheet < terms.sheets.size
+      and (every dot in pore.dots { terms.sheets[pore.sheet].has(dot) })
+      and are_apart(pore.dots, line, terms.gap)
+      and every j in 0..i { are_apart(pores[j].dots, pore.dots, terms.gap) }
+  }
+}
+
+pub spec fn keeps_out(line: [Dot], pores: [Pore], places: [KeepOut]) -> Bool {
+  every place in places {
+    are_apart([place.center], line, place.radius)
+      and every pore in pores { are_apart([place.center], pore.dots, place.radius) }
   }
 }
 
@@ -34,25 +51,72 @@ pub spec fn dwarfs_its_plate(line: [Dot], plate_width: Int) -> Bool {
   any a in line, b in line { max(a.x - b.x, a.y - b.y) >= 5 * plate_width }
 }
 
-pub fn inspect(line: [Dot], terms: Terms) -> Dosa {
+pub fn inspect(line: [Dot], pores: [Pore], terms: Terms) -> Dosa {
   require line.size >= 2
-  claim if succeeds { result.line == line and result.terms == terms }
+  claim if succeeds {
+    result.line == line and result.pores == pores and result.terms == terms
+  }
 
   pieces = joins.cut(line, terms.sheets) else fail Flaw.off_the_table
+  inks = List.filled_by(terms.sheets.size, sheet => ink_on(sheet, line, pieces, pores))
+  if not is_fair(inks) { fail Flaw.unfair }
   if not spans(line, 5 * terms.plate_width) { fail Flaw.too_modest }
-  if terms.keep_out.any(place => line.any(dot => place.has(dot))) { fail Flaw.in_a_dish }
+  if not stays_out(line, pores, terms.keep_out) { fail Flaw.in_a_dish }
   if not clearance.is_clear(line, terms.gap) { fail Flaw.crowded }
-  Dosa { line: copy line, terms, pieces }
+  if not pores_fit(pores, line, terms) { fail Flaw.crowded }
+  Dosa { line: copy line, pieces, pores: copy pores, terms, inks }
 }
 
-fn spans(line: [Dot], length: Int) -> Bool {
+// The length of the line and the pores on one sheet, in hundredths of a dot.
+pub fn ink_on(sheet: Int, line: [Dot], pieces: [Piece], pores: [Pore]) -> Int {
+  pieces.sum(piece => if piece.sheet == sheet { length(line[piece.first..=piece.last]) } else { 0 })
+    + pores.sum(pore => if pore.sheet == sheet { length(pore.dots) } else { 0 })
+}
+
+fn length(dots: [Dot]) -> Int {
+  var total = 0
+  for i in 1..dots.size {
+    x = dots[i].x - dots[i - 1].x
+    y = dots[i].y - dots[i - 1].y
+    total += (10_000 * (x * x + y * y)).isqrt()
+  }
+
+  total
+}
+
+pub fn Dosa.meters_on(self, sheet: Int) -> F64 { to_mm(@inks[sheet]) / 100.0 / 1000.0 }
+
+fn is_fair(inks: [Int]) -> Bool {
+  least = inks.min() else return true
+  least > 0 and inks.all(ink => 10 * ink <= 11 * least)
+}
+
+fn spans(line: [Dot], width: Int) -> Bool {
   left = line.min_by(dot => dot.x) else return false
   top = line.min_by(dot => dot.y) else return false
-  line.any(dot => dot.x - left.x >= length or dot.y - top.y >= length)
+  line.any(dot => dot.x - left.x >= width or dot.y - top.y >= width)
 }
 
-fn KeepOut.has(self, dot: Dot) -> Bool {
-  x = dot.x - @center.x
-  y = dot.y - @center.y
-  x * x + y * y < @radius * @radius
+fn stays_out(line: [Dot], pores: [Pore], places: [KeepOut]) -> Bool {
+  claim result == keeps_out(line, pores, places)
+
+  places.all(place => {
+    clearance.avoid([place.center], line, place.radius)
+      and pores.all(pore => clearance.avoid([place.center], pore.dots, place.radius))
+  })
+}
+
+fn pores_fit(pores: [Pore], line: [Dot], terms: Terms) -> Bool {
+  claim result == pores_have_room(pores, line, terms)
+
+  for i, pore in pores {
+    sheet = terms.sheets.get(pore.sheet) else return false
+    if not pore.dots.all(dot => sheet.has(dot)) { return false }
+    if not clearance.avoid(pore.dots, line, terms.gap) { return false }
+    if not pores[..i].all(other => clearance.avoid(other.dots, pore.dots, terms.gap)) {
+      return false
+    }
+  }
+
+  true
 }

@@ -10,6 +10,8 @@ import ./lettering { Lettering }
 import ./outline { Outline }
 import ./paper { Paper }
 import ./plate
+import ./pores
+import ./portions
 import ./ripples { Island }
 import ./scale { Scale }
 import ./seating { Seating }
@@ -33,7 +35,7 @@ data Setting {
 
 // How far the turns may open out, from the fullest dosa to the thinnest. A thinner one has more
 // room for the dishes, and wider lanes for the lace.
-const opennesses = [2.0, 2.6, 3.3, 4.2, 5.4, 7.0, 9.0, 12.0, 16.0]
+const opennesses = [2.8, 3.4, 4.2, 5.4, 7.0, 9.0, 12.0, 16.0]
 const seatings_to_try = 4
 
 // Tries one recipe after another, and serves the first dosa that passes inspection.
@@ -90,7 +92,10 @@ fn pour(setting: Setting, openness: F64, scale: Scale, edit rng: Rng) -> Dosa? {
 
   sheets = setting.seating.sheets.map(sheet => sheet.rect)
   line = lace.frill(spiral, setting.outline, setting.standing, scale, edit rng)
-  dots = resample(line, scale.step()).map(point => Dot.nearest(point))
+  points = resample(line, scale.step())
+  sites = pores.sites(spiral, setting.outline, scale, edit rng)
+  rings = portions.share_out(points, sites, sheets, setting.standing, scale)
+  dots = points.map(point => Dot.nearest(point))
 
   keep_out = setting.standing.map(disc => {
     KeepOut { center: Dot.nearest(disc.center), radius: to_dots(disc.radius + scale.least_gap()) }
@@ -98,5 +103,5 @@ fn pour(setting: Setting, openness: F64, scale: Scale, edit rng: Rng) -> Dosa? {
 
   plate_width = to_dots(2.0 * setting.outline.plate.radius + scale.nib)
   terms = Terms { sheets, gap: to_dots(scale.least_gap()), keep_out, plate_width }
-  dosa.inspect(joins.mark(dots, sheets), terms) catch _ { return none }
+  dosa.inspect(joins.mark(dots, sheets), rings, terms) catch _ { return none }
 }

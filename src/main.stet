@@ -1,6 +1,7 @@
 import cli
 import io
 import unicode
+import ./geometry { to_mm }
 import ./kitchen
 import ./lettering
 import ./paper { Paper }
@@ -29,6 +30,22 @@ fn save(folder: Path, files: [placemats.File]) {
   for file in files { io.save("{folder}/{file.name}", file.contents) }
 }
 
+// Lists the files, with each guest's share.
+fn summary(files: [placemats.File], breakfast: kitchen.Breakfast) -> Text {
+  bounds = breakfast.seating.bounds()
+  rows = List.filled_by(files.size, i => {
+    remark = if i < breakfast.seating.sheets.size {
+      "{breakfast.dosa.meters_on(i).to_fixed(2)} m of dosa{if i == 0 { ", and the plate" } else { "" }}"
+    } else {
+      "how to lay them out, {to_mm(bounds.right - bounds.left)} by {to_mm(bounds.bottom - bounds.top)} mm"
+    }
+
+    "{files[i].name.pad_end(16)} {remark}"
+  })
+
+  rows.join("\n")
+}
+
 fn main() -> u8 {
   options = cli.read<Options>("dosa") catch e { return cli.report(e) }
   scale = Scale(options.paper, options.nib)
@@ -40,7 +57,10 @@ fn main() -> u8 {
   }
 
   breakfast = kitchen.serve(names, options.paper, scale, options.seed) catch _ {
-    return io.report(1, "dosa: there's no room for the turns; try larger paper or a finer nib")
+    return io.report(
+      1,
+      "dosa: no fair dosa fits between the dishes; try larger or squarer paper, or a finer nib",
+    )
   }
 
   files = placemats.files(options.guests, breakfast, scale)
@@ -53,6 +73,6 @@ fn main() -> u8 {
     )
   }
 
-  for file in files { Console.print(file.name) }
+  Console.print(summary(files, breakfast))
   0
 }

@@ -1,12 +1,16 @@
 // These tests run the real main on a simulated machine.
-import server/scenarios { CommandResult, read_file, run_command, write_file }
+import server/scenarios { read_file, run_command, write_file }
 
 fn with_tool(scene: fn()) { scenarios.run(main, autostart: false, scene) }
 
 test "saves a placemat for each guest, and the whole table" with scenarios {
   with_tool(() => {
-    expect run_command("Amma Amma -p a3 -o mats")
-      == CommandResult { stdout: "1-amma.svg\n2-amma.svg\ntable.svg\n" }
+    result = run_command("Amma Amma -p a3 -o mats")
+    expect result.exit_code == 0 and result.stderr == ""
+    [host, guest, whole] = result.stdout.lines() else panic("there are three files")
+    expect host.starts_with("1-amma.svg ") and host.ends_with(" m of dosa, and the plate")
+    expect guest.starts_with("2-amma.svg ") and guest.ends_with(" m of dosa")
+    expect whole == "table.svg        how to lay them out, 594 by 420 mm"
     expect (read_file("mats/2-amma.svg") else "").contains(`width="420mm" height="297mm"`)
     expect (read_file("mats/table.svg") else "").contains(`width="594mm" height="420mm"`)
   })
@@ -41,5 +45,13 @@ test "warns of a name that's left to a font, and escapes it" with scenarios {
     result = run_command("Amma 李<明")
     expect result.exit_code == 0 and result.stderr.contains("2.svg is set in a font")
     expect (read_file("placemats/2.svg") else "").contains(">李&lt;明</text>")
+  })
+}
+
+test "saves nothing if no dosa fits" with scenarios {
+  with_tool(() => {
+    result = run_command("A B -p a6 -n 6")
+    expect result.exit_code == 1 and result.stderr.contains("no fair dosa fits")
+    expect read_file("placemats/table.svg") is none
   })
 }

@@ -28,8 +28,11 @@ pub fn files(guests: [Text], breakfast: Breakfast, scale: Scale) -> List<File> {
 
 fn strokes_on(seat: Int, dosa: Dosa) -> List<Stroke> {
   dosa.pieces
-    .filter(piece => piece.sheet == seat)
-    .map(piece => Stroke { pen: :golden, dots: copy dosa.line[piece.first..=piece.last] })
+      .filter(piece => piece.sheet == seat)
+      .map(piece => Stroke { pen: :golden, dots: copy dosa.line[piece.first..=piece.last] })
+    + dosa.pores
+      .filter(pore => pore.sheet == seat)
+      .map(pore => Stroke { pen: :golden, dots: pore.dots })
 }
 
 // The seat's number keeps namesakes apart. The name is only a hint, so it's kept short and plain.

@@ -1,0 +1,31 @@
+import ./fixtures { bare_outline, on_a4, plain_spiral }
+
+const far_corner = Rect { left: -31_500, top: 0, right: -10_500, bottom: 29_700 }
+
+fn pores_for(wanted: F64, standing: [Disc]) -> (List<List<Vec>>, List<Vec>) {
+  outline = bare_outline(6)
+  spiral = plain_spiral(outline)
+  line = resample(spiral.points(), on_a4.step()).filter(point => far_corner.depth(point) > -10.0)
+  var rng = random.new(1)
+  (bubble(wanted, far_corner, sites(spiral, outline, on_a4, edit rng), line, standing, on_a4), line)
+}
+
+fn length_of(ring: [Vec]) -> F64 {
+  List.filled_by(ring.size - 1, i => (ring[i + 1] - ring[i]).length()).sum()
+}
+
+test "pores come to the ink that's wanted, give or take one" {
+  wanted = each(0.0, 300.0, 2000.0)
+  expect wanted * 0.98 <= pores_for(wanted, []).0.sum(ring => length_of(ring)) < wanted + 80.0
+}
+
+test "a sheet that's packed full has closed rings, clear of the line, a bowl and the joins" {
+  bowl = Disc { center: far_corner.center(), radius: 19.0 }
+  (rings, line) = pores_for(1e9, [bowl])
+  expect rings.size > 100 and rings.all(ring => ring.first() == ring.last())
+  for point in rings.flat_map(ring => ring) {
+    expect far_corner.depth(point) > on_a4.least_gap() / 2.0
+    expect bowl.distance(point) > on_a4.least_gap()
+    expect line.all(other => (other - point).length_squared() > on_a4.least_gap().powi(2))
+  }
+}
