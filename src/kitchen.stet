@@ -14,55 +14,74 @@ import ./pores
 import ./portions
 import ./ripples { Island }
 import ./scale { Scale }
-import ./seating { Seating }
+import ./seating { GuestCount, Seating }
 import ./spiral { Spiral }
 import ./svg { Drawing }
+import ./toast
 
-// `dishes` has what's drawn on each sheet besides the dosa.
-pub data Breakfast { seating: Seating, dosa: Dosa, dishes: List<Drawing> }
+// `drawings` has all that's drawn on each sheet.
+pub data Breakfast { seating: Seating, dosa: Dosa, drawings: List<Drawing> }
 
 pub data NoRoom {}
 
 // The table before the batter is poured. `standing` covers every name and dish, and `islands` are
 // those that stand inside the outline.
 data Setting {
-  seating: Seating,
   outline: Outline,
   dishes: List<Drawing>,
   standing: List<Disc>,
   islands: List<Island>,
 }
 
-// How far the turns may open out, from the fullest dosa to the thinnest. A thinner one has more
-// room for the dishes, and wider lanes for the lace.
-const opennesses = [2.8, 3.4, 4.2, 5.4, 7.0, 9.0, 12.0, 16.0]
-const seatings_to_try = 4
+// See `Spiral.new` for `openness`, and `Outline.new` for `spill`.
+data Recipe { seating: Seating, openness: F64, spill: F64 }
+
+const seatings_to_try = 5
+const thinnings_to_try = 10
 
 // Tries one recipe after another, and serves the first dosa that passes inspection.
 pub fn serve(names: [Lettering], paper: Paper, scale: Scale, seed: Int) -> Breakfast {
   var rng = random.new(seed)
-  layouts = seating.options(names.size, paper)
-  settings = layouts.first_items(seatings_to_try)
-    .filter_map(layout => set_table(names, layout, scale, edit rng))
-  for openness in opennesses {
-    for setting in settings {
-      poured = pour(setting, openness, scale, edit rng) else continue
-      var dishes = setting.dishes
-      dishes[0].strokes.append(plate.draw(setting.outline.plate, poured.line, scale))
-      return Breakfast { seating: setting.seating, dosa: poured, dishes }
-    }
+  for recipe in recipes(names.size, paper) {
+    setting = set_table(names, recipe, scale, edit rng) else continue
+    poured = pour(setting, recipe, scale, edit rng) else continue
+    var drawings =
+      toast.brown(poured, setting.outline, scale, edit rng).map(strokes => Drawing { strokes })
+    for seat, edit drawing in drawings { drawing.add(setting.dishes[seat]) }
+    drawings[0].strokes.append(plate.draw(setting.outline.plate, poured.line, scale))
+    return Breakfast { seating: recipe.seating, dosa: poured, drawings }
   }
 
   fail NoRoom {}
 }
 
-fn set_table(names: [Lettering], seating: Seating, scale: Scale, edit rng: Rng) -> Setting? {
-  dish = plate.place(seating, scale)
+// The handsomest come first. A thinner and squarer dosa has more room for the dishes, and for the
+// pores that even out the shares. Each worse seating counts as much as thinning it twice.
+fn recipes(count: GuestCount, paper: Paper) -> List<Recipe> {
+  var ranked = List<(Int, Recipe)>()
+  usual_openness = min(1.15 * F64(count).sqrt(), 5.0)
+  for rank, layout in seating.options(count, paper).first_items(seatings_to_try) {
+    for thinning in 0..thinnings_to_try {
+      openness = usual_openness * 1.22.powi(thinning)
+      ranked.push(
+        (
+          thinning + 2 * rank,
+          Recipe { seating: layout, openness, spill: 1.0 + 0.008 * F64(thinning * thinning) },
+        )
+      )
+    }
+  }
+
+  ranked.sorted_by(((cost, _)) => cost).map(((_, recipe)) => recipe)
+}
+
+fn set_table(names: [Lettering], recipe: Recipe, scale: Scale, edit rng: Rng) -> Setting? {
+  dish = plate.place(recipe.seating, scale)
   var dishes = List<Drawing>()
   var standing = List<Disc>()
   var outer_names = List<Disc>(), outer_tumblers = List<Disc>()
   var islands = List<Island>()
-  for seat, sheet in seating.sheets {
+  for seat, sheet in recipe.seating.sheets {
     card = try cards.place(names[seat], sheet, dish.center, scale)
     dishes.push(card.drawing)
     standing.extend(card.discs)
@@ -74,23 +93,23 @@ fn set_table(names: [Lettering], seating: Seating, scale: Scale, edit rng: Rng) 
     }
   }
 
-  oval = try Outline(seating, dish, outer_names, outer_tumblers, 1.0, scale)
-  for seat, sheet in seating.sheets {
+  oval = try Outline(recipe.seating, dish, outer_names, outer_tumblers, recipe.spill, scale)
+  for seat, sheet in recipe.seating.sheets {
     bowl = bowls.place(sheet.rect, oval, standing, scale, edit rng)
     dishes[seat].strokes.append(bowls.draw(bowl, edit rng))
     standing.push(bowl)
     islands.push([bowl])
   }
 
-  Setting { seating, outline: oval, dishes, standing, islands }
+  Setting { outline: oval, dishes, standing, islands }
 }
 
-fn pour(setting: Setting, openness: F64, scale: Scale, edit rng: Rng) -> Dosa? {
-  var spiral = try Spiral(setting.outline, scale, openness)
+fn pour(setting: Setting, recipe: Recipe, scale: Scale, edit rng: Rng) -> Dosa? {
+  var spiral = try Spiral(setting.outline, scale, recipe.openness)
   spiral.wobble(scale, edit rng)
   ripples.ease_around(edit spiral, setting.islands, setting.outline, scale)
 
-  sheets = setting.seating.sheets.map(sheet => sheet.rect)
+  sheets = recipe.seating.sheets.map(sheet => sheet.rect)
   line = lace.frill(spiral, setting.outline, setting.standing, scale, edit rng)
   points = resample(line, scale.step())
   sites = pores.sites(spiral, setting.outline, scale, edit rng)

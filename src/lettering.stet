@@ -66,7 +66,7 @@ fn can_draw(capitals: Str) -> Bool {
 // Returns the lines, and the size of the alphabet's unit in millimeters. It prefers one line, then
 // smaller letters, and splits a word only as a last resort.
 fn fit(words: [Str], is_drawn: Bool, scale: Scale) -> (List<Text>, F64)? {
-  room = 0.6 * scale.page
+  room = 0.67 * scale.page
   smallest = max(0.55 * scale.nib, 0.003 * scale.page)
   largest = max(0.0075 * scale.page, smallest)
   for line_count in 1..=max_lines {

@@ -7,7 +7,7 @@ fn lines_of(name: Str) -> List<Text> {
 }
 
 fn is_in_its_box(lettering: Lettering) -> Bool {
-  lettering.size.x <= 126.0 and lettering.strokes.all(stroke => stroke.all(point => {
+  lettering.size.x <= 141.0 and lettering.strokes.all(stroke => stroke.all(point => {
     0.0 <= point.x <= lettering.size.x and 0.0 <= point.y <= lettering.size.y
   }))
 }
@@ -27,7 +27,7 @@ test "every letter is drawn inside its box, with any accent" {
 test "a long name shrinks, then wraps, and then is hyphenated" {
   expect lines_of("MEERA KRISHNAN") == ["MEERA KRISHNAN"]
   expect lines_of("MEENAKSHI SUNDARAM IYER") == ["MEENAKSHI", "SUNDARAM IYER"]
-  expect lines_of("VENKATANARASIMHARAJU") == ["VENKATANARASIM-", "HARAJU"]
+  expect lines_of("VENKATANARASIMHARAJU") == ["VENKATANARASIMHA-", "RAJU"]
   expect letter("Ravi ".repeat(20), on_a4) fails NameTooLong { .. }
 }
 

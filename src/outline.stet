@@ -1,6 +1,6 @@
 // Finds how far the dosa can spread from its plate in each direction.
 import math { tau }
-import ./geometry { Disc, Dot, Vec, bearing, heading, resample, vec, whole }
+import ./geometry { Disc, Dot, Vec, bearing, blur_ring, heading, resample, vec, whole }
 import ./scale { Scale }
 import ./seating { Seating }
 
@@ -8,15 +8,16 @@ import ./seating { Seating }
 // how far the last turn may really go, which is less beside a tumbler and more in a corner.
 pub data Outline { plate: Disc, spokes: List<Vec>, reach: List<F64>, room: List<F64> }
 
-// Names and tumblers stand outside the dosa, at the table's edge. The oval keeps clear of the
-// names, but a tumbler may take a bite out of it. `fullness` is 1 for the roundest oval, and more
-// for one that goes further into the corners. Returns none if there's no room around the plate.
+// Names and tumblers stand outside the dosa, at the table's edge. The outline keeps clear of the
+// names, but a tumbler may take a bite out of it. With a `spill` of 1 it's an oval. With more, that
+// oval is enlarged and pressed against the table's edge, which feeds the sheets in the corners.
+// Returns none if there's no room around the plate.
 pub fn Outline.new(
   seating: Seating,
   plate: Disc,
   names: [Disc],
   tumblers: [Disc],
-  fullness: F64,
+  spill: F64,
   scale: Scale,
 ) -> Outline? {
   hard_walls = edge_of(seating, scale.margin()) + padded(names, scale)
@@ -28,13 +29,27 @@ pub fn Outline.new(
 
   farthest = walls.map(disc => disc.distance(plate.center)).max() else panic("a table has an edge")
   spokes = spread_spokes(whole(tau * farthest / scale.grain))
-  shape = Oval.fit(middle, hard_walls, fullness, scale)
+  shape = Oval.fit(middle, hard_walls, scale)
+  spilled = spokes.map(spoke => spill * shape.reach(plate.center, spoke))
+  hard_room = spokes.map(spoke => room_along(plate.center, spoke, hard_walls))
   Outline {
     plate,
     spokes,
-    reach: spokes.map(spoke => shape.reach(plate.center, spoke)),
+    reach: press(spilled, hard_room, whole(0.16 * scale.page / scale.grain)),
     room: spokes.map(spoke => room_along(plate.center, spoke, walls)),
   }
+}
+
+// Returns a smooth shape near to `wanted`, and all but inside `room`.
+fn press(wanted: [F64], room: [F64], blur: Int) -> List<F64> {
+  var rough = List.filled_by(room.size, i => min(wanted[i], room[i]))
+  for _ in 0..30 {
+    // The blur bulges over a notch in the table's edge, so the shape is dug back there to allow for
+    // it.
+    for i, radius in blur_ring(rough, blur) { rough[i] -= max(radius - room[i], 0.0) }
+  }
+
+  blur_ring(rough, blur)
 }
 
 fn padded(discs: [Disc], scale: Scale) -> List<Disc> {
@@ -67,12 +82,12 @@ pub fn Outline.outness(self, point: Vec, scale: Scale) -> F64 {
 data Oval { center: Vec, axes: List<F64>, squareness: F64 }
 
 // Starts at full stretch, and keeps drawing in the two axes beside the spoke that sticks out most.
-fn Oval.fit(center: Vec, walls: [Disc], fullness: F64, scale: Scale) -> Oval {
+fn Oval.fit(center: Vec, walls: [Disc], scale: Scale) -> Oval {
   spokes = spread_spokes(720)
   room = spokes.map(spoke => room_along(center, spoke, walls))
 
   // A larger table has to be followed more closely, or its corner sheets would go without.
-  squareness = fullness * max(2.4, 1.7 * room.sum() / F64(room.size) / scale.page)
+  squareness = max(2.4, 1.7 * room.sum() / F64(room.size) / scale.page)
   var oval = Oval { center, axes: List.filled_by(4, i => room[i * room.size / 4]), squareness }
   loop {
     pulls = List.filled_by(room.size, i => oval.pull(spokes[i] * room[i]))

@@ -1,17 +1,15 @@
 // Turns a breakfast into files: a placemat for each guest, and a picture of the whole table.
 import unicode
-import ./dosa { Dosa }
 import ./kitchen { Breakfast }
 import ./scale { Scale }
-import ./svg { Drawing, Stroke }
+import ./svg { Drawing }
 
 pub data File { name: Text, contents: Text }
 
 pub fn files(guests: [Text], breakfast: Breakfast, scale: Scale) -> List<File> {
   var files = List<File>(), everything = Drawing {}
   for seat, sheet in breakfast.seating.sheets {
-    var drawing = Drawing { strokes: strokes_on(seat, breakfast.dosa) }
-    drawing.add(breakfast.dishes[seat])
+    drawing = breakfast.drawings[seat]
     on_page = drawing.moved(dot => sheet.to_page(dot))
     files.push(File {
       name: file_name(seat, guests[seat]),
@@ -24,15 +22,6 @@ pub fn files(guests: [Text], breakfast: Breakfast, scale: Scale) -> List<File> {
   whole_table = svg.document("One dosa", breakfast.seating.bounds(), scale.nib, everything)
   files.push(File { name: "table.svg", contents: whole_table })
   files
-}
-
-fn strokes_on(seat: Int, dosa: Dosa) -> List<Stroke> {
-  dosa.pieces
-      .filter(piece => piece.sheet == seat)
-      .map(piece => Stroke { pen: :golden, dots: copy dosa.line[piece.first..=piece.last] })
-    + dosa.pores
-      .filter(pore => pore.sheet == seat)
-      .map(pore => Stroke { pen: :golden, dots: pore.dots })
 }
 
 // The seat's number keeps namesakes apart. The name is only a hint, so it's kept short and plain.

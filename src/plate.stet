@@ -10,7 +10,8 @@ import ./svg { Stroke, inked }
 pub fn place(seating: Seating, scale: Scale) -> Disc {
   host = seating.sheets[0].rect
   sheet_area = to_mm(host.right - host.left) * to_mm(host.bottom - host.top)
-  radius = min(0.14 * scale.page, 0.07 * (sheet_area * F64(seating.sheets.size)).sqrt())
+  modest = min(0.14 * scale.page, 0.07 * (sheet_area * F64(seating.sheets.size)).sqrt())
+  radius = max(modest, 7.0 * scale.grain)  // That has room for the rim and one turn.
   middle = seating.middle()
   if seating.sheets.size == 1 { return Disc { center: middle, radius } }
 

@@ -20,14 +20,14 @@ const negligible = 0.02
 
 // A steep flank needs a wider gap, which makes the next flank steeper. This stops that running
 // away.
-const steepest = 1.5
+const steepest = 1.9
 
 // One island's ripples can wash a turn back against another, so all are gone over several times.
 // On a crowded table that may not be enough, which the inspection will find.
 const rounds = 6
 
 pub fn ease_around(edit spiral: Spiral, islands: [Island], outline: Outline, scale: Scale) {
-  insides = islands.map(island => last_turn_inside(spiral, island, outline))
+  insides = islands.map(island => last_turn_inside(spiral, island, outline, scale))
   for _ in 0..rounds {
     for i, island in islands {
       clear(edit spiral, insides[i] + spiral.spokes.size, :outward, island, scale)
@@ -39,13 +39,22 @@ pub fn ease_around(edit spiral: Spiral, islands: [Island], outline: Outline, sca
 }
 
 // Returns the index at which the line last passes on the plate's side of the island. The turns part
-// short of its middle, so that the bump beyond it is larger than the dent before it.
-fn last_turn_inside(spiral: Spiral, island: Island, outline: Outline) -> Int {
+// short of its middle, so that the bump beyond it is larger than the dent before it. They part
+// sooner if no more would fit between the island and the plate.
+fn last_turn_inside(spiral: Spiral, island: Island, outline: Outline, scale: Scale) -> Int {
   middle = island[0].center.mix(island[island.size - 1].center, 0.5)
-  parting = (middle - spiral.center).length() - 0.2 * island[0].radius
+  parting = (middle - spiral.center).length() - 0.55 * island[0].radius
+  clearing = island.map(disc => disc.distance(spiral.center)).min() else panic("it has a disc")
+  count = spiral.spokes.size
   var at = outline.spoke_at(middle)
-  while (spiral.radii.get(at + spiral.spokes.size) else F64.infinity()) < parting {
-    at += spiral.spokes.size
+  while at + count < spiral.radii.size and spiral.radii[at + count] < parting {
+    squeezed_turns = F64(at + count - spiral.plate_end) / F64(count)
+    if outline.plate.radius + (1.25 * squeezed_turns + 3.8) * scale.spacing() > clearing
+        and squeezed_turns > 0.0 {
+      break
+    }
+
+    at += count
   }
 
   at
@@ -104,9 +113,17 @@ fn push(edit spiral: Spiral, start: Window, way: Way, need: [F64], scale: Scale)
   sign = F64(way.sign)
   var window = start, bump = cover(need, whole(start.blur), scale)
   while bump.any(height => height > negligible * scale.spacing()) {
-    if window.first >= spiral.radii.size or window.first < spiral.plate_end { return }
-    for offset in 0..min(window.size, spiral.radii.size - window.first) {
-      spiral.radii[window.first + offset] += sign * bump[offset] * fade(offset, window.size)
+    if window.first >= spiral.radii.size or window.first + window.size <= spiral.plate_end {
+      return
+    }
+
+    for i in max(window.first, spiral.plate_end)..min(
+      window.first + window.size,
+      spiral.radii.size,
+    ) {
+      freedom = ease(8.0 * F64(i - spiral.plate_end) / F64(spiral.spokes.size))
+      spiral.radii[i] += sign * freedom * bump[i - window.first]
+        * fade(i - window.first, window.size)
     }
 
     window.first += stride

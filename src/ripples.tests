@@ -15,7 +15,7 @@ test "the line clears a bowl, and each later turn has a lower and wider bump" {
 
   var last_height = F64.infinity(), last_width = 0
   for turn in 1..=5 {
-    at = last_turn_inside(plain, [bowl], outline) + turn * count
+    at = last_turn_inside(plain, [bowl], outline, on_a4) + turn * count
     bump =
       List.filled_by(count, i => eased.radii[at - count / 2 + i] - plain.radii[at - count / 2 + i])
     height = bump.max() else panic("it isn't empty")

@@ -2,12 +2,14 @@
 import ./geometry { to_mm }
 import ./paper { Paper }
 
-// `page` is the paper's short edge. `grain` is the nib that the line is spaced for. It's wider than
-// `nib` only for a very fine pen, so that the work per sheet is bounded.
+// `page` is the paper's short edge, or a little less if it's squarer than A4. `grain` is the nib
+// that the line is spaced for. It's wider than `nib` only for a very fine pen, so that the work per
+// sheet is bounded.
 pub data Scale { nib: F64, grain: F64, page: F64 }
 
 pub fn Scale.new(paper: Paper, nib: F64) -> Scale {
-  page = to_mm(paper.short)
+  short = to_mm(paper.short)
+  page = min(short, (short * to_mm(paper.long) / 1.414).sqrt())
   Scale { nib, grain: max(nib, page / 200.0), page }
 }
 

@@ -28,12 +28,10 @@ pub fn options(count: GuestCount, paper: Paper) -> List<Seating> {
   landscape = Row { width: paper.long, height: paper.short }
   portrait = Row { width: paper.short, height: paper.long }
   for row_count in 1..=min(count, 2 * count.isqrt() + 1) {
-    for usual in [landscape, portrait] {
-      // Turning the middle row can even out the rows, as three portraits match two landscapes.
-      for middle in [landscape, portrait] {
-        rows = List.filled_by(row_count, row => if row == row_count / 2 { middle } else { usual })
-        seatings.push(seat_guests(lay_rows(count, rows)))
-      }
+    // Turning some rows can even out their lengths, as three portraits nearly match two landscapes.
+    for turned in 0..=row_count {
+      rows = List.filled(turned, portrait) + List.filled(row_count - turned, landscape)
+      seatings.push(seat_guests(lay_rows(count, rows)))
     }
   }
 
@@ -49,28 +47,32 @@ fn Seating.awkwardness(self) -> F64 {
   bounds = @bounds()
   spread = @sheets.sum(sheet => (sheet.rect.center() - middle).length_squared()).round()
   area = F64(bounds.right - bounds.left) * F64(bounds.bottom - bounds.top)
-  spread * area * if @sheets.all(sheet => sheet.is_outer) { 1.0 } else { 1.25 }
+  spread * area * area * if @sheets.all(sheet => sheet.is_outer) { 1.0 } else { 1.25 }
 }
 
-// Gives every row a sheet, and then adds each of the rest where it's nearest to the middle.
+// Gives every row a sheet, and adds each of the rest where it keeps the rows most even. The longest
+// rows then go in the middle, so that the table has no waist.
 fn lay_rows(count: Int, rows: [Row]) -> List<Rect> {
-  tops = List.filled_by(rows.size + 1, i => rows[..i].sum(row => row.height))
-  var sizes = List.filled(rows.size, 1)
+  var counted = rows.map(row => (row, 1))
   for _ in rows.size..count {
-    distances = List.filled_by(rows.size, i => {
-      F64(sizes[i] * rows[i].width).hypot(F64(tops[i] + tops[i + 1] - tops[rows.size]))
-    })
-
-    nearest = distances.find_min_by(distance => distance) else panic("there is a row")
-    sizes[nearest] += 1
+    shortest =
+      counted.find_min_by(((row, size)) => (2 * size + 1) * row.width) else panic("there is a row")
+    counted[shortest].1 += 1
   }
 
-  var rects = List<Rect>()
-  for i, row in rows {
-    for column in 0..sizes[i] {
-      left = (2 * column - sizes[i]) * (row.width / 2)
-      rects.push(Rect { left, top: tops[i], right: left + row.width, bottom: tops[i + 1] })
+  var stacked = List<(Row, Int)>()
+  for i, entry in counted.sorted_by(((row, size)) => -size * row.width) {
+    stacked.insert(if i % 2 == 0 { i } else { 0 }, entry)
+  }
+
+  var rects = List<Rect>(), top = 0
+  for (row, size) in stacked {
+    for column in 0..size {
+      left = (2 * column - size) * (row.width / 2)
+      rects.push(Rect { left, top, right: left + row.width, bottom: top + row.height })
     }
+
+    top += row.height
   }
 
   rects
@@ -96,11 +98,14 @@ fn seat_guests(rects: [Rect]) -> Seating {
   Seating { sheets: in_order.map(rect => seat_guest(rect, rects, middle)) }
 }
 
-// A guest sits at a free edge if there is one, and faces the middle as nearly as possible.
+// A guest sits at a free edge if there is one, and a long one for choice. Otherwise they face the
+// middle as nearly as possible.
 fn seat_guest(rect: Rect, rects: [Rect], middle: Vec) -> Sheet {
   outward = rect.center() - middle
   side = Side.all.min_by(side => {
-    (not is_free(rect, side, rects), -outward.dot(vec(F64(side.x), F64(side.y))).round())
+    is_long = (side.x == 0) == (rect.right - rect.left >= rect.bottom - rect.top)
+    rank = if not is_free(rect, side, rects) { 2 } else if is_long { 0 } else { 1 }
+    (rank, -outward.dot(vec(F64(side.x), F64(side.y))).round())
   }) else panic("there is a side")
 
   Sheet { rect, side, is_outer: is_free(rect, side, rects) }

@@ -1,7 +1,7 @@
 // The path of the ladle, as a radius on each spoke for each turn.
 import math { tau }
 import random { Rng }
-import ./geometry { Vec, ease, vec, whole }
+import ./geometry { Vec, blur_ring, ease, vec, whole }
 import ./noise { Noise }
 import ./outline { Outline }
 import ./plate
@@ -10,9 +10,6 @@ import ./scale { Scale }
 // The radius at index i is on spoke `i % spokes.size`, so the next turn is `spokes.size` later.
 // The line is on the plate, or going around its rim, before index `plate_end`.
 pub data Spiral { center: Vec, spokes: List<Vec>, radii: List<F64>, plate_end: Int }
-
-// The batter has done half of its thinning after this many turns beyond the plate.
-const thinning_turns = 6.0
 
 // The part of a turn in which the line crosses the plate's rim.
 const crossing_turns = 0.14
@@ -25,31 +22,33 @@ pub fn Spiral.new(outline: Outline, scale: Scale, openness: F64) -> Spiral? {
   start = 0.4 * pitch
   (well, beyond_rim) = plate.bare_band(outline.plate, scale)
   plate_turns = (well - start) / pitch
-  close_radius = beyond_rim - pitch * plate_turns  // Where the turns beyond the rim seem to start.
   tightest = outline.reach.find_min_by(radius => radius) else panic("there is a spoke")
   nearest = outline.reach[tightest]
   if plate_turns < 1.0 or nearest < beyond_rim + 4.0 * pitch { return none }
 
   // The line ends just past the nearest part of the outline, on the host's side, where there's ink
-  // to spare.
+  // to spare. `last` counts the turns beyond the plate.
   spoke_count = outline.spokes.size
-  var turns = (plate_turns + 1.0).ceil() + F64(tightest) / F64(spoke_count) + 0.05
-  while close_radius
-        + pitch * (turns + 1.0)
-        + openness * scale.spacing() * opening(turns + 1.0 - plate_turns, turns + 1.0 - plate_turns)
-      < nearest {
-    turns += 1.0
+  var last = (plate_turns + 1.0).ceil() - plate_turns + F64(tightest) / F64(spoke_count) + 0.05
+  loop {
+    widening = openness * scale.spacing() * opening(last + 1.0, last + 1.0, scale)
+    if beyond_rim + pitch * (last + 1.0) + widening > nearest { break }
+    last += 1.0
   }
 
-  last = turns - plate_turns
-  radii = List.filled_by(whole(turns * F64(spoke_count)), i => {
-    turn = F64(i) / F64(spoke_count)
-    over_rim = (beyond_rim - well) * ease((turn - plate_turns) / crossing_turns + 0.5)
-    spare = outline.reach[i % spoke_count] - close_radius - pitch * turns
-    start
-      + pitch * turn
-      + over_rim
-      + spare * opening(turn - plate_turns, last) / opening(last, last)
+  // The inner turns follow a rounder shape, and only the last has all the outline's corners.
+  // That shape fits inside the outline, or the gaps would close up again toward the edge.
+  blurred = blur_ring(outline.reach, spoke_count / 24)
+  fit = List.filled_by(spoke_count, i => outline.reach[i] / blurred[i]).min()
+    else panic("there is a spoke")
+  rounder = blurred.map(radius => radius * fit)
+  radii = List.filled_by(whole((plate_turns + last) * F64(spoke_count)), i => {
+    turn = F64(i) / F64(spoke_count) - plate_turns
+    progress = opening(turn, last, scale) / opening(last, last, scale)
+    spoke = i % spoke_count
+    reach = rounder[spoke] + (outline.reach[spoke] - rounder[spoke]) * progress
+    over_rim = (beyond_rim - well) * ease(turn / crossing_turns + 0.5)
+    well + pitch * turn + over_rim + (reach - beyond_rim - pitch * last) * progress
   })
 
   plate_end = whole((plate_turns + 0.5) * F64(spoke_count))
@@ -76,7 +75,8 @@ pub fn Spiral.wobble(edit self, scale: Scale, edit rng: Rng) {
 
 // The sum of all the widening up to this turn beyond the plate. Each turn adds more than the one
 // before, but less than 1. The widening stops during the `last` turn, which tucks the end in.
-fn opening(turn: F64, last: F64) -> F64 {
+fn opening(turn: F64, last: F64, scale: Scale) -> F64 {
+  thinning_turns = scale.page / scale.grain / 17.5  // By then, the widening is half way.
   tail = max(turn - (last - 0.8), 0.0)
   slowed = turn - tail * tail / 1.6
   if slowed <= 0.0 { 0.0 } else { slowed - thinning_turns * (slowed / thinning_turns).atan() }

@@ -4,7 +4,9 @@ import markup
 import ./geometry { Dot, Rect, Vec, bearing, to_mm }
 
 pub table Pen | color: Str {
-  golden      | "#dd9f3c"
+  cream       | "#efcb80"
+  golden      | "#dfa040"
+  crisp       | "#b56a26"
   coffee      | "#4d2c17"
   steel       | "#8495a3"
   chutney     | "#62993f"
