@@ -33,17 +33,17 @@ fn save(folder: Path, files: [placemats.File]) {
 // Lists the files, with each guest's share.
 fn summary(files: [placemats.File], breakfast: kitchen.Breakfast) -> Text {
   bounds = breakfast.seating.bounds()
-  rows = List.filled_by(files.size, i => {
+  rows: List<List<Text>> = List.filled_by(files.size, i => {
     remark = if i < breakfast.seating.sheets.size {
       "{breakfast.dosa.meters_on(i).to_fixed(2)} m of dosa{if i == 0 { ", and the plate" } else { "" }}"
     } else {
       "how to lay them out, {to_mm(bounds.right - bounds.left)} by {to_mm(bounds.bottom - bounds.top)} mm"
     }
 
-    "{files[i].name.pad_end(16)} {remark}"
+    [files[i].name, remark]
   })
 
-  rows.join("\n")
+  unicode.format_table(rows, [:left, :left]).trim_end()
 }
 
 fn main() -> u8 {

@@ -10,9 +10,11 @@ test "saves a placemat for each guest, and the whole table" with scenarios {
     [host, guest, whole] = result.stdout.lines() else panic("there are three files")
     expect host.starts_with("1-amma.svg ") and host.ends_with(" m of dosa, and the plate")
     expect guest.starts_with("2-amma.svg ") and guest.ends_with(" m of dosa")
-    expect whole == "table.svg        how to lay them out, 594 by 420 mm"
+    expect whole == "table.svg   how to lay them out, 594 by 420 mm"
     expect (read_file("mats/2-amma.svg") else "").contains(`width="420mm" height="297mm"`)
     expect (read_file("mats/table.svg") else "").contains(`width="594mm" height="420mm"`)
+    expect (read_file("mats/table.svg") else "").count("<rect ") == 2
+    expect not (read_file("mats/1-amma.svg") else "<rect ").contains("<rect ")
   })
 }
 

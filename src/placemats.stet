@@ -19,7 +19,13 @@ pub fn files(guests: [Text], breakfast: Breakfast, scale: Scale) -> List<File> {
     everything.add(drawing)
   }
 
-  whole_table = svg.document("One dosa", breakfast.seating.bounds(), scale.nib, everything)
+  whole_table = svg.document(
+    "One dosa",
+    breakfast.seating.bounds(),
+    scale.nib,
+    everything,
+    breakfast.dosa.terms.sheets,
+  )
   files.push(File { name: "table.svg", contents: whole_table })
   files
 }

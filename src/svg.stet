@@ -39,19 +39,28 @@ pub fn inked(pen: Pen, sketch: [List<Vec>]) -> List<Stroke> {
   sketch.map(points => Stroke { pen, dots: points.map(point => Dot.nearest(point)) })
 }
 
-pub fn document(title: Str, page: Rect, nib: F64, drawing: Drawing) -> Text {
+// `sheets` are outlined faintly under the drawing, as a guide to laying them out.
+pub fn document(title: Str, page: Rect, nib: F64, drawing: Drawing, sheets: [Rect] = []) -> Text {
   width = to_mm(page.right - page.left)
   height = to_mm(page.bottom - page.top)
   layers = Pen.all
     .filter(pen => drawing.strokes.any(stroke => stroke.pen == pen))
     .map(pen => layer(pen, nib, drawing))
+  guides = sheets.map(sheet => guide(sheet, nib))
   picture: Html = """
     <svg xmlns="http://www.w3.org/2000/svg" xmlns:inkscape="http://www.inkscape.org/namespaces/inkscape" width="{width}mm" height="{height}mm" viewBox="{to_mm(page.left)} {to_mm(page.top)} {width} {height}" style="background:#fffdf7">
     <title>{title}</title>
-    {layers}</svg>
+    {guides}{layers}</svg>
 
     """
   picture.xml()
+}
+
+fn guide(sheet: Rect, nib: F64) -> Html {
+  """
+    <rect x="{to_mm(sheet.left)}" y="{to_mm(sheet.top)}" width="{to_mm(sheet.right - sheet.left)}" height="{to_mm(sheet.bottom - sheet.top)}" fill="none" stroke="#cfc5b4" stroke-width="{nib / 4.0}"/>
+
+    """
 }
 
 fn layer(pen: Pen, nib: F64, drawing: Drawing) -> Html {
