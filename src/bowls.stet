@@ -7,20 +7,19 @@ import ./scale { Scale }
 import ./sketch
 import ./svg { Stroke, inked }
 
-// Chooses the spot on the sheet whose worst shortage of room is the least. `others` are the things
-// that already stand on the table.
-pub fn place(sheet: Rect, outline: Outline, others: [Disc], scale: Scale, edit rng: Rng) -> Disc {
-  spots = sheet.grid(28).map(spot => (spot, elbow_room(spot, sheet, outline, others, scale)))
-  var best = sheet.center(), most = -F64.infinity()
-  for (spot, room) in spots {
-    liking = room + 0.04 * scale.page * rng.float()
-    if liking > most {
-      best = spot
-      most = liking
-    }
+// Chooses the free spot on the sheet whose worst shortage of room is the least. `others` are the
+// things that already stand on the table.
+pub fn place(sheet: Rect, outline: Outline, others: [Disc], scale: Scale, edit rng: Rng) -> Disc? {
+  needed = scale.bowl_radius() + scale.spacing()
+  var likings = List<(Vec, F64)>()
+  for spot in sheet.grid(28) {
+    if sheet.depth(spot) < needed or others.any(other => other.distance(spot) < needed) { continue }
+    whim = 0.04 * scale.page * rng.float()
+    likings.push((spot, elbow_room(spot, sheet, outline, others, scale) + whim))
   }
 
-  Disc { center: best, radius: scale.bowl_radius() }
+  (center, _) = try likings.max_by(((_, liking)) => liking)
+  Disc { center, radius: scale.bowl_radius() }
 }
 
 fn elbow_room(spot: Vec, sheet: Rect, outline: Outline, others: [Disc], scale: Scale) -> F64 {

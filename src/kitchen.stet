@@ -77,6 +77,8 @@ fn recipes(count: GuestCount, paper: Paper) -> List<Recipe> {
 
 fn set_table(names: [Lettering], recipe: Recipe, scale: Scale, edit rng: Rng) -> Setting? {
   dish = plate.place(recipe.seating, scale)
+  if recipe.seating.sheets[0].rect.depth(dish.center) < dish.radius + scale.nib { return none }
+
   var dishes = List<Drawing>()
   var standing = List<Disc>()
   var outer_names = List<Disc>(), outer_tumblers = List<Disc>()
@@ -95,7 +97,7 @@ fn set_table(names: [Lettering], recipe: Recipe, scale: Scale, edit rng: Rng) ->
 
   oval = try Outline(recipe.seating, dish, outer_names, outer_tumblers, recipe.spill, scale)
   for seat, sheet in recipe.seating.sheets {
-    bowl = bowls.place(sheet.rect, oval, standing, scale, edit rng)
+    bowl = try bowls.place(sheet.rect, oval, standing, scale, edit rng)
     dishes[seat].strokes.append(bowls.draw(bowl, edit rng))
     standing.push(bowl)
     islands.push([bowl])
