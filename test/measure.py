@@ -1,0 +1,149 @@
+#!/usr/bin/env python3
+"""Runs the built program, and measures its SVG files against the rules in NOTES.md.
+
+It shares nothing with the program. It lays the placemats where table.svg shows them, and then works
+from their own paths alone. Lengths are in hundredths of a millimeter.
+"""
+import collections
+import math
+import os
+import subprocess
+import sys
+import xml.etree.ElementTree as xml
+
+SVG = "{http://www.w3.org/2000/svg}"
+BATTER = ("cream", "golden", "crisp")
+NAMES = ["Amma", "Appa", "Meera Krishnan", "Jo", "Zoë", "Thatha", "Ravi & Co."]
+
+
+def units(text):
+    return round(float(text.removesuffix("mm")) * 100)
+
+
+def read_strokes(root, nib):
+    """Returns (pen, points) for each path."""
+    strokes = []
+    for layer in root.iter(SVG + "g"):
+        assert units(layer.get("stroke-width")) == nib
+        for path in layer.iter(SVG + "path"):
+            words = path.get("d").split()
+            points = tuple(tuple(map(units, word.lstrip("ML").split(","))) for word in words)
+            strokes.append((layer.get("id"), points))
+    return strokes
+
+
+def lay_on_table(strokes, page, rect, pictured):
+    """Turns a placemat until it's what the picture of the table shows in its place."""
+    left, top, width, height = (units(rect.get(key)) for key in ("x", "y", "width", "height"))
+    for _ in range(4):
+        moved = [(pen, tuple((x + left, y + top) for x, y in points)) for pen, points in strokes]
+        if page == (width, height) and pictured.issuperset(moved):
+            return moved
+        strokes = [(pen, tuple((page[1] - y, x) for x, y in points)) for pen, points in strokes]
+        page = page[::-1]
+    raise AssertionError("a placemat isn't in the picture of the table")
+
+
+def chain(strokes):
+    """Rule 1: joins strokes end to start, and expects them to make a single line."""
+    by_start = {points[0]: points for points in strokes}
+    assert len(by_start) == len(strokes), "the line forks"
+    starts = set(by_start) - {points[-1] for points in strokes}
+    assert len(starts) == 1, f"the line is in {len(starts)} parts"
+    line = list(starts)
+    while line[-1] in by_start:
+        line.extend(by_start.pop(line[-1])[1:])
+    assert not by_start
+    return line
+
+
+def distance_to_step(point, a, b):
+    x, y = b[0] - a[0], b[1] - a[1]
+    t = min(max(((point[0] - a[0]) * x + (point[1] - a[1]) * y) / (x * x + y * y or 1), 0), 1)
+    return math.dist(point, (a[0] + t * x, a[1] + t * y))
+
+
+def check_room(batter, dishes, nib):
+    """Rules 2 and 5: half a nib of paper between strokes of batter, and none touches a dish."""
+    longest = max(math.dist(*step) for points in batter for step in zip(points, points[1:]))
+    assert longest < 1.5 * nib, "a step could jump over another stroke"
+    cell = 1.5 * nib + longest
+    steps = collections.defaultdict(list)
+    for number, points in enumerate(batter):
+        for i, (a, b) in enumerate(zip(points, points[1:])):
+            steps[a[0] // cell, a[1] // cell].append((number, i, a, b))
+
+    def near(point):
+        column, row = point[0] // cell, point[1] // cell
+        return [s for x in (-1, 0, 1) for y in (-1, 0, 1) for s in steps.get((column + x, row + y), ())]
+
+    for number, points in enumerate(batter):
+        for i, point in enumerate(points):
+            for other, j, a, b in near(point):
+                if other != number or (number == 0 and abs(i - j) > 13):
+                    assert distance_to_step(point, a, b) >= 1.5 * nib, f"crowded at {point}"
+    for points in dishes:
+        for point in points:
+            assert all(distance_to_step(point, a, b) > nib for _, _, a, b in near(point)), point
+
+
+def check_plate(line, host_strokes):
+    """Rule 4: most of a steel circle shows around the start of the line, and it's small."""
+    steel = [point for pen, points in host_strokes if pen == "steel" for point in points]
+    start = line[0]
+    inner = min(math.dist(point, start) for point in steel)
+    rim = [point for point in steel if math.dist(point, start) < 2 * inner]
+    sectors = {math.atan2(y - start[1], x - start[0]) // (math.tau / 24) for x, y in rim}
+    assert len(sectors) >= 20, "the plate is hidden"
+    assert span(line) >= 5 * span(rim), "the plate isn't small"
+
+
+def span(points):
+    return max(max(axis) - min(axis) for axis in zip(*points))
+
+
+def check(count, paper, size, nib, seed):
+    guests = [NAMES[i % len(NAMES)] for i in range(count)]
+    folder = f"{count}-{paper}-{seed}"
+    options = ["--paper", paper, "--nib", str(nib / 100), "--seed", str(seed), "--out", folder]
+    report = subprocess.check_output([os.environ["PROGRAM"], *guests, *options], text=True)
+    rows = [row.split() for row in report.splitlines()]
+    assert sorted(os.listdir(folder)) == sorted(row[0] for row in rows) and len(rows) == count + 1
+
+    table = xml.parse(f"{folder}/table.svg").getroot()
+    pictured = set(read_strokes(table, nib))
+    mats = []
+    for guest, row, rect in zip(guests, rows[:-1], table.findall(SVG + "rect"), strict=True):
+        # Rule 6.
+        root = xml.parse(f"{folder}/{row[0]}").getroot()
+        page = units(root.get("width")), units(root.get("height"))
+        assert sorted(page) == size and tuple(map(units, root.get("viewBox").split())) == (0, 0, *page)
+        assert root.findtext(SVG + "title") == guest
+        strokes = read_strokes(root, nib)
+        assert {pen for pen, _ in strokes} >= {"coffee", "steel", "chutney"}
+        assert all(0 <= x <= page[0] and 0 <= y <= page[1] for _, points in strokes for x, y in points)
+        mats.append(lay_on_table(strokes, page, rect, pictured))
+
+    # Rule 3.
+    shares = [[points for pen, points in mat if pen in BATTER] for mat in mats]
+    inks = [sum(math.dist(*step) for ps in share for step in zip(ps, ps[1:])) for share in shares]
+    assert max(inks) <= 1.1 * min(inks), inks
+    assert all(abs(ink / 100_000 - float(row[1])) < 0.01 for ink, row in zip(inks, rows))
+
+    assert all(any(points[0] != points[-1] for points in share) for share in shares)
+    batter = [points for share in shares for points in share]
+    line = chain([points for points in batter if points[0] != points[-1]])
+    pores = [points for points in batter if points[0] == points[-1]]
+    dishes = [points for mat in mats for pen, points in mat if pen not in BATTER]
+    check_room([line] + pores, dishes, nib)
+    check_plate(line, mats[0])
+
+
+if not __debug__:
+    sys.exit("this script needs its assertions")
+check(6, "a4", [21000, 29700], 200, 1)
+check(1, "a4", [21000, 29700], 200, 2)
+check(2, "a5", [14800, 21000], 150, 3)
+check(5, "letter", [21590, 27940], 300, 4)
+check(7, "450x300", [30000, 45000], 400, 5)
+check(13, "a4", [21000, 29700], 250, 6)

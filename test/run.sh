@@ -1,7 +1,0 @@
-#!/bin/sh
-# Tests the built program, $PROGRAM. It runs in an empty folder.
-set -e
-
-"$PROGRAM" --help | grep -q usage
-"$PROGRAM" Amma Appa Meera Ravi Paati Thatha > listing
-test "$(ls placemats | wc -l)" = 7
