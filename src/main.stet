@@ -18,7 +18,11 @@ data Options {
 }
 
 Options is cli.Cli {
-  guests as "GUEST", paper as "-p --paper SIZE", nib as "-n --nib MM", out as "-o --out FOLDER"
+  guests as "GUEST",
+  paper as "-p --paper SIZE",
+  nib as "-n --nib MM",
+  seed as "-s --seed N",
+  out as "-o --out FOLDER"
 }
 
 type Name = Text where not unicode.words(it).is_empty(), "can't be blank"
@@ -59,7 +63,7 @@ fn main() -> u8 {
   breakfast = kitchen.serve(names, options.paper, scale, options.seed) catch _ {
     return io.report(
       1,
-      "dosa: no fair dosa fits between the dishes; try larger or squarer paper, or a finer nib",
+      "dosa: no fair dosa fits between the dishes; try larger paper or a finer nib",
     )
   }
 

@@ -5,7 +5,7 @@ fn with_tool(scene: fn()) { scenarios.run(main, autostart: false, scene) }
 
 test "saves a placemat for each guest, and the whole table" with scenarios {
   with_tool(() => {
-    result = run_command("Amma Amma -p a3 -o mats")
+    result = run_command("Amma Amma -p a3 -s -5 -o mats")
     expect result.exit_code == 0 and result.stderr == ""
     [host, guest, whole] = result.stdout.lines() else panic("there are three files")
     expect host.starts_with("1-amma.svg ") and host.ends_with(" m of dosa, and the plate")
