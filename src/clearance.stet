@@ -1,5 +1,5 @@
 // Judges a finished line exactly, dot by dot, with no regard for how it was made.
-import ./geometry { Dot }
+import ./geometry { Dot, Rect }
 
 // Dots that are at most this many steps apart along the line are one stroke of the pen, and not two
 // turns, so they needn't keep their distance.
@@ -59,19 +59,50 @@ pub spec fn is_away(a: Dot, b: Dot, gap: Int) -> Bool {
   (a.x - b.x) * (a.x - b.x) + (a.y - b.y) * (a.y - b.y) >= gap * gap
 }
 
-// Whether all of these dots keep `gap` from the line.
-pub fn avoid(dots: [Dot], line: [Dot], gap: Size) -> Bool {
-  claim result == are_apart(dots, line, gap)
+// Dots that are joined in order, measured once so that they can be compared with many others.
+pub type Trail { pub readonly dots: List<Dot>, stride: Int, box: Rect }
+  claim @stride >= 1 and has_stride(@dots, @stride)
+  claim every dot in @dots { @box.has(dot) }
 
-  stride = stride_of(line)
+pub fn Trail.new(dots: [Dot]) -> Trail {
+  claim result.dots == dots
+
+  start = dots.first() else Dot { x: 0, y: 0 }
+  var box = Rect { left: start.x, top: start.y, right: start.x, bottom: start.y }
   for dot in dots {
-    if not avoids(dot, line, gap, stride) { return false }
+    box = Rect {
+      left: min(box.left, dot.x),
+      top: min(box.top, dot.y),
+      right: max(box.right, dot.x),
+      bottom: max(box.bottom, dot.y),
+    }
+  }
+
+  Trail { dots: copy dots, stride: stride_of(dots), box }
+}
+
+// It's quickest if `other` is the longer one.
+pub fn Trail.avoids(self, other: Trail, gap: Size) -> Bool {
+  claim result == are_apart(@dots, other.dots, gap)
+
+  across = max(@box.left - other.box.right, other.box.left - @box.right)
+  down = max(@box.top - other.box.bottom, other.box.top - @box.bottom)
+  if max(across, down) > gap {
+    prove every one in @dots, dot in other.dots { is_away(one, dot, gap) } by {
+      far_is_away(one, dot, gap)
+    }
+
+    return true
+  }
+
+  for dot in @dots {
+    if not dot_avoids(dot, other.dots, gap, other.stride) { return false }
   }
 
   true
 }
 
-fn avoids(dot: Dot, line: [Dot], gap: Size, stride: Int) -> Bool {
+fn dot_avoids(dot: Dot, line: [Dot], gap: Size, stride: Int) -> Bool {
   proved require stride >= 1 and has_stride(line, stride)
   claim result == every other in line { is_away(dot, other, gap) }
 

@@ -1,5 +1,5 @@
 // A dosa that has passed inspection. Nothing else can be made into placemats.
-import ./clearance { are_apart }
+import ./clearance { Trail, are_apart }
 import ./geometry { Dot, Rect, to_mm }
 import ./joins { Piece }
 
@@ -100,22 +100,24 @@ fn spans(line: [Dot], width: Int) -> Bool {
 fn stays_out(line: [Dot], pores: [Pore], places: [KeepOut]) -> Bool {
   claim result == keeps_out(line, pores, places)
 
+  spiral = Trail(line)
+  rings = pores.map(pore => Trail(pore.dots))
   places.all(place => {
-    clearance.avoid([place.center], line, place.radius)
-      and pores.all(pore => clearance.avoid([place.center], pore.dots, place.radius))
+    center = Trail([place.center])
+    center.avoids(spiral, place.radius) and rings.all(ring => center.avoids(ring, place.radius))
   })
 }
 
 fn pores_fit(pores: [Pore], line: [Dot], terms: Terms) -> Bool {
   claim result == pores_have_room(pores, line, terms)
 
+  spiral = Trail(line)
+  rings = pores.map(pore => Trail(pore.dots))
   for i, pore in pores {
     sheet = terms.sheets.get(pore.sheet) else return false
     if not pore.dots.all(dot => sheet.has(dot)) { return false }
-    if not clearance.avoid(pore.dots, line, terms.gap) { return false }
-    if not pores[..i].all(other => clearance.avoid(other.dots, pore.dots, terms.gap)) {
-      return false
-    }
+    if not rings[i].avoids(spiral, terms.gap) { return false }
+    if not rings[..i].all(ring => ring.avoids(rings[i], terms.gap)) { return false }
   }
 
   true
