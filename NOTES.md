@@ -1,13 +1,25 @@
 # Notes
 
 ## Open questions
-- **How equal is "about the same amount of dosa"?** We take it that the largest share of the spiral is at most 10% longer than the smallest. Names and dishes don't count as dosa.
-- **May the dosa hang over the table's edge?** We take it that it may not, so that the placemats together show all of it.
+- **How equal is "about the same amount of dosa"?** We take it that the largest share is at most 10% more ink than the smallest. Names and dishes don't count.
+- **Is lace that isn't part of the spiral still dosa?** We take it that it is. The lace is a frilled edge and small separate rings, and the rings even out the shares. Of six guests, those in the corners get only about half as much of the spiral itself as the host does. Frilling the line enough to make that up looked like noodles, and hid the ripples.
+- **May the dosa hang over the table's edge?** We take it that it may not, so that the placemats together show all of it. For a large party that makes it squarish.
 
 ## Rules that must always hold
-1. The dosa is one unbroken line. Where it leaves a placemat, it enters the next at the very same spot.
-2. The line never crosses itself, and there's bare paper between its turns, even with the fat nib.
+1. The spiral is one unbroken line. Where it leaves a placemat, it enters the next at the very same spot.
+2. The line never crosses itself, and there's at least half a nib of bare paper between its turns, and around each ring of the lace.
 3. Nobody gets over a tenth more dosa than anybody else.
 4. The plate shows, and it's comically small: the dosa is at least five plates wide.
-5. The line never runs through a name, a tumbler or a bowl.
+5. The batter never runs through a name, a tumbler or a bowl.
 6. Every guest gets one SVG, at the paper's true size, with their own name, a tumbler and a bowl, and with nothing drawn off the page.
+
+## Other rules
+- The program chooses the layout: rows of sheets, as near to a compact rectangle as it can. It may change with the seed, the names or the nib.
+- A lone guest gets the whole dosa on one sheet.
+- From about nine guests, some sheets have no free edge. Their names and tumblers stand tilted inside the dosa, and the line goes around them.
+- Names are drawn in capitals. A long one shrinks, then wraps, and then is hyphenated. One that needs more than three lines is refused, and so is a blank one.
+- Two guests may have the same name. A file's name keeps only the ASCII letters and digits of theirs.
+- The same command always gives the same files.
+- Files of the same name are replaced. Others in the folder are left alone, even those from an earlier, larger party.
+- Paper is rounded to a tenth of a millimeter, and each edge is from 1 mm to 100 m. A nib is from 0.1 to 1000 mm.
+- A nib finer than about 1/200 of the paper's short edge is spaced as if it were that wide.
