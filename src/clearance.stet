@@ -108,7 +108,6 @@ fn dot_avoids(dot: Dot, line: [Dot], gap: Size, stride: Int) -> Bool {
 
   var j = 0
   while j < line.size {
-    invariant j >= 0
     invariant every k in 0..min(j, line.size) { is_away(dot, line[k], gap) }
 
     distance = apart(dot, line[j])

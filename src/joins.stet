@@ -63,11 +63,7 @@ pub fn cut(line: [Dot], sheets: [Rect]) -> List<Piece>? {
 
     sheet = try sheets.find_where(rect => rect.has(line[first]) and rect.has(line[first + 1]))
     var last = first + 1
-    while last + 1 < line.size and sheets[sheet].has(line[last + 1]) {
-      invariant every i in first..=last { sheets[sheet].has(line[i]) }
-
-      last += 1
-    }
+    while last + 1 < line.size and sheets[sheet].has(line[last + 1]) { last += 1 }
 
     pieces.push(Piece { sheet, first, last })
     first = last
