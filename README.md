@@ -46,7 +46,7 @@ The spiral is a radius on each of many spokes (`spiral`), which opens out to an 
 These rules are **checked on every run**, in whole hundredths of a millimeter, and nothing is saved unless they hold. What's **proved** is that the check can't pass a dosa that breaks one:
 
 - The line is cut into pieces that leave none of it out. Each lies on one sheet, and begins on the very point where the one before ended.
-- The line never crosses or touches itself.
+- The line never crosses itself: no step of it touches another, apart from the one before and the one after.
 - Any two points of the line that are over 12 steps apart along it keep a set gap. So does each point of a ring from the line, and from the other rings.
 - No point of the line or of a ring is inside the circles that are kept clear for names and dishes.
 - Everyone gets some dosa, and nobody over a tenth more than anybody else. The function that measures a share is only tested, as is the one that says whether two steps touch.
