@@ -24,8 +24,9 @@ const headroom = 3.2
 const line_height = 13.6
 const font_size = 9.0
 
-// `name` has something in it besides spaces.
 pub fn letter(name: Str, scale: Scale) -> Lettering {
+  require not unicode.words(name).is_empty()
+
   capitals = unicode.nfd(unicode.upper(name))
   is_drawn = can_draw(capitals)
   words = unicode.words(if is_drawn { capitals[..] } else { name })
