@@ -1,6 +1,7 @@
 // A dosa that has passed inspection. Nothing else can be made into placemats.
 import ./clearance { Trail, are_apart }
 import ./geometry { Dot, Rect, to_mm }
+import ./ink
 import ./joins { Piece }
 
 // A ring of the lace, which stands alone between two turns of the line.
@@ -26,10 +27,16 @@ pub type Dosa {
   claim keeps_out(@line, @pores, @terms.keep_out)
   claim dwarfs_its_plate(@line, @terms.plate_width)
   claim @inks.size == @terms.sheets.size
-  claim every sheet, ink in @inks { ink == ink_on(sheet, @line, @pieces, @pores) }
+  claim every sheet, share in @inks { share == share_of(sheet, @line, @pieces, @pores) }
   claim every mine in @inks, yours in @inks { mine > 0 and 10 * yours <= 11 * mine }
 
 pub type Flaw = off_the_table | crowded | in_a_dish | too_modest | unfair
+
+// The length of the line and the pores on one sheet, in hundredths of a dot.
+pub spec fn share_of(sheet: Int, line: [Dot], pieces: [Piece], pores: [Pore]) -> Int {
+  ink.in_pieces(sheet, line, pieces)
+    + pores.sum(pore => if pore.sheet == sheet { ink.in_stroke(pore.dots) } else { 0 })
+}
 
 pub spec fn pores_have_room(pores: [Pore], line: [Dot], terms: Terms) -> Bool {
   every i, pore in pores {
@@ -58,7 +65,7 @@ pub fn inspect(line: [Dot], pores: [Pore], terms: Terms) -> Dosa {
   }
 
   pieces = joins.cut(line, terms.sheets) else fail Flaw.off_the_table
-  inks = List.filled_by(terms.sheets.size, sheet => ink_on(sheet, line, pieces, pores))
+  inks = List.filled_by(terms.sheets.size, sheet => measure_share(sheet, line, pieces, pores))
   if not is_fair(inks) { fail Flaw.unfair }
   if not spans(line, 5 * terms.plate_width) { fail Flaw.too_modest }
   if not stays_out(line, pores, terms.keep_out) { fail Flaw.in_a_dish }
@@ -67,18 +74,14 @@ pub fn inspect(line: [Dot], pores: [Pore], terms: Terms) -> Dosa {
   Dosa { line: copy line, pieces, pores: copy pores, terms, inks }
 }
 
-// The length of the line and the pores on one sheet, in hundredths of a dot.
-pub fn ink_on(sheet: Int, line: [Dot], pieces: [Piece], pores: [Pore]) -> Int {
-  pieces.sum(piece => if piece.sheet == sheet { length(line[piece.first..=piece.last]) } else { 0 })
-    + pores.sum(pore => if pore.sheet == sheet { length(pore.dots) } else { 0 })
-}
+fn measure_share(sheet: Int, line: [Dot], pieces: [Piece], pores: [Pore]) -> Int {
+  claim result == share_of(sheet, line, pieces, pores)
 
-fn length(dots: [Dot]) -> Int {
-  var total = 0
-  for i in 1..dots.size {
-    x = dots[i].x - dots[i - 1].x
-    y = dots[i].y - dots[i - 1].y
-    total += (10_000 * (x * x + y * y)).isqrt()
+  var total = ink.measure_pieces(sheet, line, pieces)
+  for i, pore in pores {
+    invariant total == share_of(sheet, line, pieces, pores[..i])
+
+    if pore.sheet == sheet { total += ink.measure(pore.dots, 0, pore.dots.size - 1) }
   }
 
   total
@@ -88,7 +91,7 @@ pub fn Dosa.meters_on(self, sheet: Int) -> F64 { to_mm(@inks[sheet]) / 100.0 / 1
 
 fn is_fair(inks: [Int]) -> Bool {
   least = inks.min() else return true
-  least > 0 and inks.all(ink => 10 * ink <= 11 * least)
+  least > 0 and inks.all(share => 10 * share <= 11 * least)
 }
 
 fn spans(line: [Dot], width: Int) -> Bool {

@@ -22,6 +22,10 @@ pub fn Dot.nearest(point: Vec) -> Dot { Dot { x: to_dots(point.x), y: to_dots(po
 
 pub fn Dot.vec(self) -> Vec { vec(to_mm(@x), to_mm(@y)) }
 
+pub spec fn distance_squared(a: Dot, b: Dot) -> Int {
+  (a.x - b.x) * (a.x - b.x) + (a.y - b.y) * (a.y - b.y)
+}
+
 pub fn Rect.has(self, dot: Dot) -> Bool { @left <= dot.x <= @right and @top <= dot.y <= @bottom }
 
 // The distance from a point inside to the nearest edge, which is negative outside.
