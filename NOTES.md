@@ -2,13 +2,13 @@
 
 ## Open questions
 - **How equal is "about the same amount of dosa"?** We take it that the largest share is at most 10% more ink than the smallest. Names and dishes don't count.
-- **Is lace that isn't part of the spiral still dosa?** We take it that it is. The lace is a frilled edge and small separate rings, and the rings even out the shares. Of six guests, those in the corners get only about half as much of the spiral itself as the host does. Frilling the line enough to make that up looked like noodles, and hid the ripples.
+- **Is lace that isn't part of the spiral still dosa?** We take it that it is. The lace is a frilled edge and small separate rings, and the rings even out the shares. Of six guests, those in the corners get only about half as much of the spiral itself as the host does. Frilling the line enough to make that up looked like noodles, and hid the ripples. So that the spiral really reaches everyone, at least a tenth of each share has to be the line.
 - **May the dosa hang over the table's edge?** We take it that it may not, so that the placemats together show all of it. For a large party that makes it squarish.
 
 ## Rules that must always hold
 1. The spiral is one unbroken line. Where it leaves a placemat, it enters the next at the very same spot.
 2. The line never crosses itself, and there's at least half a nib of bare paper between its turns, and around each ring of the lace.
-3. Nobody gets over a tenth more dosa than anybody else.
+3. Nobody gets over a tenth more dosa than anybody else, and the spiral itself reaches every guest.
 4. The plate shows, and it's comically small: the dosa is at least five plates wide.
 5. The batter never runs through a name, a tumbler or a bowl.
 6. Every guest gets one SVG, at the paper's true size, with their own name, a tumbler and a bowl, and with nothing drawn off the page.

@@ -29,8 +29,9 @@ pub type Dosa {
   claim @inks.size == @terms.sheets.size
   claim every sheet, share in @inks { share == share_of(sheet, @line, @pieces, @pores) }
   claim every mine in @inks, yours in @inks { mine > 0 and 10 * yours <= 11 * mine }
+  claim every sheet, share in @inks { 10 * ink.in_pieces(sheet, @line, @pieces) >= share }
 
-pub type Flaw = off_the_table | crowded | in_a_dish | too_modest | unfair
+pub type Flaw = off_the_table | crowded | in_a_dish | too_modest | unfair | all_lace
 
 // The length of the line and the pores on one sheet, in hundredths of a dot.
 pub spec fn share_of(sheet: Int, line: [Dot], pieces: [Piece], pores: [Pore]) -> Int {
@@ -67,11 +68,22 @@ pub fn inspect(line: [Dot], pores: [Pore], terms: Terms) -> Dosa {
   pieces = joins.cut(line, terms.sheets) else fail Flaw.off_the_table
   inks = List.filled_by(terms.sheets.size, sheet => measure_share(sheet, line, pieces, pores))
   if not is_fair(inks) { fail Flaw.unfair }
+  if not reaches_everyone(line, pieces, inks) { fail Flaw.all_lace }
   if not spans(line, 5 * terms.plate_width) { fail Flaw.too_modest }
   if not stays_out(line, pores, terms.keep_out) { fail Flaw.in_a_dish }
   if not clearance.is_clear(line, terms.gap) { fail Flaw.crowded }
   if not pores_fit(pores, line, terms) { fail Flaw.crowded }
   Dosa { line: copy line, pieces, pores: copy pores, terms, inks }
+}
+
+// No guest is left with a placemat that the line misses.
+pub proof fn nobody_is_missed(dosa: Dosa, sheet: Int) {
+  require 0 <= sheet < dosa.terms.sheets.size
+  claim any piece in dosa.pieces {
+    piece.sheet == sheet and joins.lies_on_its_sheet(piece, dosa.line, dosa.terms.sheets)
+  }
+
+  prove dosa.inks[sheet] > 0 and ink.in_pieces(sheet, dosa.line, dosa.pieces) > 0
 }
 
 fn measure_share(sheet: Int, line: [Dot], pieces: [Piece], pores: [Pore]) -> Int {
@@ -92,6 +104,17 @@ pub fn Dosa.meters_on(self, sheet: Int) -> F64 { to_mm(@inks[sheet]) / 100.0 / 1
 fn is_fair(inks: [Int]) -> Bool {
   least = inks.min() else return true
   least > 0 and inks.all(share => 10 * share <= 11 * least)
+}
+
+// Pores can top up a share, but at least a tenth of it has to be the line itself.
+fn reaches_everyone(line: [Dot], pieces: [Piece], inks: [Int]) -> Bool {
+  claim result == every sheet, share in inks { 10 * ink.in_pieces(sheet, line, pieces) >= share }
+
+  for sheet, share in inks {
+    if 10 * ink.measure_pieces(sheet, line, pieces) < share { return false }
+  }
+
+  true
 }
 
 fn spans(line: [Dot], width: Int) -> Bool {

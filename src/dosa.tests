@@ -40,3 +40,17 @@ test "pores count toward a share" {
   pore = Pore { sheet: 0, dots: dots([(-50, 30), (-46, 33), (-50, 30)]) }
   expect inspect(dots([(-50, 9), (0, 9), (60, 9)]), [pore], terms).inks == [6_000, 6_000]
 }
+
+test "a tenth of a share has to be the line, however many pores there are" {
+  pore = Pore { sheet: 1, dots: dots([(20, 30), (65, 30), (20, 30)]) }
+  expect inspect(dots([(-100, 9), (0, 9), (10, 9)]), [pore], terms).inks == [10_000, 10_000]
+  expect inspect(dots([(-99, 9), (0, 9), (9, 9)]), [pore], Terms {
+    ..terms,
+    plate_width: 1,
+  }) fails :all_lace
+
+  expect inspect(dots([(-90, 9), (0, 9)]), [pore], Terms {
+    ..terms,
+    plate_width: 1,
+  }) fails :all_lace
+}
