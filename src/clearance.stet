@@ -1,5 +1,6 @@
 // Judges a finished line exactly, dot by dot, with no regard for how it was made.
 import ./geometry { Dot, Rect }
+import ./steps
 
 // Dots that are at most this many steps apart along the line are one stroke of the pen, and not two
 // turns, so they needn't keep their distance.
@@ -16,24 +17,8 @@ pub spec fn has_room(line: [Dot], gap: Int) -> Bool {
 // No step touches any other, apart from the one before it and the one after.
 pub spec fn never_crosses(line: [Dot]) -> Bool {
   every i in 0..line.size - 1, j in i + 2..line.size - 1 {
-    not steps_touch(line[i], line[i + 1], line[j], line[j + 1])
+    not steps.meet(line[i], line[i + 1], line[j], line[j + 1])
   }
-}
-
-// The textbook test: the boxes around the two steps overlap, and each straddles the other's line.
-pub fn steps_touch(a: Dot, b: Dot, c: Dot, d: Dot) -> Bool {
-  min(a.x, b.x) <= max(c.x, d.x)
-    and min(c.x, d.x) <= max(a.x, b.x)
-    and min(a.y, b.y) <= max(c.y, d.y)
-    and min(c.y, d.y) <= max(a.y, b.y)
-    and straddles(a, b, c, d)
-    and straddles(c, d, a, b)
-}
-
-fn straddles(a: Dot, b: Dot, c: Dot, d: Dot) -> Bool {
-  side_of_c = (b.x - a.x) * (c.y - a.y) - (b.y - a.y) * (c.x - a.x)
-  side_of_d = (b.x - a.x) * (d.y - a.y) - (b.y - a.y) * (d.x - a.x)
-  min(side_of_c, side_of_d) <= 0 <= max(side_of_c, side_of_d)
 }
 
 // The larger of the distances along x and along y.
@@ -151,7 +136,7 @@ spec fn is_clear_pair(line: [Dot], i: Int, j: Int, gap: Int) -> Bool {
   x = line[i].x - line[j].x
   y = line[i].y - line[j].y
   (j <= i + neighbors or x * x + y * y >= gap * gap)
-    and (j + 1 >= line.size or not steps_touch(line[i], line[i + 1], line[j], line[j + 1]))
+    and (j + 1 >= line.size or not steps.meet(line[i], line[i + 1], line[j], line[j + 1]))
 }
 
 // Compares dot i with all that follow it. No step is longer than `stride`, so a dot that's far away
@@ -180,7 +165,7 @@ fn is_clear_from(line: [Dot], i: Size, gap: Size, stride: Int) -> Bool {
       x = line[i].x - line[j].x
       y = line[i].y - line[j].y
       if j > i + neighbors and x * x + y * y < gap * gap { return false }
-      if j + 1 < line.size and steps_touch(line[i], line[i + 1], line[j], line[j + 1]) {
+      if j + 1 < line.size and steps.touch(line[i], line[i + 1], line[j], line[j + 1]) {
         return false
       }
 
@@ -202,6 +187,10 @@ proof fn far_is_clear(line: [Dot], i: Int, j: Int, gap: Int, stride: Int) {
   require 0 <= i < j < line.size, gap >= 0, has_stride(line, stride)
   require is_far(line[i], line[j], max(gap, 2 * stride))
   claim is_clear_pair(line, i, j, gap)
+
+  if j + 1 < line.size {
+    steps.meeting_overlaps(line[i], line[i + 1], line[j], line[j + 1])
+  }
 }
 
 proof fn far_is_away(a: Dot, b: Dot, gap: Int) {

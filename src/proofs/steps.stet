@@ -1,0 +1,123 @@
+part of steps
+
+// Its sign says which side of the line through a and b has c.
+spec fn side(a: Dot, b: Dot, c: Dot) -> Int {
+  (b.x - a.x) * (c.y - a.y) - (b.y - a.y) * (c.x - a.x)
+}
+
+spec fn has_zero_between(one: Int, other: Int) -> Bool { min(one, other) <= 0 <= max(one, other) }
+
+spec fn passes(a: Dot, b: Dot, c: Dot, d: Dot) -> Bool {
+  overlap(a.x, b.x, c.x, d.x)
+    and overlap(a.y, b.y, c.y, d.y)
+    and has_zero_between(side(a, b, c), side(a, b, d))
+    and has_zero_between(side(c, d, a), side(c, d, b))
+}
+
+pub proof fn meeting_overlaps(a: Dot, b: Dot, c: Dot, d: Dot) {
+  claim if meet(a, b, c, d) { overlap(a.x, b.x, c.x, d.x) and overlap(a.y, b.y, c.y, d.y) }
+
+  meeting_passes(a, b, c, d)
+}
+
+// A point that two steps share is in both their boxes, and on both their lines.
+proof fn meeting_passes(a: Dot, b: Dot, c: Dot, d: Dot) {
+  claim if meet(a, b, c, d) { passes(a, b, c, d) }
+
+  prove every spots: Spots {
+    if meet_at(a, b, c, d, spots) { passes(a, b, c, d) }
+  } by {
+    shared_overlaps(a.x, b.x, c.x, d.x, spots)
+    shared_overlaps(a.y, b.y, c.y, d.y, spots)
+    shared_straddles(a, b, c, d, spots)
+    shared_straddles(c, d, a, b, Spots {
+      first: spots.second,
+      second: spots.first,
+      parts: spots.parts,
+    })
+  }
+}
+
+proof fn shared_overlaps(a: Int, b: Int, c: Int, d: Int, spots: Spots) {
+  require spots.are_valid(), spots.offset(a, b, c, d) == 0
+  claim overlap(a, b, c, d)
+
+  stays_between(a, b, spots.first, spots.parts)
+  stays_between(c, d, spots.second, spots.parts)
+}
+
+proof fn stays_between(a: Int, b: Int, along: Int, parts: Int) {
+  require 0 <= along <= parts
+  claim parts * min(a, b) <= parts * a + along * (b - a) <= parts * max(a, b)
+}
+
+proof fn shared_straddles(a: Dot, b: Dot, c: Dot, d: Dot, spots: Spots) {
+  require meet_at(a, b, c, d, spots)
+  claim has_zero_between(side(a, b, c), side(a, b, d))
+
+  prove spots.parts * side(a, b, c) + spots.second * (side(a, b, d) - side(a, b, c))
+    == (b.y - a.y) * spots.offset(a.x, b.x, c.x, d.x)
+      - (b.x - a.x) * spots.offset(a.y, b.y, c.y, d.y)
+
+  stays_between(side(a, b, c), side(a, b, d), spots.second, spots.parts)
+}
+
+// Cramer's rule gives the point, unless the steps are on one straight line.
+proof fn passing_meets(a: Dot, b: Dot, c: Dot, d: Dot) {
+  claim if passes(a, b, c, d) { meet(a, b, c, d) }
+
+  if passes(a, b, c, d) {
+    whole = side(a, b, c) - side(a, b, d)
+    prove side(c, d, b) - side(c, d, a) == whole
+    if whole > 0 {
+      prove meet_at(a, b, c, d, Spots {
+        first: -side(c, d, a),
+        second: side(a, b, c),
+        parts: whole,
+      })
+    } else if whole < 0 {
+      prove meet_at(a, b, c, d, Spots {
+        first: side(c, d, a),
+        second: -side(a, b, c),
+        parts: -whole,
+      })
+    } else {
+      in_line_meet(a, b, c, d)
+    }
+  }
+}
+
+proof fn in_line_meet(a: Dot, b: Dot, c: Dot, d: Dot) {
+  require overlap(a.x, b.x, c.x, d.x), overlap(a.y, b.y, c.y, d.y)
+  require side(a, b, c) == 0, side(a, b, d) == 0, side(c, d, a) == 0, side(c, d, b) == 0
+  claim meet(a, b, c, d)
+
+  spots = if a.x != b.x or c.x != d.x {
+    common(a.x, b.x, c.x, d.x)
+  } else {
+    common(a.y, b.y, c.y, d.y)
+  }
+
+  x = spots.offset(a.x, b.x, c.x, d.x)
+  y = spots.offset(a.y, b.y, c.y, d.y)
+  prove (b.y - a.y) * x - (b.x - a.x) * y
+    == spots.parts * side(a, b, c) + spots.second * (side(a, b, d) - side(a, b, c))
+  prove (d.x - c.x) * y - (d.y - c.y) * x
+    == spots.parts * side(c, d, a) + spots.first * (side(c, d, b) - side(c, d, a))
+  prove x == 0
+  prove y == 0
+  prove meet_at(a, b, c, d, spots)
+}
+
+// Where two ranges overlap, an end of one lies in the other.
+spec fn common(a: Int, b: Int, c: Int, d: Int) -> Spots {
+  claim if overlap(a, b, c, d) { result.are_valid() and result.offset(a, b, c, d) == 0 }
+
+  if min(c, d) <= a <= max(c, d) {
+    Spots { first: 0, second: (a - c).abs(), parts: max((d - c).abs(), 1) }
+  } else if min(a, b) <= c <= max(a, b) {
+    Spots { first: (c - a).abs(), second: 0, parts: (b - a).abs() }
+  } else {
+    Spots { first: (d - a).abs(), second: (b - a).abs(), parts: (b - a).abs() }
+  }
+}
