@@ -21,6 +21,22 @@ pub spec fn never_crosses(line: [Dot]) -> Bool {
   }
 }
 
+pub spec fn has_short_steps(dots: [Dot], nib: Int) -> Bool {
+  every i in 0..dots.size - 1 { steps.is_short(dots[i], dots[i + 1], nib) }
+}
+
+pub fn is_finely_stepped(dots: [Dot], nib: Size) -> Bool {
+  claim result == has_short_steps(dots, nib)
+
+  for i in 0..dots.size - 1 {
+    x = dots[i].x - dots[i + 1].x
+    y = dots[i].y - dots[i + 1].y
+    if 400 * (x * x + y * y) > 121 * nib * nib { return false }
+  }
+
+  true
+}
+
 // The larger of the distances along x and along y.
 fn apart(a: Dot, b: Dot) -> Int { max((a.x - b.x).abs(), (a.y - b.y).abs()) }
 

@@ -1,17 +1,21 @@
 // A dosa that has passed inspection. Nothing else can be made into placemats.
 import ./clearance { Trail, are_apart }
-import ./geometry { Dot, Rect, to_mm }
+import ./geometry { Dot, Length, Rect, to_mm }
 import ./ink
 import ./joins { Piece }
+import ./steps
 
 // A ring of the lace, which stands alone between two turns of the line.
 pub data Pore { sheet: Size, dots: List<Dot> }
 
-// All batter stays at least `radius` from `center`.
-pub data KeepOut { center: Dot, radius: Size }
+// A circle that covers some of a name or a dish. The batter keeps its distance from the edge.
+pub data KeepOut { center: Dot, radius: Length }
 
-// What a dosa is judged against. Lengths are in dots, and `gap` is the least between two strokes.
-pub data Terms { sheets: List<Rect>, gap: Size, keep_out: List<KeepOut>, plate_width: Size }
+// What a dosa is judged against. Lengths are in dots.
+pub data Terms { sheets: List<Rect>, nib: Length, keep_out: List<KeepOut>, plate_width: Size }
+
+// The least distance between the dots of two strokes.
+pub fn Terms.gap(self) -> Size { steps.gap_for(@nib) }
 
 pub type Dosa {
   pub readonly line: List<Dot>,
@@ -22,16 +26,18 @@ pub type Dosa {
 }
   claim joins.is_unbroken(@pieces, @line.size)
   claim every piece in @pieces { joins.lies_on_its_sheet(piece, @line, @terms.sheets) }
-  claim clearance.never_crosses(@line) and clearance.has_room(@line, @terms.gap)
+  claim clearance.never_crosses(@line) and clearance.has_room(@line, @terms.gap())
+  claim clearance.has_short_steps(@line, @terms.nib)
+  claim every pore in @pores { clearance.has_short_steps(pore.dots, @terms.nib) }
   claim pores_have_room(@pores, @line, @terms)
-  claim keeps_out(@line, @pores, @terms.keep_out)
+  claim keeps_out(@line, @pores, @terms)
   claim dwarfs_its_plate(@line, @terms.plate_width)
   claim @inks.size == @terms.sheets.size
   claim every sheet, share in @inks { share == share_of(sheet, @line, @pieces, @pores) }
   claim every mine in @inks, yours in @inks { mine > 0 and 10 * yours <= 11 * mine }
   claim every sheet, share in @inks { 10 * ink.in_pieces(sheet, @line, @pieces) >= share }
 
-pub type Flaw = off_the_table | crowded | in_a_dish | too_modest | unfair | all_lace
+pub type Flaw = off_the_table | crowded | in_a_dish | too_modest | unfair | all_lace | coarse
 
 // The length of the line and the pores on one sheet, in hundredths of a dot.
 pub spec fn share_of(sheet: Int, line: [Dot], pieces: [Piece], pores: [Pore]) -> Int {
@@ -43,15 +49,16 @@ pub spec fn pores_have_room(pores: [Pore], line: [Dot], terms: Terms) -> Bool {
   every i, pore in pores {
     pore.sheet < terms.sheets.size
       and (every dot in pore.dots { terms.sheets[pore.sheet].has(dot) })
-      and are_apart(pore.dots, line, terms.gap)
-      and every j in 0..i { are_apart(pores[j].dots, pore.dots, terms.gap) }
+      and are_apart(pore.dots, line, terms.gap())
+      and every j in 0..i { are_apart(pores[j].dots, pore.dots, terms.gap()) }
   }
 }
 
-pub spec fn keeps_out(line: [Dot], pores: [Pore], places: [KeepOut]) -> Bool {
-  every place in places {
-    are_apart([place.center], line, place.radius)
-      and every pore in pores { are_apart([place.center], pore.dots, place.radius) }
+pub spec fn keeps_out(line: [Dot], pores: [Pore], terms: Terms) -> Bool {
+  every place in terms.keep_out {
+    are_apart([place.center], line, place.radius + terms.gap()) and every pore in pores {
+      are_apart([place.center], pore.dots, place.radius + terms.gap())
+    }
   }
 }
 
@@ -70,20 +77,12 @@ pub fn inspect(line: [Dot], pores: [Pore], terms: Terms) -> Dosa {
   if not is_fair(inks) { fail Flaw.unfair }
   if not reaches_everyone(line, pieces, inks) { fail Flaw.all_lace }
   if not spans(line, 5 * terms.plate_width) { fail Flaw.too_modest }
-  if not stays_out(line, pores, terms.keep_out) { fail Flaw.in_a_dish }
-  if not clearance.is_clear(line, terms.gap) { fail Flaw.crowded }
+  if not stays_out(line, pores, terms) { fail Flaw.in_a_dish }
+  if not clearance.is_clear(line, terms.gap()) { fail Flaw.crowded }
   if not pores_fit(pores, line, terms) { fail Flaw.crowded }
+  if not clearance.is_finely_stepped(line, terms.nib) { fail Flaw.coarse }
+  if not pores.all(pore => clearance.is_finely_stepped(pore.dots, terms.nib)) { fail Flaw.coarse }
   Dosa { line: copy line, pieces, pores: copy pores, terms, inks }
-}
-
-// No guest is left with a placemat that the line misses.
-pub proof fn nobody_is_missed(dosa: Dosa, sheet: Int) {
-  require 0 <= sheet < dosa.terms.sheets.size
-  claim any piece in dosa.pieces {
-    piece.sheet == sheet and joins.lies_on_its_sheet(piece, dosa.line, dosa.terms.sheets)
-  }
-
-  prove dosa.inks[sheet] > 0 and ink.in_pieces(sheet, dosa.line, dosa.pieces) > 0
 }
 
 fn measure_share(sheet: Int, line: [Dot], pieces: [Piece], pores: [Pore]) -> Int {
@@ -123,14 +122,15 @@ fn spans(line: [Dot], width: Int) -> Bool {
   line.any(dot => dot.x - left.x >= width or dot.y - top.y >= width)
 }
 
-fn stays_out(line: [Dot], pores: [Pore], places: [KeepOut]) -> Bool {
-  claim result == keeps_out(line, pores, places)
+fn stays_out(line: [Dot], pores: [Pore], terms: Terms) -> Bool {
+  claim result == keeps_out(line, pores, terms)
 
   spiral = Trail(line)
   rings = pores.map(pore => Trail(pore.dots))
-  places.all(place => {
+  terms.keep_out.all(place => {
     center = Trail([place.center])
-    center.avoids(spiral, place.radius) and rings.all(ring => center.avoids(ring, place.radius))
+    center.avoids(spiral, place.radius + terms.gap())
+      and rings.all(ring => center.avoids(ring, place.radius + terms.gap()))
   })
 }
 
@@ -142,8 +142,8 @@ fn pores_fit(pores: [Pore], line: [Dot], terms: Terms) -> Bool {
   for i, pore in pores {
     sheet = terms.sheets.get(pore.sheet) else return false
     if not pore.dots.all(dot => sheet.has(dot)) { return false }
-    if not rings[i].avoids(spiral, terms.gap) { return false }
-    if not rings[..i].all(ring => ring.avoids(rings[i], terms.gap)) { return false }
+    if not rings[i].avoids(spiral, terms.gap()) { return false }
+    if not rings[..i].all(ring => ring.avoids(rings[i], terms.gap())) { return false }
   }
 
   true

@@ -1,56 +1,71 @@
+import ./fixtures { coil, walk }
+
 const two_sheets = [
-  Rect { left: -100, top: 0, right: 0, bottom: 60 },
-  Rect { left: 0, top: 0, right: 100, bottom: 60 },
+  Rect { left: -300, top: -300, right: 0, bottom: 300 },
+  Rect { left: 0, top: -300, right: 400, bottom: 300 },
 ]
 
-fn dots(pairs: [(Int, Int)]) -> List<Dot> { pairs.map(((x, y)) => Dot { x, y }) }
+// The line goes from x = -190 to 190, and from y = -210 to 190. The gap is 16.
+const terms = Terms { sheets: copy two_sheets, nib: 10, keep_out: [], plate_width: 80 }
+const line = coil(10)
 
-const terms = Terms { sheets: copy two_sheets, gap: 5, keep_out: [], plate_width: 20 }
-const straight = dots([(-50, 9), (0, 9), (50, 9)])
+// The line, going on from its end at (10, -210).
+fn line_then(corners: [(Int, Int)]) -> List<Dot> { line + walk([(10, -210)] + corners)[1..] }
+
+// A square pore on the right sheet, with its top left corner here.
+fn pore_at(x: Int, y: Int, side: Int = 10) -> Pore {
+  Pore { sheet: 1, dots: walk([(x, y), (x + side, y + side), (x, y)]) }
+}
+
+fn with_bowl(x: Int, y: Int) -> Terms {
+  Terms { ..terms, keep_out: [KeepOut { center: Dot { x, y }, radius: 6 }] }
+}
 
 test "a line passes inspection unless it has a flaw" {
-  expect inspect(straight, [], terms).pieces.size == 2
-  expect inspect(dots([(-50, 9), (0, 9), (50, 61)]), [], terms) fails :off_the_table
-  expect inspect(straight + dots([(49, 10), (49, 8)]), [], terms) fails :crowded
-  expect inspect(straight, [], Terms { ..terms, plate_width: 21 }) fails :too_modest
-
-  bowl = KeepOut { center: Dot { x: 47, y: 13 }, radius: 6 }
-  expect inspect(straight, [], Terms { ..terms, keep_out: [bowl] }) fails :in_a_dish
+  expect inspect(line, [], terms).pieces.size == 21
+  expect inspect(line_then([(10, -301)]), [], terms) fails :off_the_table
+  expect inspect(line_then([(10, -205), (5, -215)]), [], terms) fails :crowded
+  expect inspect(line, [], Terms { ..terms, plate_width: 81 }) fails :too_modest
+  expect inspect(line, [], with_bowl(212, 0)) succeeds
+  expect inspect(line, [], with_bowl(211, 0)) fails :in_a_dish
 }
 
 test "a pore keeps to its sheet, and clear of the line, the dishes and the other pores" {
-  pore = Pore { sheet: 0, dots: dots([(-50, 14), (-49, 15)]) }
-  expect inspect(straight, [pore], terms).pores == [pore]
-  expect inspect(straight, [Pore { ..pore, sheet: each(1, 2) }], terms) fails :crowded
-  expect inspect(straight, [pore], Terms { ..terms, gap: 6 }) fails :crowded
-  expect inspect(straight, [pore, Pore { sheet: 0, dots: dots([(-46, 18)]) }], terms) fails :crowded
+  pore = pore_at(206, 0)
+  expect inspect(line, [pore, pore_at(206, 26)], terms).pores == [pore, pore_at(206, 26)]
+  expect inspect(line, [Pore { ..pore, sheet: each(0, 2) }], terms) fails :crowded
+  expect inspect(line, [pore_at(205, 0)], terms) fails :crowded
+  expect inspect(line, [pore, pore_at(206, 25)], terms) fails :crowded
+  expect inspect(line, [pore], with_bowl(237, 0)) fails :in_a_dish
+}
 
-  bowl = KeepOut { center: Dot { x: -49, y: 18 }, radius: 4 }
-  expect inspect(straight, [pore], Terms { ..terms, keep_out: [bowl] }) fails :in_a_dish
+test "a long step can't slip between the dots that are measured" {
+  expect inspect(line + [Dot { x: 15, y: -212 }], [], terms) succeeds
+  expect inspect(line + [Dot { x: 15, y: -213 }], [], terms) fails :coarse
+
+  // Its dots are all well clear of the line, but its steps cut right across the last turn.
+  corners = [(206, 150), (150, 206), (206, 206), (206, 150)]
+  across = Pore { sheet: 1, dots: corners.map(((x, y)) => Dot { x, y }) }
+  expect inspect(line, [across], terms) fails :coarse
 }
 
 test "a share may be a tenth larger than another, and no more" {
-  tiny_plate = Terms { ..terms, plate_width: 1 }
-  expect inspect(dots([(-50, 9), (0, 9), (33, 53)]), [], tiny_plate).inks == [5_000, 5_500]
-  expect inspect(dots([(-50, 9), (0, 9), (56, 9)]), [], terms) fails :unfair
-  expect inspect(dots([(-100, 9), (0, 9)]), [], terms) fails :unfair
+  expect inspect(line, [], terms).inks == [420_000, 400_000]
+  expect is_fair([5_000, 5_500]) and not is_fair([5_000, 5_501]) and not is_fair([10_000, 0])
+  expect inspect(line, [pore_at(206, 0, 155)], terms).inks == [420_000, 462_000]
+  expect inspect(line, [pore_at(206, 0, 156)], terms) fails :unfair
 }
 
 test "pores count toward a share" {
-  pore = Pore { sheet: 0, dots: dots([(-50, 30), (-46, 33), (-50, 30)]) }
-  expect inspect(dots([(-50, 9), (0, 9), (60, 9)]), [pore], terms).inks == [6_000, 6_000]
+  expect inspect(line, [pore_at(206, 0)], terms).inks == [420_000, 404_000]
 }
 
 test "a tenth of a share has to be the line, however many pores there are" {
-  pore = Pore { sheet: 1, dots: dots([(20, 30), (65, 30), (20, 30)]) }
-  expect inspect(dots([(-100, 9), (0, 9), (10, 9)]), [pore], terms).inks == [10_000, 10_000]
-  expect inspect(dots([(-99, 9), (0, 9), (9, 9)]), [pore], Terms {
-    ..terms,
-    plate_width: 1,
-  }) fails :all_lace
+  pieces = [Piece { sheet: 0, first: 0, last: 2 }]
+  expect reaches_everyone(line, pieces, [10_000]) and not reaches_everyone(line, pieces, [10_001])
 
-  expect inspect(dots([(-90, 9), (0, 9)]), [pore], Terms {
-    ..terms,
-    plate_width: 1,
-  }) fails :all_lace
+  // A third guest gets as much ink as the others, but all of it is one huge pore.
+  beyond = Rect { left: 400, top: -300, right: 1_500, bottom: 800 }
+  pore = Pore { ..pore_at(450, -250, 1_000), sheet: 2 }
+  expect inspect(line, [pore], Terms { ..terms, sheets: terms.sheets + [beyond] }) fails :all_lace
 }

@@ -1,4 +1,5 @@
 // What several modules' tests start from.
+import ./geometry { Dot }
 import ./outline { Outline }
 import ./paper
 import ./plate
@@ -8,6 +9,9 @@ import ./spiral { Spiral }
 
 pub const on_a4 = Scale(paper.a4, 2.0)
 
+// The closest that the dots of two strokes may be with that nib, in millimeters.
+pub const least_gap = 3.1
+
 pub fn bare_outline(count: seating.GuestCount) -> Outline {
   layout = seating.options(count, paper.a4)[0]
   Outline(layout, plate.place(layout, on_a4), [], [], 1.0, on_a4) else panic("there is room on A4")
@@ -15,4 +19,35 @@ pub fn bare_outline(count: seating.GuestCount) -> Outline {
 
 pub fn plain_spiral(outline: Outline) -> Spiral {
   Spiral(outline, on_a4, 3.0) else panic("there is room on A4")
+}
+
+// Joins the corners by level and upright steps of up to 5 dots, which are short for a nib of 10.
+pub fn walk(corners: [(Int, Int)]) -> List<Dot> {
+  var at = Dot { x: corners[0].0, y: corners[0].1 }
+  var dots: List<Dot> = [at]
+  for (x, y) in corners {
+    while at != Dot { x, y } {
+      at = if at.x != x {
+        Dot { x: at.x + (x - at.x).clamp(-5, 5), y: at.y }
+      } else {
+        Dot { x, y: at.y + (y - at.y).clamp(-5, 5) }
+      }
+
+      dots.push(at)
+    }
+  }
+
+  dots
+}
+
+// A square spiral that goes clockwise around (0, 0), with its turns 20 dots apart. It starts at
+// (10, -10), and ends straight above that.
+pub fn coil(turns: Int) -> List<Dot> {
+  var corners: List<(Int, Int)> = [(10, -10)]
+  for turn in 0..turns {
+    out = 10 + 20 * turn
+    corners.extend([(out, out), (-out, out), (-out, -out - 20)])
+  }
+
+  walk(corners + [(10, -10 - 20 * turns)])
 }

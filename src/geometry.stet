@@ -7,6 +7,9 @@ pub const dots_per_mm = 100
 pub type Vec = vectors.Vec2<F64>
 pub data Dot { x: Int, y: Int }
 
+// In dots. No sheet is larger than this, and the limit keeps the arithmetic in range.
+pub type Length = Int where 0 <= it <= 10_000_000
+
 // A rectangle of dots, which includes its edges.
 pub data Rect { left: Int, top: Int, right: Int, bottom: Int }
 

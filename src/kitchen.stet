@@ -119,10 +119,10 @@ fn pour(setting: Setting, recipe: Recipe, scale: Scale, edit rng: Rng) -> Dosa? 
   dots = points.map(point => Dot.nearest(point))
 
   keep_out = setting.standing.map(disc => {
-    KeepOut { center: Dot.nearest(disc.center), radius: to_dots(disc.radius + scale.least_gap()) }
+    KeepOut { center: Dot.nearest(disc.center), radius: to_dots(disc.radius) }
   })
 
   plate_width = to_dots(2.0 * setting.outline.plate.radius + scale.nib)
-  terms = Terms { sheets, gap: to_dots(scale.least_gap()), keep_out, plate_width }
+  terms = Terms { sheets, nib: scale.inspected_nib(), keep_out, plate_width }
   dosa.inspect(joins.mark(dots, sheets), rings, terms) catch _ { return none }
 }

@@ -26,7 +26,7 @@ test "six on A4 get the roundest table, and nearly equal shares" {
   set_time_limit(120s)
   breakfast = breakfast_for(6, "a4", 2.0, each(0..4))
   expect breakfast.seating == seating.options(6, paper.a4)[0]
-  expect breakfast.dosa.terms.gap == 310
+  expect breakfast.dosa.terms.nib == 200 and breakfast.dosa.terms.gap() == 310
   for seat in 0..6 { expect 4.0 < breakfast.dosa.meters_on(seat) < 6.0 }
 }
 

@@ -1,5 +1,5 @@
 import ./clearance
-import ./fixtures { bare_outline, on_a4, plain_spiral }
+import ./fixtures { bare_outline, least_gap, on_a4, plain_spiral }
 import ./geometry { Dot, resample, to_dots }
 
 test "the center stays smooth, and the frills keep their distance" {
@@ -12,5 +12,5 @@ test "the center stays smooth, and the frills keep their distance" {
 
   dots = resample(line, on_a4.step()).map(point => Dot.nearest(point))
   expect dots.size * 100 > resample(plain, on_a4.step()).size * 104
-  expect clearance.is_clear(dots, to_dots(on_a4.least_gap()))
+  expect clearance.is_clear(dots, to_dots(least_gap))
 }

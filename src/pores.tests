@@ -1,4 +1,4 @@
-import ./fixtures { bare_outline, on_a4, plain_spiral }
+import ./fixtures { bare_outline, least_gap, on_a4, plain_spiral }
 
 const far_corner = Rect { left: -31_500, top: 0, right: -10_500, bottom: 29_700 }
 
@@ -24,8 +24,8 @@ test "a sheet that's packed full has closed rings, clear of the line, a bowl and
   (rings, line) = pores_for(1e9, [bowl])
   expect rings.size > 100 and rings.all(ring => ring.first() == ring.last())
   for point in rings.flat_map(ring => ring) {
-    expect far_corner.depth(point) > on_a4.least_gap() / 2.0
-    expect bowl.distance(point) > on_a4.least_gap()
-    expect line.all(other => (other - point).length_squared() > on_a4.least_gap().powi(2))
+    expect far_corner.depth(point) > least_gap / 2.0
+    expect bowl.distance(point) > least_gap
+    expect line.all(other => (other - point).length_squared() > least_gap.powi(2))
   }
 }

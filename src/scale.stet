@@ -1,5 +1,5 @@
 // The sizes of things, in millimeters. Dishes go by the paper, and the line goes by the nib.
-import ./geometry { to_mm }
+import ./geometry { to_dots, to_mm, whole }
 import ./paper { Paper }
 
 // `page` is the paper's short edge, or a little less if it's squarer than A4. `grain` is the nib
@@ -19,9 +19,8 @@ pub fn Scale.step(self) -> F64 { 0.4 * @grain }
 // The closest that two lines are designed to come, from the middle of one to that of the other.
 pub fn Scale.spacing(self) -> F64 { 1.8 * @grain }
 
-// The closest that two dots on different turns may ever be. The steps between the dots can be a
-// little closer, which still leaves half a nib of bare paper between two strokes.
-pub fn Scale.least_gap(self) -> F64 { 1.55 * @grain }
+// The nib that the line is inspected for, in dots. It's never finer than the real one.
+pub fn Scale.inspected_nib(self) -> Int { max(to_dots(@grain), whole((100.0 * @nib).ceil())) }
 
 // The farthest that the lace swings to each side of a turn.
 pub fn Scale.lace_width(self) -> F64 { 2.0 * @grain }

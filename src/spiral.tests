@@ -1,4 +1,4 @@
-import ./fixtures { bare_outline, on_a4, plain_spiral }
+import ./fixtures { bare_outline, least_gap, on_a4, plain_spiral }
 
 fn Spiral.gap(self, i: Int) -> F64 { @radii[i + @spokes.size] - @radii[i] }
 
@@ -35,5 +35,5 @@ test "the wobble is gentle, and leaves the turns apart" (seed: u8) {
   wobbly.wobble(on_a4, edit rng)
   moves = List.filled_by(plain.radii.size, i => (wobbly.radii[i] - plain.radii[i]).abs())
   expect 1.0 < (moves.max() else 0.0) < 6.0
-  for i in 0..plain.radii.size - plain.spokes.size { expect wobbly.gap(i) > on_a4.least_gap() }
+  for i in 0..plain.radii.size - plain.spokes.size { expect wobbly.gap(i) > least_gap }
 }

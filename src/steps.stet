@@ -2,7 +2,7 @@
 // all the points along them, and then worked out from their ends alone.
 part proofs/steps
 
-import ./geometry { Dot }
+import ./geometry { Dot, Length, distance_squared }
 
 // A point on each of two steps: `first` and `second` parts of the way along, out of `parts`.
 pub spec data Spots { first: Int, second: Int, parts: Int }
@@ -53,4 +53,49 @@ fn straddles(a: Dot, b: Dot, c: Dot, d: Dot) -> Bool {
 // The range between a and b overlaps that between c and d.
 pub spec fn overlap(a: Int, b: Int, c: Int, d: Int) -> Bool {
   min(a, b) <= max(c, d) and min(c, d) <= max(a, b)
+}
+
+// Every point of a-b is at least `margin` and one and a half nibs from every point of c-d. With no
+// margin, two strokes along them leave half a nib of bare paper.
+pub spec fn keep_apart(a: Dot, b: Dot, c: Dot, d: Dot, nib: Int, margin: Int) -> Bool {
+  opaque
+  every spots: Spots {
+    if spots.are_valid() { are_apart_at(a, b, c, d, spots, 2 * margin + 3 * nib) }
+  }
+}
+
+pub spec fn are_apart_at(a: Dot, b: Dot, c: Dot, d: Dot, spots: Spots, half_dots: Int) -> Bool {
+  x = spots.offset(a.x, b.x, c.x, d.x)
+  y = spots.offset(a.y, b.y, c.y, d.y)
+  4 * (x * x + y * y) >= spots.parts * spots.parts * (half_dots * half_dots)
+}
+
+// The step is at most 0.55 of a nib long.
+pub spec fn is_short(a: Dot, b: Dot, nib: Int) -> Bool {
+  400 * distance_squared(a, b) <= 121 * nib * nib
+}
+
+// The gap to keep between dots. Short steps can come a little closer than their ends do, so it's
+// 1.55 nibs.
+pub fn gap_for(nib: Length) -> Size { (155 * nib).ceil_div(100) }
+
+// It's enough to measure between the ends of two short steps.
+pub proof fn ends_decide(a: Dot, b: Dot, c: Dot, d: Dot, nib: Int, margin: Int, gap: Int) {
+  require nib >= 0, margin >= 0, 100 * (gap - margin) >= 155 * nib
+  require is_short(a, b, nib), is_short(c, d, nib)
+  require distance_squared(a, c) >= gap * gap, distance_squared(a, d) >= gap * gap
+  require distance_squared(b, c) >= gap * gap, distance_squared(b, d) >= gap * gap
+  claim keep_apart(a, b, c, d, nib, margin)
+
+  half_dots = 2 * margin + 3 * nib
+  longest = max(distance_squared(a, b), distance_squared(c, d))
+  gap_allows_for_steps(nib, margin, gap)
+  prove 4 * (gap * gap) - 2 * longest >= half_dots * half_dots
+  prove every spots: Spots {
+    if spots.are_valid() { are_apart_at(a, b, c, d, spots, half_dots) }
+  } by {
+    points_are_apart(a, b, c, d, spots, gap * gap, longest)
+    mul_nonnegative(spots.parts, spots.parts)
+    mul_monotonic(half_dots * half_dots, 4 * (gap * gap) - 2 * longest, spots.parts * spots.parts)
+  }
 }

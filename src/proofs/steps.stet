@@ -121,3 +121,63 @@ spec fn common(a: Int, b: Int, c: Int, d: Int) -> Spots {
     Spots { first: (d - a).abs(), second: (b - a).abs(), parts: (b - a).abs() }
   }
 }
+
+proof fn gap_allows_for_steps(nib: Int, margin: Int, gap: Int) {
+  require nib >= 0, margin >= 0, 100 * (gap - margin) >= 155 * nib
+  claim 800 * (gap * gap) - 121 * nib * nib
+    >= 200 * ((2 * margin + 3 * nib) * (2 * margin + 3 * nib))
+
+  least = 20 * margin + 31 * nib
+  prove 400 * (gap * gap) >= least * least
+  mul_nonnegative(margin, nib)
+}
+
+// The squared distance between two points on the steps is an average of those between their ends,
+// less up to a quarter of each step's own square.
+proof fn points_are_apart(
+  a: Dot,
+  b: Dot,
+  c: Dot,
+  d: Dot,
+  spots: Spots,
+  nearest: Int,
+  longest: Int,
+) {
+  require spots.are_valid(), distance_squared(a, b) <= longest, distance_squared(c, d) <= longest
+  require distance_squared(a, c) >= nearest, distance_squared(a, d) >= nearest
+  require distance_squared(b, c) >= nearest, distance_squared(b, d) >= nearest
+
+  spec x = spots.offset(a.x, b.x, c.x, d.x)
+  spec y = spots.offset(a.y, b.y, c.y, d.y)
+  claim 4 * (x * x + y * y) >= (4 * nearest - 2 * longest) * (spots.parts * spots.parts)
+
+  Spots { first, second, parts } = spots
+  prove x * x + y * y
+    == (parts - first) * (parts - second) * distance_squared(a, c)
+      + (parts - first) * second * distance_squared(a, d)
+      + first * (parts - second) * distance_squared(b, c)
+      + first * second * distance_squared(b, d)
+      - first * (parts - first) * distance_squared(a, b)
+      - second * (parts - second) * distance_squared(c, d)
+  weigh(parts - first, parts - second, nearest, distance_squared(a, c))
+  weigh(parts - first, second, nearest, distance_squared(a, d))
+  weigh(first, parts - second, nearest, distance_squared(b, c))
+  weigh(first, second, nearest, distance_squared(b, d))
+  loses_a_quarter(first, parts, distance_squared(a, b), longest)
+  loses_a_quarter(second, parts, distance_squared(c, d), longest)
+}
+
+proof fn weigh(one: Int, other: Int, low: Int, high: Int) {
+  require one >= 0, other >= 0, low <= high
+  claim one * other * low <= one * other * high
+}
+
+proof fn loses_a_quarter(along: Int, parts: Int, square: Int, longest: Int) {
+  require 0 <= along <= parts, 0 <= square <= longest
+  claim 4 * along * (parts - along) * square <= parts * parts * longest
+
+  prove (parts - 2 * along) * (parts - 2 * along) >= 0
+
+  mul_monotonic(4 * along * (parts - along), parts * parts, square)
+  weigh(parts, parts, square, longest)
+}
