@@ -51,6 +51,25 @@ pub fn is_clear(line: [Dot], gap: Size) -> Bool {
   true
 }
 
+// It ends where it began, and no step touches any other, apart from its two neighbors on the ring.
+pub spec fn is_simple_ring(dots: [Dot]) -> Bool {
+  dots.size >= 5
+    and dots[0] == dots[dots.size - 1]
+    and every i in 0..dots.size - 1, j in i + 2..dots.size - 1 {
+      j - i == dots.size - 2 or not steps.meet(dots[i], dots[i + 1], dots[j], dots[j + 1])
+    }
+}
+
+// The first step meets the last, so the ring is judged once without each.
+pub fn is_clear_ring(dots: [Dot]) -> Bool {
+  claim if result { is_simple_ring(dots) }
+
+  dots.size >= 5
+    and dots[0] == dots[dots.size - 1]
+    and is_clear(dots[1..], 0)
+    and is_clear(dots[..dots.size - 1], 0)
+}
+
 // Every dot of one is at least `gap` from every dot of the other.
 pub spec fn are_apart(ones: [Dot], others: [Dot], gap: Int) -> Bool {
   every one in ones, other in others { is_away(one, other, gap) }

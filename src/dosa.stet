@@ -29,6 +29,7 @@ pub type Dosa {
   claim clearance.never_crosses(@line) and clearance.has_room(@line, @terms.gap())
   claim clearance.has_short_steps(@line, @terms.nib)
   claim every pore in @pores { clearance.has_short_steps(pore.dots, @terms.nib) }
+  claim every pore in @pores { clearance.is_simple_ring(pore.dots) }
   claim pores_have_room(@pores, @line, @terms)
   claim keeps_out(@line, @pores, @terms)
   claim dwarfs_its_plate(@line, @terms.plate_width)
@@ -37,7 +38,15 @@ pub type Dosa {
   claim every mine in @inks, yours in @inks { mine > 0 and 10 * yours <= 11 * mine }
   claim every sheet, share in @inks { 10 * ink.in_pieces(sheet, @line, @pieces) >= share }
 
-pub type Flaw = off_the_table | crowded | in_a_dish | too_modest | unfair | all_lace | coarse
+pub type Flaw =
+  | off_the_table
+  | crowded
+  | in_a_dish
+  | too_modest
+  | unfair
+  | all_lace
+  | coarse
+  | tangled
 
 // The length of the line and the pores on one sheet, in hundredths of a dot.
 pub spec fn share_of(sheet: Int, line: [Dot], pieces: [Piece], pores: [Pore]) -> Int {
@@ -82,6 +91,7 @@ pub fn inspect(line: [Dot], pores: [Pore], terms: Terms) -> Dosa {
   if not pores_fit(pores, line, terms) { fail Flaw.crowded }
   if not clearance.is_finely_stepped(line, terms.nib) { fail Flaw.coarse }
   if not pores.all(pore => clearance.is_finely_stepped(pore.dots, terms.nib)) { fail Flaw.coarse }
+  if not pores.all(pore => clearance.is_clear_ring(pore.dots)) { fail Flaw.tangled }
   Dosa { line: copy line, pieces, pores: copy pores, terms, inks }
 }
 

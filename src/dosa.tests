@@ -49,6 +49,14 @@ test "a long step can't slip between the dots that are measured" {
   expect inspect(line, [across], terms) fails :coarse
 }
 
+test "a pore is a closed ring that doesn't cross itself" {
+  open = walk([(210, 0), (220, 10), (210, 5)])
+  figure_of_eight = walk([(210, 0), (220, 20), (230, 10), (210, 0)])
+  there_and_back = walk([(210, 0), (220, 0), (210, 0)])
+  dots = each(open, figure_of_eight, there_and_back, walk([(210, 0)]))
+  expect inspect(line, [Pore { sheet: 1, dots }], terms) fails :tangled
+}
+
 test "a share may be a tenth larger than another, and no more" {
   expect inspect(line, [], terms).inks == [420_000, 400_000]
   expect is_fair([5_000, 5_500]) and not is_fair([5_000, 5_501]) and not is_fair([10_000, 0])

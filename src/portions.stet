@@ -28,7 +28,9 @@ pub fn share_out(
     taken = line.filter(point => sheet.depth(point) > -scale.spacing())
     nearby = standing.filter(disc => sheet.depth(disc.center) > -disc.radius - scale.spacing())
     for ring in pores.bubble(wanted, sheet, sites, taken, nearby, scale) {
-      made.push(Pore { sheet: seat, dots: ring.map(point => Dot.nearest(point)) })
+      var dots = ring.map(point => Dot.nearest(point))
+      dots.dedup()  // The step that closes a ring can round to nothing.
+      made.push(Pore { sheet: seat, dots })
     }
   }
 

@@ -57,6 +57,12 @@ pub proof fn batter_goes_around(dosa: Dosa, place: KeepOut) {
   }
 }
 
+// Strokes that leave bare paper between them don't cross.
+pub proof fn apart_never_meet(a: Dot, b: Dot, c: Dot, d: Dot, nib: Int) {
+  require nib > 0, steps.keep_apart(a, b, c, d, nib, 0)
+  claim not steps.meet(a, b, c, d)
+}
+
 pub spec fn leave_bare_paper(ones: [Dot], others: [Dot], nib: Int) -> Bool {
   every i in 0..ones.size - 1, j in 0..others.size - 1 {
     steps.keep_apart(ones[i], ones[i + 1], others[j], others[j + 1], nib, 0)
