@@ -1,18 +1,17 @@
 // A dosa that has passed inspection. Nothing else can be made into placemats.
 import ./clearance { Trail, are_apart }
-import ./geometry { Dot, Length, Rect, to_mm }
+import ./geometry { Circle, Dot, Length, Rect, distance_squared, to_mm }
 import ./ink
 import ./joins { Piece }
 import ./steps
+import ./winding
 
 // A ring of the lace, which stands alone between two turns of the line.
 pub data Pore { sheet: Size, dots: List<Dot> }
 
-// A circle that covers some of a name or a dish. The batter keeps its distance from the edge.
-pub data KeepOut { center: Dot, radius: Length }
-
-// What a dosa is judged against. Lengths are in dots.
-pub data Terms { sheets: List<Rect>, nib: Length, keep_out: List<KeepOut>, plate_width: Size }
+// What a dosa is judged against. Lengths are in dots. The circles of `keep_out` cover the names and
+// the dishes, and the batter keeps its distance from their edges.
+pub data Terms { sheets: List<Rect>, nib: Length, keep_out: List<Circle>, plate: Circle }
 
 // The least distance between the dots of two strokes.
 pub fn Terms.gap(self) -> Size { steps.gap_for(@nib) }
@@ -32,7 +31,10 @@ pub type Dosa {
   claim every pore in @pores { clearance.is_simple_ring(pore.dots) }
   claim pores_have_room(@pores, @line, @terms)
   claim keeps_out(@line, @pores, @terms)
-  claim dwarfs_its_plate(@line, @terms.plate_width)
+  claim @line.size > 0 and is_in_the_middle(@line[0], @terms.plate)
+  claim winding.winds_around(@line, @terms.plate.center)
+  claim winding.opens_outward(@line, @terms.plate.center)
+  claim dwarfs_its_plate(@line, @terms)
   claim @inks.size == @terms.sheets.size
   claim every sheet, share in @inks { share == share_of(sheet, @line, @pieces, @pores) }
   claim every mine in @inks, yours in @inks { mine > 0 and 10 * yours <= 11 * mine }
@@ -47,6 +49,8 @@ pub type Flaw =
   | all_lace
   | coarse
   | tangled
+  | off_the_plate
+  | not_a_spiral
 
 // The length of the line and the pores on one sheet, in hundredths of a dot.
 pub spec fn share_of(sheet: Int, line: [Dot], pieces: [Piece], pores: [Pore]) -> Int {
@@ -71,8 +75,15 @@ pub spec fn keeps_out(line: [Dot], pores: [Pore], terms: Terms) -> Bool {
   }
 }
 
-pub spec fn dwarfs_its_plate(line: [Dot], plate_width: Int) -> Bool {
-  any a in line, b in line { max(a.x - b.x, a.y - b.y) >= 5 * plate_width }
+pub spec fn is_in_the_middle(dot: Dot, plate: Circle) -> Bool {
+  4 * distance_squared(dot, plate.center) <= plate.radius * plate.radius
+}
+
+// The plate's width includes the stroke of its rim.
+pub spec fn dwarfs_its_plate(line: [Dot], terms: Terms) -> Bool {
+  any a in line, b in line {
+    max(a.x - b.x, a.y - b.y) >= 5 * (2 * terms.plate.radius + terms.nib)
+  }
 }
 
 pub fn inspect(line: [Dot], pores: [Pore], terms: Terms) -> Dosa {
@@ -85,13 +96,16 @@ pub fn inspect(line: [Dot], pores: [Pore], terms: Terms) -> Dosa {
   inks = List.filled_by(terms.sheets.size, sheet => measure_share(sheet, line, pieces, pores))
   if not is_fair(inks) { fail Flaw.unfair }
   if not reaches_everyone(line, pieces, inks) { fail Flaw.all_lace }
-  if not spans(line, 5 * terms.plate_width) { fail Flaw.too_modest }
+  if not spans(line, 5 * (2 * terms.plate.radius + terms.nib)) { fail Flaw.too_modest }
   if not stays_out(line, pores, terms) { fail Flaw.in_a_dish }
   if not clearance.is_clear(line, terms.gap()) { fail Flaw.crowded }
   if not pores_fit(pores, line, terms) { fail Flaw.crowded }
   if not clearance.is_finely_stepped(line, terms.nib) { fail Flaw.coarse }
   if not pores.all(pore => clearance.is_finely_stepped(pore.dots, terms.nib)) { fail Flaw.coarse }
   if not pores.all(pore => clearance.is_clear_ring(pore.dots)) { fail Flaw.tangled }
+  Circle { center, radius } = terms.plate
+  if 4 * line[0].squared_distance_to(center) > radius * radius { fail Flaw.off_the_plate }
+  if not winding.is_spiral(line, center) { fail Flaw.not_a_spiral }
   Dosa { line: copy line, pieces, pores: copy pores, terms, inks }
 }
 

@@ -6,7 +6,8 @@ const two_sheets = [
 ]
 
 // The line goes from x = -190 to 190, and from y = -210 to 190. The gap is 16.
-const terms = Terms { sheets: copy two_sheets, nib: 10, keep_out: [], plate_width: 80 }
+const plate = Circle { center: Dot { x: 0, y: 0 }, radius: 35 }
+const terms = Terms { sheets: copy two_sheets, nib: 10, keep_out: [], plate }
 const line = coil(10)
 
 // The line, going on from its end at (10, -210).
@@ -18,16 +19,34 @@ fn pore_at(x: Int, y: Int, side: Int = 10) -> Pore {
 }
 
 fn with_bowl(x: Int, y: Int) -> Terms {
-  Terms { ..terms, keep_out: [KeepOut { center: Dot { x, y }, radius: 6 }] }
+  Terms { ..terms, keep_out: [Circle { center: Dot { x, y }, radius: 6 }] }
 }
 
 test "a line passes inspection unless it has a flaw" {
   expect inspect(line, [], terms).pieces.size == 21
   expect inspect(line_then([(10, -301)]), [], terms) fails :off_the_table
   expect inspect(line_then([(10, -205), (5, -215)]), [], terms) fails :crowded
-  expect inspect(line, [], Terms { ..terms, plate_width: 81 }) fails :too_modest
+  expect inspect(line, [], Terms {
+    ..terms,
+    plate: Circle { ..plate, radius: 36 },
+  }) fails :too_modest
+
   expect inspect(line, [], with_bowl(212, 0)) succeeds
   expect inspect(line, [], with_bowl(211, 0)) fails :in_a_dish
+}
+
+test "the line is a spiral that starts in the middle of the plate" {
+  expect inspect(line, [], Terms { ..terms, plate: Circle { ..plate, radius: 29 } }) succeeds
+  expect inspect(line, [], Terms {
+    ..terms,
+    plate: Circle { ..plate, radius: 28 },
+  }) fails :off_the_plate
+
+  expect inspect(line.reversed(), [], terms) fails :off_the_plate
+
+  straight = walk([(-200, 0), (200, 0)])
+  at_its_start = Circle { ..plate, center: straight[0] }
+  expect inspect(straight, [], Terms { ..terms, plate: at_its_start }) fails :not_a_spiral
 }
 
 test "a pore keeps to its sheet, and clear of the line, the dishes and the other pores" {

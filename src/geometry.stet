@@ -10,6 +10,8 @@ pub data Dot { x: Int, y: Int }
 // In dots. No sheet is larger than this, and the limit keeps the arithmetic in range.
 pub type Length = Int where 0 <= it <= 10_000_000
 
+pub data Circle { center: Dot, radius: Length }
+
 // A rectangle of dots, which includes its edges.
 pub data Rect { left: Int, top: Int, right: Int, bottom: Int }
 
@@ -27,6 +29,12 @@ pub fn Dot.vec(self) -> Vec { vec(to_mm(@x), to_mm(@y)) }
 
 pub spec fn distance_squared(a: Dot, b: Dot) -> Int {
   (a.x - b.x) * (a.x - b.x) + (a.y - b.y) * (a.y - b.y)
+}
+
+pub fn Dot.squared_distance_to(self, other: Dot) -> Int {
+  claim result == distance_squared(self, other)
+
+  (@x - other.x) * (@x - other.x) + (@y - other.y) * (@y - other.y)
 }
 
 pub fn Rect.has(self, dot: Dot) -> Bool { @left <= dot.x <= @right and @top <= dot.y <= @bottom }
@@ -63,6 +71,10 @@ pub fn ease(t: F64) -> F64 {
 pub fn whole(number: F64) -> Int { number.round().to_int() else panic("a count isn't finite") }
 
 pub data Disc { center: Vec, radius: F64 }
+
+pub fn Circle.nearest(disc: Disc) -> Circle {
+  Circle { center: Dot.nearest(disc.center), radius: to_dots(disc.radius) }
+}
 
 // The distance from the disc's edge to the point, which is negative inside it.
 pub fn Disc.distance(self, point: Vec) -> F64 { (point - @center).length() - @radius }

@@ -2,8 +2,8 @@
 import random { Rng }
 import ./bowls
 import ./cards
-import ./dosa { Dosa, KeepOut, Terms }
-import ./geometry { Disc, Dot, resample, to_dots }
+import ./dosa { Dosa, Terms }
+import ./geometry { Circle, Disc, Dot, resample }
 import ./joins
 import ./lace
 import ./lettering { Lettering }
@@ -118,11 +118,12 @@ fn pour(setting: Setting, recipe: Recipe, scale: Scale, edit rng: Rng) -> Dosa? 
   rings = portions.share_out(points, sites, sheets, setting.standing, scale)
   dots = points.map(point => Dot.nearest(point))
 
-  keep_out = setting.standing.map(disc => {
-    KeepOut { center: Dot.nearest(disc.center), radius: to_dots(disc.radius) }
-  })
+  terms = Terms {
+    sheets,
+    nib: scale.inspected_nib(),
+    keep_out: setting.standing.map(disc => Circle.nearest(disc)),
+    plate: Circle.nearest(setting.outline.plate),
+  }
 
-  plate_width = to_dots(2.0 * setting.outline.plate.radius + scale.nib)
-  terms = Terms { sheets, nib: scale.inspected_nib(), keep_out, plate_width }
   dosa.inspect(joins.mark(dots, sheets), rings, terms) catch _ { return none }
 }

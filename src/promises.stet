@@ -1,8 +1,8 @@
 // What follows from passing inspection, as a guest or a plotter would put it. The inspection only
 // measures dots, but these are about every point along each stroke.
 import ./clearance { neighbors }
-import ./dosa { Dosa, KeepOut }
-import ./geometry { Dot }
+import ./dosa { Dosa }
+import ./geometry { Circle, Dot }
 import ./ink
 import ./joins
 import ./steps
@@ -46,7 +46,7 @@ pub proof fn pores_leave_bare_paper(dosa: Dosa, at: Int) {
 }
 
 // There's half a nib of bare paper between the batter and whatever is drawn inside a kept circle.
-pub proof fn batter_goes_around(dosa: Dosa, place: KeepOut) {
+pub proof fn batter_goes_around(dosa: Dosa, place: Circle) {
   require dosa.terms.keep_out.has(place)
   claim goes_around(dosa.line, place, dosa.terms.nib)
   claim every pore in dosa.pores { goes_around(pore.dots, place, dosa.terms.nib) }
@@ -69,7 +69,7 @@ pub spec fn leave_bare_paper(ones: [Dot], others: [Dot], nib: Int) -> Bool {
   }
 }
 
-pub spec fn goes_around(dots: [Dot], place: KeepOut, nib: Int) -> Bool {
+pub spec fn goes_around(dots: [Dot], place: Circle, nib: Int) -> Bool {
   every i in 0..dots.size - 1 {
     steps.keep_apart(place.center, place.center, dots[i], dots[i + 1], nib, place.radius)
   }
@@ -87,12 +87,12 @@ proof fn dots_decide(ones: [Dot], others: [Dot], nib: Int, gap: Int) {
   }
 }
 
-proof fn dots_go_around(dots: [Dot], place: KeepOut, nib: Int, gap: Int) {
+proof fn dots_go_around(dots: [Dot], place: Circle, nib: Int, gap: Int) {
   require nib >= 0, 100 * gap >= 155 * nib, clearance.has_short_steps(dots, nib)
   require clearance.are_apart([place.center], dots, place.radius + gap)
   claim goes_around(dots, place, nib)
 
-  KeepOut { center, radius } = place
+  Circle { center, radius } = place
   prove every i in 0..dots.size - 1 {
     steps.keep_apart(center, center, dots[i], dots[i + 1], nib, radius)
   } by {
