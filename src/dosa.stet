@@ -1,4 +1,4 @@
-// A dosa that has passed inspection. Nothing else can be made into placemats.
+// A dosa that has passed inspection.
 import ./clearance { Trail, are_apart }
 import ./geometry { Circle, Dot, Length, Rect, distance_squared, to_mm }
 import ./ink

@@ -1,6 +1,7 @@
 // Sets the table, pours the dosa around what's on it, and has it inspected.
 import random { Rng }
 import ./bowls
+import ./breakfast { Breakfast, Spread }
 import ./cards
 import ./dosa { Dosa, Terms }
 import ./geometry { Circle, Disc, Dot, resample }
@@ -19,9 +20,6 @@ import ./spiral { Spiral }
 import ./svg { Drawing }
 import ./toast
 
-// `drawings` has all that's drawn on each sheet.
-pub data Breakfast { seating: Seating, dosa: Dosa, drawings: List<Drawing> }
-
 pub data NoRoom {}
 
 // The table before the batter is poured. `standing` covers every name and dish, and `islands` are
@@ -39,17 +37,23 @@ data Recipe { seating: Seating, openness: F64, spill: F64 }
 const seatings_to_try = 5
 const thinnings_to_try = 10
 
-// Tries one recipe after another, and serves the first dosa that passes inspection.
+// Tries one recipe after another, and serves the first breakfast that passes inspection.
 pub fn serve(names: [Lettering], paper: Paper, scale: Scale, seed: Int) -> Breakfast {
+  claim if succeeds {
+    result.paper == paper and result.seating.sheets.size == names.size
+  }
+
   var rng = random.new(seed)
   for recipe in recipes(names.size, paper) {
     setting = set_table(names, recipe, scale, edit rng) else continue
     poured = pour(setting, recipe, scale, edit rng) else continue
-    var drawings =
-      toast.brown(poured, setting.outline, scale, edit rng).map(strokes => Drawing { strokes })
-    for seat, edit drawing in drawings { drawing.add(setting.dishes[seat]) }
-    drawings[0].strokes.append(plate.draw(setting.outline.plate, poured.line, scale))
-    return Breakfast { seating: recipe.seating, dosa: poured, drawings }
+    spread = Spread {
+      batter: toast.brown(poured, setting.outline, scale, edit rng),
+      dishes: setting.dishes,
+      rim: plate.draw(setting.outline.plate, poured.line, scale),
+    }
+
+    return breakfast.inspect(names.size, paper, recipe.seating, poured, spread) catch _ { continue }
   }
 
   fail NoRoom {}

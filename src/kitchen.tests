@@ -12,14 +12,14 @@ fn breakfast_for(count: Int, size: Str, nib: F64, seed: Int) -> Breakfast {
 test "there's a dosa for a party of any size" {
   set_time_limit(120s)
   count = each(1..=13)
-  expect breakfast_for(count, "a4", 2.0, 1).drawings.size == count
+  expect breakfast_for(count, "a4", 2.0, 1).spread.dishes.size == count
 }
 
 test "there's a dosa for six on other papers, and with other nibs" {
   set_time_limit(120s)
   (size, nib) =
     each(("a5", 2.0), ("letter", 2.0), ("a3", 3.0), ("a4", 4.0), ("a4", 0.3), ("300x300", 2.0))
-  expect breakfast_for(6, size, nib, 1).drawings.size == 6
+  expect breakfast_for(6, size, nib, 1).spread.dishes.size == 6
 }
 
 test "six on A4 get the roundest table, and nearly equal shares" {
@@ -39,7 +39,7 @@ test "a seed always gives the same dosa, and another seed gives another" {
 test "the dosa is creamy on the plate, and crisp at its edge" {
   breakfast = breakfast_for(2, "a4", 2.0, 1)
   line = breakfast.dosa.line
-  strokes = breakfast.drawings.flat_map(drawing => drawing.strokes)
+  strokes = breakfast.drawing(0).strokes + breakfast.drawing(1).strokes
   expect strokes.first_where(stroke => stroke.dots.first() == line.first())?.pen == :cream
   expect strokes.first_where(stroke => stroke.dots.last() == line.last())?.pen == :crisp
 }

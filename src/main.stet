@@ -1,6 +1,7 @@
 import cli
 import io
 import unicode
+import ./breakfast { Breakfast }
 import ./geometry { to_mm }
 import ./kitchen
 import ./lettering
@@ -35,7 +36,7 @@ fn save(folder: Path, files: [placemats.File]) {
 }
 
 // Lists the files, with each guest's share.
-fn summary(files: [placemats.File], breakfast: kitchen.Breakfast) -> Text {
+fn summary(files: [placemats.File], breakfast: Breakfast) -> Text {
   bounds = breakfast.seating.bounds()
   rows: List<List<Text>> = List.filled_by(files.size, i => {
     remark = if i < breakfast.seating.sheets.size {

@@ -1,6 +1,6 @@
 // Turns a breakfast into files: a placemat for each guest, and a picture of the whole table.
 import unicode
-import ./kitchen { Breakfast }
+import ./breakfast { Breakfast }
 import ./scale { Scale }
 import ./svg { Drawing }
 
@@ -9,7 +9,7 @@ pub data File { name: Text, contents: Text }
 pub fn files(guests: [Text], breakfast: Breakfast, scale: Scale) -> List<File> {
   var files = List<File>(), everything = Drawing {}
   for seat, sheet in breakfast.seating.sheets {
-    drawing = breakfast.drawings[seat]
+    drawing = breakfast.drawing(seat)
     on_page = drawing.moved(dot => sheet.to_page(dot))
     files.push(File {
       name: file_name(seat, guests[seat]),

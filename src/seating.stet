@@ -122,7 +122,7 @@ fn is_free(rect: Rect, side: Side, rects: [Rect]) -> Bool {
   not rects.any(other => other != rect and overlaps(nudged, other))
 }
 
-fn overlaps(a: Rect, b: Rect) -> Bool {
+pub fn overlaps(a: Rect, b: Rect) -> Bool {
   a.left < b.right and b.left < a.right and a.top < b.bottom and b.top < a.bottom
 }
 

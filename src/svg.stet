@@ -19,6 +19,15 @@ pub data Caption { text: Text, from: Dot, to: Dot, size: F64 }
 
 pub data Drawing { strokes: List<Stroke> = [], captions: List<Caption> = [] }
 
+pub spec fn are_within(strokes: [Stroke], rect: Rect) -> Bool {
+  every stroke in strokes, dot in stroke.dots { rect.has(dot) }
+}
+
+pub spec fn is_within(drawing: Drawing, rect: Rect) -> Bool {
+  are_within(drawing.strokes, rect)
+    and every caption in drawing.captions { rect.has(caption.from) and rect.has(caption.to) }
+}
+
 pub fn Drawing.add(edit self, other: Drawing) {
   @strokes.extend(other.strokes)
   @captions.extend(other.captions)
