@@ -9,7 +9,7 @@
 1. The spiral is one unbroken line, which starts in the middle of the plate and winds outward around it at least three times. Where it leaves a placemat, it enters the next at the very same spot.
 2. The line never crosses itself, and there's at least half a nib of bare paper between its turns, and around each ring of the lace.
 3. Nobody gets over a tenth more dosa than anybody else, and the spiral itself reaches every guest.
-4. The plate shows, and it's comically small: the dosa is at least five plates wide.
+4. The plate shows, on the first guest's sheet, and it's comically small: the dosa is at least five plates wide.
 5. The batter never runs through a name, a tumbler or a bowl.
 6. Every guest gets one SVG, at the paper's true size, with their own name, a tumbler and a bowl, and with nothing drawn off the page.
 

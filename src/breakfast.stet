@@ -2,6 +2,7 @@
 import ./dosa { Dosa }
 import ./geometry { Rect }
 import ./paper { Paper }
+import ./rim
 import ./seating { Seating }
 import ./svg { Drawing, Stroke }
 import ./toast
@@ -20,8 +21,9 @@ pub type Breakfast {
   claim are_laid_out(@dosa.terms.sheets, @paper)
   claim toast.draws_just(@spread.batter, @dosa)
   claim stays_on_its_sheets(@spread, @dosa.terms.sheets)
+  claim rim.shows(@spread.rim, @dosa)
 
-pub type Flaw = miscounted | misplaced_sheet | off_the_page
+pub type Flaw = miscounted | misplaced_sheet | off_the_page | hidden_plate
 
 // Each is a whole sheet of the paper, and none lies over another.
 pub spec fn are_laid_out(sheets: [Rect], paper: Paper) -> Bool {
@@ -67,6 +69,7 @@ pub fn inspect(
   if sheets.size != guest_count { fail Flaw.miscounted }
   if dosa.terms.sheets != sheets or not fit_together(sheets, paper) { fail Flaw.misplaced_sheet }
   if not is_on_paper(spread, sheets) { fail Flaw.off_the_page }
+  if not rim.is_showing(spread.rim, dosa) { fail Flaw.hidden_plate }
   Breakfast { paper, seating, dosa, spread }
 }
 

@@ -1,59 +1,75 @@
-import random
-import ./dosa { Terms }
-import ./fixtures { bare_outline, coil, on_a4, walk }
-import ./geometry { Circle, Dot }
-import ./seating { Sheet }
+import ./fixtures { on_a4 }
+import ./geometry { Dot }
+import ./kitchen
+import ./lettering
+import ./paper
 import ./svg { Caption }
 
-const tiny = Paper { short: 300, long: 600 }
-const left = Rect { left: -300, top: -300, right: 0, bottom: 300 }
-const right = Rect { left: 0, top: -300, right: 300, bottom: 300 }
-
-fn seated(rects: [Rect]) -> Seating {
-  Seating { sheets: rects.map(rect => Sheet { rect, side: :south, is_outer: true }) }
+// Two sheets that meet at x = 0, each 21,000 dots wide and 29,700 tall. The host's is on the left.
+fn for_two() -> Breakfast {
+  names = ["Amma", "Jo"].map(name => lettering.letter(name, on_a4))
+  kitchen.serve(names, paper.a4, on_a4, 1)
 }
 
-fn coil_on(sheets: [Rect]) -> Dosa {
-  plate = Circle { center: Dot { x: 0, y: 0 }, radius: 35 }
-  dosa.inspect(coil(10), [], Terms { sheets: copy sheets, nib: 10, keep_out: [], plate })
+fn Breakfast.changed(self, change: fn(edit Spread)) -> Breakfast {
+  var spread = copy @spread
+  change(edit spread)
+  inspect(2, @paper, @seating, @dosa, spread)
 }
 
-fn served(dishes: [Drawing], rim: [Stroke] = [], sheets: [Rect] = [left, right]) -> Breakfast {
-  var rng = random.new(1)
-  poured = coil_on(sheets)
-  batter = toast.brown(poured, bare_outline(1), on_a4, edit rng)
-  inspect(dishes.size, tiny, seated(sheets), poured, Spread {
-    batter,
-    dishes: copy dishes,
-    rim: copy rim,
-  })
+// A short level stroke that ends here.
+fn dash(x: Int, y: Int) -> Stroke {
+  Stroke { pen: :steel, dots: [Dot { x: x - 1, y }, Dot { x, y }] }
 }
-
-fn steel(corners: [(Int, Int)]) -> Drawing {
-  Drawing { strokes: [Stroke { pen: :steel, dots: walk(corners) }] }
-}
-
-const bare = [Drawing {}, Drawing {}]
 
 test "each guest has a whole sheet, and none lies over another" {
-  expect served(bare) succeeds
-  expect served(bare + [Drawing {}]) fails Flaw.miscounted
-  wrong = each(Rect { ..right, bottom: 310 }, Rect { ..right, left: -1, right: 299 })
-  expect served(bare, sheets: [left, wrong]) fails Flaw.misplaced_sheet
+  Breakfast { seating, dosa, spread, .. } = for_two()
+  expect inspect(2, paper.a4, seating, dosa, spread) succeeds
+  expect inspect(3, paper.a4, seating, dosa, spread) fails :miscounted
+  expect inspect(
+    2,
+    Paper { ..paper.a4, long: 29_710 },
+    seating,
+    dosa,
+    spread,
+  ) fails :misplaced_sheet
+
+  left = Rect { left: -21_000, top: 0, right: 0, bottom: 29_700 }
+  expect fit_together([left, Rect { left: 0, top: 0, right: 29_700, bottom: 21_000 }], paper.a4)
+  expect not fit_together([left, Rect { ..left, left: -1, right: 20_999 }], paper.a4)
 }
 
 test "a name, a dish or the plate has to stay on its own sheet" {
-  expect served([Drawing {}, steel([(290, 250), (300, 250)])]) succeeds
-  expect served([Drawing {}, steel([(290, 250), (301, 250)])]) fails Flaw.off_the_page
-  expect served([steel([(290, 250), (300, 250)]), Drawing {}]) fails Flaw.off_the_page
-  expect served(bare, steel([(290, 250), (300, 250)]).strokes) fails Flaw.off_the_page
+  meal = for_two()
+  expect meal.changed((edit spread) => spread.dishes[1].strokes.push(dash(21_000, 9))) succeeds
+  expect meal.changed(
+    (edit spread) => spread.dishes[1].strokes.push(dash(21_001, 9))
+  ) fails :off_the_page
+  expect meal.changed((edit spread) => spread.dishes.reverse()) fails :off_the_page
+  expect meal.changed((edit spread) => spread.rim.push(dash(1, 14_850))) fails :off_the_page
 
   name = Caption {
     text: "李明",
-    from: Dot { x: 250, y: 250 },
-    to: Dot { x: 301, y: 250 },
+    from: Dot { x: 20_000, y: 9 },
+    to: Dot { x: 21_001, y: 9 },
     size: 1.0,
   }
 
-  expect served([Drawing {}, Drawing { captions: [name] }]) fails Flaw.off_the_page
+  expect meal.changed((edit spread) => spread.dishes[1].captions.push(name)) fails :off_the_page
+}
+
+test "the plate that's drawn has to be the one that was judged, and has to show" {
+  meal = for_two()
+  center = meal.dosa.terms.plate.center
+  expect meal.changed((edit spread) => spread.rim.clear()) fails :hidden_plate
+
+  lower_half =
+    meal.spread.rim.map(arc => Stroke { ..arc, dots: arc.dots.filter(dot => dot.y > center.y) })
+  expect meal.changed((edit spread) => { spread.rim = lower_half }) fails :hidden_plate
+
+  shifted = Drawing { strokes: meal.spread.rim }.moved(dot => Dot { ..dot, y: dot.y + 10 })
+  expect meal.changed((edit spread) => { spread.rim = shifted.strokes }) fails :hidden_plate
+
+  start = meal.dosa.line[0]
+  expect meal.changed((edit spread) => spread.rim.push(dash(start.x, start.y))) fails :hidden_plate
 }

@@ -72,6 +72,9 @@ pub fn whole(number: F64) -> Int { number.round().to_int() else panic("a count i
 
 pub data Disc { center: Vec, radius: F64 }
 
+// How many dots a point on a disc's edge can be from that of the nearest circle, once it's rounded.
+pub const rounding = 2
+
 pub fn Circle.nearest(disc: Disc) -> Circle {
   Circle { center: Dot.nearest(disc.center), radius: to_dots(disc.radius) }
 }
