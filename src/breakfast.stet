@@ -1,6 +1,6 @@
 // All that will be drawn, once it has passed inspection. Nothing else can be made into placemats.
 import ./dosa { Dosa }
-import ./geometry { Rect }
+import ./geometry { Circle, Dot, Rect, distance_squared, rounding }
 import ./paper { Paper }
 import ./rim
 import ./seating { Seating }
@@ -21,9 +21,12 @@ pub type Breakfast {
   claim are_laid_out(@dosa.terms.sheets, @paper)
   claim toast.draws_just(@spread.batter, @dosa)
   claim stays_on_its_sheets(@spread, @dosa.terms.sheets)
+  claim every dish in @spread.dishes, stroke in dish.strokes {
+    is_covered(stroke.dots, @dosa.terms.keep_out)
+  }
   claim rim.shows(@spread.rim, @dosa)
 
-pub type Flaw = miscounted | misplaced_sheet | off_the_page | hidden_plate
+pub type Flaw = miscounted | misplaced_sheet | off_the_page | hidden_plate | uncovered_dish
 
 // Each is a whole sheet of the paper, and none lies over another.
 pub spec fn are_laid_out(sheets: [Rect], paper: Paper) -> Bool {
@@ -49,6 +52,17 @@ pub spec fn stays_on_its_sheets(spread: Spread, sheets: [Rect]) -> Bool {
     }
 }
 
+// Each step lies inside one of the circles that the batter keeps away from.
+pub spec fn is_covered(dots: [Dot], places: [Circle]) -> Bool {
+  dots.size >= 2 and every i in 0..dots.size - 1 {
+    any place in places { is_inside(dots[i], place) and is_inside(dots[i + 1], place) }
+  }
+}
+
+pub spec fn is_inside(dot: Dot, place: Circle) -> Bool {
+  distance_squared(dot, place.center) <= (place.radius + rounding) * (place.radius + rounding)
+}
+
 pub fn inspect(
   guest_count: Int,
   paper: Paper,
@@ -70,6 +84,12 @@ pub fn inspect(
   if dosa.terms.sheets != sheets or not fit_together(sheets, paper) { fail Flaw.misplaced_sheet }
   if not is_on_paper(spread, sheets) { fail Flaw.off_the_page }
   if not rim.is_showing(spread.rim, dosa) { fail Flaw.hidden_plate }
+  if not spread.dishes.all(
+    dish => dish.strokes.all(stroke => covers(dosa.terms.keep_out, stroke.dots))
+  ) {
+    fail Flaw.uncovered_dish
+  }
+
   Breakfast { paper, seating, dosa, spread }
 }
 
@@ -122,4 +142,14 @@ fn are_on(strokes: [Stroke], sheet: Rect) -> Bool {
   claim result == svg.are_within(strokes, sheet)
 
   strokes.all(stroke => stroke.dots.all(dot => sheet.has(dot)))
+}
+
+pub fn covers(places: [Circle], dots: [Dot]) -> Bool {
+  claim result == is_covered(dots, places)
+
+  for i in 0..dots.size - 1 {
+    if not places.any(place => place.covers(dots[i]) and place.covers(dots[i + 1])) { return false }
+  }
+
+  dots.size >= 2
 }

@@ -41,7 +41,9 @@ test "each guest has a whole sheet, and none lies over another" {
 
 test "a name, a dish or the plate has to stay on its own sheet" {
   meal = for_two()
-  expect meal.changed((edit spread) => spread.dishes[1].strokes.push(dash(21_000, 9))) succeeds
+  var at_the_edge = copy meal.spread
+  at_the_edge.dishes[1].strokes.push(dash(21_000, 9))
+  expect is_on_paper(at_the_edge, meal.dosa.terms.sheets)
   expect meal.changed(
     (edit spread) => spread.dishes[1].strokes.push(dash(21_001, 9))
   ) fails :off_the_page
@@ -72,4 +74,16 @@ test "the plate that's drawn has to be the one that was judged, and has to show"
 
   start = meal.dosa.line[0]
   expect meal.changed((edit spread) => spread.rim.push(dash(start.x, start.y))) fails :hidden_plate
+}
+
+test "no stroke of a dish can leave the circles that the batter goes around" {
+  meal = for_two()
+  [.., tumbler, _, bowl] = meal.dosa.terms.keep_out else panic("the second guest has both")
+  expect meal.changed(
+    (edit spread) => spread.dishes[1].strokes.push(dash(bowl.center.x, bowl.center.y))
+  ) succeeds
+
+  // Both its ends are kept clear, but the dosa runs between them.
+  spoon = Stroke { pen: :steel, dots: [tumbler.center, bowl.center] }
+  expect meal.changed((edit spread) => spread.dishes[1].strokes.push(spoon)) fails :uncovered_dish
 }

@@ -15,10 +15,11 @@ pub fn Card.name_discs(self) -> [Disc] { @discs[..@discs.size - tumbler_discs.si
 pub fn Card.tumbler_discs(self) -> [Disc] { @discs[@discs.size - tumbler_discs.size..] }
 
 // The tumbler stands in its davara, with the middle of the base at (0, 0). These are millimeters on
-// A4 paper.
+// A4 paper. Each step has to lie inside one of the discs below, so the walls take two.
 const tumbler_steel = """
   M-17,-11 17,-11 M-14.3,-11 -14,-5 Q-13.8,0 -8.5,0 8.5,0 Q13.8,0 14,-5 14.3,-11
-  M-7.2,-11 -9.6,-26 M7.2,-11 9.6,-26 M0,-24.6 Q-12.4,-24.6 Q-12.4,-33 Q12.4,-33 Q12.4,-24.6 0,-24.6
+  M-7.2,-11 -8.8,-21 -9.6,-26 M7.2,-11 8.8,-21 9.6,-26
+  M0,-24.6 Q-12.4,-24.6 Q-12.4,-33 Q12.4,-33 Q12.4,-24.6 0,-24.6
   """
 const tumbler_coffee = """
   M0,-27.7 Q-8.6,-27.7 Q-8.6,-29.9 Q8.6,-29.9 Q8.6,-27.7 0,-27.7 M-6,-28.8 6,-28.8

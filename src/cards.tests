@@ -1,3 +1,5 @@
+import ./breakfast
+import ./geometry { Circle }
 import ./paper
 import ./plate
 import ./seating
@@ -12,6 +14,25 @@ test "a card is on its own sheet, and under its discs" {
       + card.drawing.captions.flat_map(caption => [caption.from, caption.to])
     for dot in dots {
       expect sheet.rect.has(dot) and card.discs.any(disc => disc.distance(dot.vec()) <= 0.0)
+    }
+  }
+}
+
+// Otherwise the inspection would turn a guest away for the spelling of their name.
+test "each step of any letter is inside one disc, wherever it falls in the name" {
+  (size, nib) = each((paper.a4, 2.0), (paper.Paper { short: 1_200, long: 1_700 }, 0.1))
+  sizes = Scale(size, nib)
+  sheet = seating.options(1, size)[0].sheets[0]
+  for letter in "abcdefghijklmnopqrstuvwxyzæøłđ0123456789.,-'!?()&àéîõāĭżüåšạçę".chars {
+    for text in [
+      "{letter}",
+      "i{letter}{letter}",
+      "{letter}{letter}{letter}{letter}{letter}{letter} ".repeat(3),
+    ] {
+      card = place(lettering.letter(text, sizes), sheet, sheet.rect.center(), sizes)
+        else panic("it fits")
+      circles = card.discs.map(disc => Circle.nearest(disc))
+      expect card.drawing.strokes.all(stroke => breakfast.covers(circles, stroke.dots))
     }
   }
 }

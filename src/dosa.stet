@@ -9,9 +9,12 @@ import ./winding
 // A ring of the lace, which stands alone between two turns of the line.
 pub data Pore { sheet: Size, dots: List<Dot> }
 
+// In dots, from a tenth of a millimeter.
+pub type Nib = Length where it >= 10
+
 // What a dosa is judged against. Lengths are in dots. The circles of `keep_out` cover the names and
 // the dishes, and the batter keeps its distance from their edges.
-pub data Terms { sheets: List<Rect>, nib: Length, keep_out: List<Circle>, plate: Circle }
+pub data Terms { sheets: List<Rect>, nib: Nib, keep_out: List<Circle>, plate: Circle }
 
 // The least distance between the dots of two strokes.
 pub fn Terms.gap(self) -> Size { steps.gap_for(@nib) }

@@ -79,6 +79,11 @@ pub fn Circle.nearest(disc: Disc) -> Circle {
   Circle { center: Dot.nearest(disc.center), radius: to_dots(disc.radius) }
 }
 
+// Whether the dot is inside, allowing for rounding.
+pub fn Circle.covers(self, dot: Dot) -> Bool {
+  dot.squared_distance_to(@center) <= (@radius + rounding) * (@radius + rounding)
+}
+
 // The distance from the disc's edge to the point, which is negative inside it.
 pub fn Disc.distance(self, point: Vec) -> F64 { (point - @center).length() - @radius }
 

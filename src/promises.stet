@@ -1,8 +1,9 @@
 // What follows from passing inspection, as a guest or a plotter would put it. The inspection only
 // measures dots, but these are about every point along each stroke.
+import ./breakfast { Breakfast }
 import ./clearance { neighbors }
 import ./dosa { Dosa }
-import ./geometry { Circle, Dot }
+import ./geometry { Circle, Dot, rounding }
 import ./ink
 import ./joins
 import ./steps
@@ -32,14 +33,14 @@ pub proof fn pores_leave_bare_paper(dosa: Dosa, at: Int) {
   require 0 <= at < dosa.pores.size
 
   spec ring = dosa.pores[at].dots
-  claim leave_bare_paper(ring, dosa.line, dosa.terms.nib)
+  claim leave_bare_paper(ring, dosa.line, dosa.terms.nib, 0)
   claim every other in 0..at {
-    leave_bare_paper(dosa.pores[other].dots, ring, dosa.terms.nib)
+    leave_bare_paper(dosa.pores[other].dots, ring, dosa.terms.nib, 0)
   }
 
   dots_decide(ring, dosa.line, dosa.terms.nib, dosa.terms.gap())
   prove every other in 0..at {
-    leave_bare_paper(dosa.pores[other].dots, ring, dosa.terms.nib)
+    leave_bare_paper(dosa.pores[other].dots, ring, dosa.terms.nib, 0)
   } by {
     dots_decide(dosa.pores[other].dots, ring, dosa.terms.nib, dosa.terms.gap())
   }
@@ -57,15 +58,39 @@ pub proof fn batter_goes_around(dosa: Dosa, place: Circle) {
   }
 }
 
+// The batter never runs through a stroke of a name, a tumbler or a bowl. It leaves half a nib of
+// bare paper, less what the dish lost to rounding.
+pub proof fn dishes_stay_clean(meal: Breakfast, seat: Int, at: Int) {
+  require 0 <= seat < meal.spread.dishes.size, 0 <= at < meal.spread.dishes[seat].strokes.size
+
+  spec dish = meal.spread.dishes[seat].strokes[at].dots
+  spec nib = meal.dosa.terms.nib
+  claim leave_bare_paper(dish, meal.dosa.line, nib, -rounding)
+  claim every pore in meal.dosa.pores { leave_bare_paper(dish, pore.dots, nib, -rounding) }
+
+  places = meal.dosa.terms.keep_out
+  prove every place in places {
+    goes_around(meal.dosa.line, place, nib)
+      and every pore in meal.dosa.pores { goes_around(pore.dots, place, nib) }
+  } by {
+    batter_goes_around(meal.dosa, place)
+  }
+
+  circles_decide(dish, meal.dosa.line, places, nib)
+  prove every pore in meal.dosa.pores { leave_bare_paper(dish, pore.dots, nib, -rounding) } by {
+    circles_decide(dish, pore.dots, places, nib)
+  }
+}
+
 // Strokes that leave bare paper between them don't cross.
 pub proof fn apart_never_meet(a: Dot, b: Dot, c: Dot, d: Dot, nib: Int) {
   require nib > 0, steps.keep_apart(a, b, c, d, nib, 0)
   claim not steps.meet(a, b, c, d)
 }
 
-pub spec fn leave_bare_paper(ones: [Dot], others: [Dot], nib: Int) -> Bool {
+pub spec fn leave_bare_paper(ones: [Dot], others: [Dot], nib: Int, margin: Int) -> Bool {
   every i in 0..ones.size - 1, j in 0..others.size - 1 {
-    steps.keep_apart(ones[i], ones[i + 1], others[j], others[j + 1], nib, 0)
+    steps.keep_apart(ones[i], ones[i + 1], others[j], others[j + 1], nib, margin)
   }
 }
 
@@ -78,7 +103,7 @@ pub spec fn goes_around(dots: [Dot], place: Circle, nib: Int) -> Bool {
 proof fn dots_decide(ones: [Dot], others: [Dot], nib: Int, gap: Int) {
   require nib >= 0, 100 * gap >= 155 * nib, clearance.are_apart(ones, others, gap)
   require clearance.has_short_steps(ones, nib), clearance.has_short_steps(others, nib)
-  claim leave_bare_paper(ones, others, nib)
+  claim leave_bare_paper(ones, others, nib, 0)
 
   prove every i in 0..ones.size - 1, j in 0..others.size - 1 {
     steps.keep_apart(ones[i], ones[i + 1], others[j], others[j + 1], nib, 0)
@@ -97,5 +122,21 @@ proof fn dots_go_around(dots: [Dot], place: Circle, nib: Int, gap: Int) {
     steps.keep_apart(center, center, dots[i], dots[i + 1], nib, radius)
   } by {
     steps.ends_decide(center, center, dots[i], dots[i + 1], nib, radius, radius + gap)
+  }
+}
+
+proof fn circles_decide(dish: [Dot], batter: [Dot], places: [Circle], nib: Int) {
+  require nib >= rounding, breakfast.is_covered(dish, places)
+  require every place in places { goes_around(batter, place, nib) }
+  claim leave_bare_paper(dish, batter, nib, -rounding)
+
+  prove every i in 0..dish.size - 1, j in 0..batter.size - 1 {
+    steps.keep_apart(dish[i], dish[i + 1], batter[j], batter[j + 1], nib, -rounding)
+  } by {
+    if places.first_where(
+      place => breakfast.is_inside(dish[i], place) and breakfast.is_inside(dish[i + 1], place)
+    ) is some(place) {
+      steps.circle_decides(dish[i], dish[i + 1], batter[j], batter[j + 1], nib, place, rounding)
+    }
   }
 }

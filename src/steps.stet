@@ -2,7 +2,7 @@
 // all the points along them, and then worked out from their ends alone.
 part proofs/steps
 
-import ./geometry { Dot, Length, distance_squared }
+import ./geometry { Circle, Dot, Length, distance_squared }
 
 // A point on each of two steps: `first` and `second` parts of the way along, out of `parts`.
 pub spec data Spots { first: Int, second: Int, parts: Int }
@@ -97,5 +97,36 @@ pub proof fn ends_decide(a: Dot, b: Dot, c: Dot, d: Dot, nib: Int, margin: Int, 
     points_are_apart(a, b, c, d, spots, gap * gap, longest)
     mul_nonnegative(spots.parts, spots.parts)
     mul_monotonic(half_dots * half_dots, 4 * (gap * gap) - 2 * longest, spots.parts * spots.parts)
+  }
+}
+
+// A step whose ends are inside a circle, or up to `slack` beyond it, is all but as clear of another
+// step as the circle is.
+pub proof fn circle_decides(a: Dot, b: Dot, c: Dot, d: Dot, nib: Int, circle: Circle, slack: Int) {
+  spec reach = circle.radius + slack
+
+  require 0 <= slack <= nib, keep_apart(circle.center, circle.center, c, d, nib, circle.radius)
+  require distance_squared(a, circle.center) <= reach * reach
+  require distance_squared(b, circle.center) <= reach * reach
+
+  claim keep_apart(a, b, c, d, nib, -slack)
+
+  Circle { center, radius } = circle
+  half_dots = 3 * nib - 2 * slack
+  prove every spots: Spots {
+    if spots.are_valid() { are_apart_at(a, b, c, d, spots, half_dots) }
+  } by {
+    prove are_apart_at(center, center, c, d, spots, 2 * radius + 3 * nib)
+    stays_inside(a, b, center, spots, reach * reach)
+    mul_nonnegative(spots.parts, reach)
+    mul_nonnegative(spots.parts, half_dots)
+    triangle(
+      2 * spots.offset(a.x, b.x, center.x, center.x),
+      2 * spots.offset(a.y, b.y, center.y, center.y),
+      2 * spots.offset(a.x, b.x, c.x, d.x),
+      2 * spots.offset(a.y, b.y, c.y, d.y),
+      2 * spots.parts * reach,
+      spots.parts * half_dots,
+    )
   }
 }

@@ -181,3 +181,45 @@ proof fn loses_a_quarter(along: Int, parts: Int, square: Int, longest: Int) {
   mul_monotonic(4 * along * (parts - along), parts * parts, square)
   weigh(parts, parts, square, longest)
 }
+
+proof fn stays_inside(a: Dot, b: Dot, center: Dot, spots: Spots, square: Int) {
+  require spots.are_valid(),
+    distance_squared(a, center) <= square,
+    distance_squared(b, center) <= square
+
+  spec x = spots.offset(a.x, b.x, center.x, center.x)
+  spec y = spots.offset(a.y, b.y, center.y, center.y)
+  claim x * x + y * y <= spots.parts * spots.parts * square
+
+  Spots { first, parts, .. } = spots
+  prove x * x + y * y
+    == parts * (parts - first) * distance_squared(a, center)
+      + parts * first * distance_squared(b, center)
+      - first * (parts - first) * distance_squared(a, b)
+  weigh(parts, parts - first, distance_squared(a, center), square)
+  weigh(parts, first, distance_squared(b, center), square)
+  weigh(first, parts - first, 0, distance_squared(a, b))
+}
+
+// The triangle inequality, for the sides (x, y) and (u, v), without square roots.
+proof fn triangle(x: Int, y: Int, u: Int, v: Int, near: Int, far: Int) {
+  require near >= 0, far >= 0, x * x + y * y <= near * near
+  require (x - u) * (x - u) + (y - v) * (y - v) >= (near + far) * (near + far)
+  claim u * u + v * v >= far * far
+
+  if u * u + v * v < far * far {
+    along = -(x * u + y * v)
+    across = x * v - y * u
+    prove along * along + across * across == (x * x + y * y) * (u * u + v * v)
+    mul_monotonic(x * x + y * y, near * near, u * u + v * v)
+    mul_monotonic(u * u + v * v, far * far, near * near)
+    mul_nonnegative(near, far)
+    prove along * along <= (near * far) * (near * far)
+    smaller_root(along, near * far)
+  }
+}
+
+proof fn smaller_root(one: Int, other: Int) {
+  require other >= 0, one * one <= other * other
+  claim one <= other
+}
