@@ -43,6 +43,8 @@ pub fn serve(names: [Lettering], paper: Paper, scale: Scale, seed: Int) -> Break
     result.paper == paper and result.seating.sheets.size == names.size
   }
 
+  claim if succeeds { result.dosa.terms.nib == scale.inspected_nib() }
+
   var rng = random.new(seed)
   for recipe in recipes(names.size, paper) {
     setting = set_table(names, recipe, scale, edit rng) else continue
@@ -111,6 +113,8 @@ fn set_table(names: [Lettering], recipe: Recipe, scale: Scale, edit rng: Rng) ->
 }
 
 fn pour(setting: Setting, recipe: Recipe, scale: Scale, edit rng: Rng) -> Dosa? {
+  claim if result is some(poured) { poured.terms.nib == scale.inspected_nib() }
+
   var spiral = try Spiral(setting.outline, scale, recipe.openness)
   spiral.wobble(scale, edit rng)
   ripples.ease_around(edit spiral, setting.islands, setting.outline, scale)

@@ -9,6 +9,15 @@ import ./paper { Paper }
 import ./placemats
 import ./scale { Scale }
 
+// Nothing is saved but the files made from a breakfast, which has passed inspection.
+claim before io.save(_, bytes) {
+  any placemats.files returned files {
+    any file in files { file.contents.bytes == bytes }
+  }
+}
+
+claim never uses files except [io.make_folders, io.save]
+
 // Draws one enormous dosa across a placemat for each guest.
 data Options {
   guests: Guests,           // who is coming to breakfast; the first gets the plate

@@ -7,16 +7,21 @@ import ./svg { Drawing }
 pub data File { name: Text, contents: Text }
 
 pub fn files(guests: [Text], breakfast: Breakfast, scale: Scale) -> List<File> {
+  require guests.size == breakfast.seating.sheets.size
+  claim result.size == guests.size + 1
+  claim every seat, sheet in breakfast.seating.sheets {
+    result[seat].contents
+      == svg.document(guests[seat], sheet.page(), scale.nib, page_for(seat, breakfast))
+  }
+
   var files = List<File>(), everything = Drawing {}
   for seat, sheet in breakfast.seating.sheets {
-    drawing = breakfast.drawing(seat)
-    on_page = drawing.moved(dot => sheet.to_page(dot))
     files.push(File {
       name: file_name(seat, guests[seat]),
-      contents: svg.document(guests[seat], sheet.page(), scale.nib, on_page),
+      contents: svg.document(guests[seat], sheet.page(), scale.nib, page_for(seat, breakfast)),
     })
 
-    everything.add(drawing)
+    everything.add(breakfast.drawing(seat))
   }
 
   whole_table = svg.document(
@@ -28,6 +33,24 @@ pub fn files(guests: [Text], breakfast: Breakfast, scale: Scale) -> List<File> {
   )
   files.push(File { name: "table.svg", contents: whole_table })
   files
+}
+
+// A sheet's drawing, turned to face its guest.
+fn page_for(seat: Int, breakfast: Breakfast) -> Drawing {
+  require 0 <= seat < breakfast.seating.sheets.size
+  spec sheet = breakfast.seating.sheets[seat]
+  spec inspected = breakfast.drawing(seat).strokes
+  claim svg.is_within(result, sheet.page())
+
+  // Laid back in its place, it has the very strokes that were inspected.
+  claim result.strokes.size == inspected.size
+  claim every i, stroke in result.strokes {
+    stroke.pen == inspected[i].pen
+      and stroke.dots.size == inspected[i].dots.size
+      and every j, dot in stroke.dots { sheet.to_table(dot) == inspected[i].dots[j] }
+  }
+
+  breakfast.drawing(seat).moved(dot => breakfast.seating.sheets[seat].to_page(dot))
 }
 
 // The seat's number keeps namesakes apart. The name is only a hint, so it's kept short and plain.

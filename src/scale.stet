@@ -1,5 +1,5 @@
 // The sizes of things, in millimeters. Dishes go by the paper, and the line goes by the nib.
-import ./geometry { to_dots, to_mm, whole }
+import ./geometry { to_dots, to_mm }
 import ./paper { Paper }
 
 // `page` is the paper's short edge, or a little less if it's squarer than A4. `grain` is the nib
@@ -20,7 +20,10 @@ pub fn Scale.step(self) -> F64 { 0.4 * @grain }
 pub fn Scale.spacing(self) -> F64 { 1.8 * @grain }
 
 // The nib that the line is inspected for, in dots. It's never finer than the real one.
-pub fn Scale.inspected_nib(self) -> Int { max(to_dots(@grain), whole((100.0 * @nib).ceil())) }
+pub fn Scale.inspected_nib(self) -> Int {
+  rounded = to_dots(@grain)
+  if F64(rounded) >= 100.0 * @nib { rounded } else { rounded + 1 }
+}
 
 // The farthest that the lace swings to each side of a turn.
 pub fn Scale.lace_width(self) -> F64 { 2.0 * @grain }
@@ -31,3 +34,12 @@ pub fn Scale.margin(self) -> F64 { 0.03 * @page + @lace_width() }
 pub fn Scale.rim_width(self) -> F64 { max(2.1 * @grain, 0.02 * @page) }
 
 pub fn Scale.bowl_radius(self) -> F64 { 0.09 * @page }
+
+type Microns = Int where 100 <= it <= 1_000_000
+
+test "the line is never inspected for a finer nib than it's drawn with" (
+  size: Paper,
+  nib: Microns,
+) {
+  expect 10 * Scale(size, F64(nib) / 1000.0).inspected_nib() >= nib
+}

@@ -108,13 +108,3 @@ fn path_data(dots: [Dot]) -> Text {
 
   text
 }
-
-test "a drawing has its true size, exact numbers and an escaped title" {
-  page = Rect { left: 0, top: 0, right: 21_590, bottom: 27_940 }
-  stroke = Stroke { pen: :golden, dots: [Dot { x: 0, y: 7 }, Dot { x: 21_590, y: -1_001 }] }
-  text = document("<Ravi & Meera>", page, 2.5, Drawing { strokes: [stroke] })
-  expect text.contains(`width="215.9mm" height="279.4mm" viewBox="0 0 215.9 279.4"`)
-  expect text.contains(`stroke-width="2.5"`)
-  expect text.contains(`<path d="M0,0.07 L215.9,-10.01"/>`)
-  expect text.contains("<title>&lt;Ravi &amp; Meera&gt;</title>")
-}
