@@ -1,3 +1,4 @@
+import ./fixtures { bare_outline, on_a4 }
 import ./lettering
 import ./paper
 
@@ -42,4 +43,50 @@ test "the dosa is creamy on the plate, and crisp at its edge" {
   strokes = breakfast.drawing(0).strokes + breakfast.drawing(1).strokes
   expect strokes.first_where(stroke => stroke.dots.first() == line.first())?.pen == :cream
   expect strokes.first_where(stroke => stroke.dots.last() == line.last())?.pen == :crisp
+}
+
+type Family = Int where 1 <= it <= 6
+
+test "a family on A4 gets a dosa, whatever the seed" (count: Family, seed: Int) {
+  set_time_limit(120s)
+  expect breakfast_for(count, "a4", 2.0, seed) succeeds
+}
+
+// With nothing on the table, only the hand can make one seed's inner turns differ from another's.
+fn line_on_a_bare_table(seed: Int) -> List<Dot> {
+  setting = Setting { outline: bare_outline(2), dishes: [], standing: [], islands: [] }
+  recipe = Recipe { seating: seating.options(2, paper.a4)[0], openness: 2.0, spill: 1.0 }
+  var rng = random.new(seed)
+  (pour(setting, recipe, on_a4, edit rng) else panic("it passes inspection")).line
+}
+
+test "the hand wobbles as it pours" {
+  one = line_on_a_bare_table(1)
+  other = line_on_a_bare_table(each(2, 3)).map(dot => dot.vec())
+
+  // These turns are well inside the frills. A steady hand would put them within a step of each
+  // other.
+  strays = one[one.size / 5..one.size / 3].chunks(20).map(part => {
+    other.map(point => (point - part[0].vec()).length()).min() else panic("there is a line")
+  })
+
+  expect strays.count(stray => stray > on_a4.step()) > strays.size / 5
+}
+
+// How many times the line changes between bending left and bending right, by more than rounding
+// can.
+fn wiggles(dots: [Dot]) -> Int {
+  points = dots.chunks(4).map(part => part[0].vec())
+  bends = List.filled_by(points.size - 2, i => {
+    (points[i + 1] - points[i]).cross(points[i + 2] - points[i + 1])
+  })
+
+  var sides = bends.filter(bend => bend.abs() > 0.5).map(bend => bend > 0.0)
+  sides.dedup()
+  max(sides.size - 1, 0)
+}
+
+test "the poured line is smooth at the center, and frilled at the edge" {
+  line = line_on_a_bare_table(1)
+  expect wiggles(line.first_items(1_000)) < 10 and wiggles(line.last_items(1_000)) > 40
 }
