@@ -9,11 +9,16 @@ import math
 import os
 import subprocess
 import sys
+import unicodedata
 import xml.etree.ElementTree as xml
+
+sys.dont_write_bytecode = True
+import reader
 
 SVG = "{http://www.w3.org/2000/svg}"
 BATTER = ("cream", "golden", "crisp")
 NAMES = ["Amma", "Appa", "Meera Krishnan", "Jo", "Zoë", "Thatha", "Ravi & Co."]
+ALPHABET = ["Abcdefghi", "Jklmnopqr Stuvwxyz", "123456789", "Venkatanarasimharaju", "José Müller-Iyer"]
 
 
 def units(text):
@@ -98,12 +103,46 @@ def check_plate(line, host_strokes):
     assert span(line) >= 5 * span(rim), "the plate isn't small"
 
 
+def check_place(guest, strokes):
+    """Rule 6: there's a bowl of chutney and a tumbler of coffee, and the letters spell the name."""
+    pens = collections.defaultdict(list)
+    for pen, points in strokes:
+        pens[pen].append([complex(*point) for point in points])
+
+    def middle(stroke):
+        return sum(stroke[:-1]) / (len(stroke) - 1)
+
+    # The closed steel strokes are the bowl and the tumbler's mouth.
+    chutney = [point for stroke in pens["chutney"] for point in stroke]
+    closed = [stroke for stroke in pens["steel"] if stroke[0] == stroke[-1]]
+    bowl, mouth = sorted(closed, key=lambda stroke: abs(middle(stroke) - chutney[0]))
+    center = middle(bowl)
+    radius = min(abs(point - center) for point in bowl)
+    assert all(abs(point - center) < radius for point in chutney), "the chutney is spilled"
+
+    # The name is level with the davara's straight lip, and reads with the tumbler standing up.
+    a, b = max((s for s in pens["steel"] if len(s) == 2), key=lambda s: abs(s[0] - s[1]))
+    foot = (a + b) / 2
+    rightward = b - a if ((middle(mouth) - foot) / (b - a)).imag < 0 else a - b
+    upright = [
+        [(point - foot) / rightward * abs(rightward) for point in stroke]
+        for stroke in pens["coffee"]
+        if abs(stroke[0] - center) > radius
+    ]
+    name = [stroke for stroke in upright if abs(stroke[0].real) > abs(rightward) / 2]
+    assert len(name) < len(upright), "the tumbler is empty"
+    spelled = unicodedata.normalize("NFD", guest.upper())
+    expected = "".join("^" if unicodedata.combining(char) else char for char in spelled)
+    lines = reader.read(name)
+    assert "\n".join(lines).replace("-\n", "").replace("\n", " ") == expected, (guest, lines)
+
+
 def span(points):
     return max(max(axis) - min(axis) for axis in zip(*points))
 
 
-def check(count, paper, size, nib, seed):
-    guests = [NAMES[i % len(NAMES)] for i in range(count)]
+def check(count, paper, size, nib, seed, names=NAMES):
+    guests = [names[i % len(names)] for i in range(count)]
     folder = f"{count}-{paper}-{seed}"
     options = ["--paper", paper, "--nib", str(nib / 100), "--seed", str(seed), "--out", folder]
     report = subprocess.check_output([os.environ["PROGRAM"], *guests, *options], text=True)
@@ -122,6 +161,7 @@ def check(count, paper, size, nib, seed):
         strokes = read_strokes(root, nib)
         assert {pen for pen, _ in strokes} >= {"coffee", "steel", "chutney"}
         assert all(0 <= x <= page[0] and 0 <= y <= page[1] for _, points in strokes for x, y in points)
+        check_place(guest, strokes)
         mats.append(lay_on_table(strokes, page, rect, pictured))
 
     # Rule 3.
@@ -147,3 +187,4 @@ check(2, "a5", [14800, 21000], 150, 3)
 check(5, "letter", [21590, 27940], 300, 4)
 check(7, "450x300", [30000, 45000], 400, 5)
 check(13, "a4", [21000, 29700], 250, 6)
+check(5, "a4", [21000, 29700], 200, 7, ALPHABET)
