@@ -35,6 +35,7 @@ data Setting {
 data Recipe { seating: Seating, openness: F64, spill: F64 }
 
 const seatings_to_try = 5
+const other_shapes_to_try = 2
 const thinnings_to_try = 10
 
 // Tries one recipe after another, and serves the first breakfast that passes inspection.
@@ -61,12 +62,27 @@ pub fn serve(names: [Lettering], paper: Paper, scale: Scale, seed: Int) -> Break
   fail NoRoom {}
 }
 
+// On squarish paper, the best seatings can all be one shape with different rows turned. So if none
+// of them will do, tables with other numbers of rows are tried.
+fn recipes(count: GuestCount, paper: Paper) -> List<Recipe> {
+  layouts = seating.options(count, paper)
+  best = layouts.first_items(seatings_to_try)
+  var row_counts = Set.of(best.map(layout => layout.row_count())), others = List<Seating>()
+  for layout in layouts {
+    if row_counts.has(layout.row_count()) { continue }
+    row_counts.add(layout.row_count())
+    others.push(layout)
+  }
+
+  recipes_for(count, best) + recipes_for(count, others.first_items(other_shapes_to_try))
+}
+
 // The handsomest come first. A thinner and squarer dosa has more room for the dishes, and for the
 // pores that even out the shares. Each worse seating counts as much as thinning it twice.
-fn recipes(count: GuestCount, paper: Paper) -> List<Recipe> {
+fn recipes_for(count: GuestCount, layouts: [Seating]) -> List<Recipe> {
   var ranked = List<(Int, Recipe)>()
   usual_openness = min(1.15 * F64(count).sqrt(), 5.0)
-  for rank, layout in seating.options(count, paper).first_items(seatings_to_try) {
+  for rank, layout in layouts {
     for thinning in 0..thinnings_to_try {
       openness = usual_openness * 1.22.powi(thinning)
       ranked.push(

@@ -128,6 +128,8 @@ pub fn overlaps(a: Rect, b: Rect) -> Bool {
 
 pub fn Seating.middle(self) -> Vec { middle_of(@sheets.map(sheet => sheet.rect)) }
 
+pub fn Seating.row_count(self) -> Int { Set.of(@sheets.map(sheet => sheet.rect.top)).size }
+
 pub fn Seating.bounds(self) -> Rect {
   var bounds = @sheets[0].rect
   for sheet in @sheets {
