@@ -7,6 +7,7 @@ from their own paths alone. Lengths are in hundredths of a millimeter.
 import collections
 import math
 import os
+import random
 import subprocess
 import sys
 import unicodedata
@@ -68,6 +69,26 @@ def distance_to_step(point, a, b):
     return math.dist(point, (a[0] + t * x, a[1] + t * y))
 
 
+def along(points, step):
+    """Returns points all along a stroke, at most `step` apart."""
+    found = [points[0]]
+    for (x, y), (u, v) in zip(points, points[1:]):
+        parts = int(math.dist((x, y), (u, v)) / step) + 1
+        found += [(x + (u - x) * i / parts, y + (v - y) * i / parts) for i in range(1, parts + 1)]
+    return found
+
+
+def check_spiral(line):
+    """Rule 1: the line goes around its start at least three times, and never far backward."""
+    angles = [math.atan2(y - line[0][1], x - line[0][0]) for x, y in line[1:]]
+    turns = most = 0
+    for before, after in zip(angles, angles[1:]):
+        turns += math.remainder(after - before, math.tau) / math.tau
+        most = max(most, turns)
+        assert turns > most - 0.05, "the line turns back"
+    assert turns >= 3, "the line isn't a spiral"
+
+
 def check_room(batter, dishes, nib):
     """Rules 2 and 5: half a nib of paper between strokes of batter, and none touches a dish."""
     longest = max(math.dist(*step) for points in batter for step in zip(points, points[1:]))
@@ -88,7 +109,7 @@ def check_room(batter, dishes, nib):
                 if other != number or (number == 0 and abs(i - j) > 13):
                     assert distance_to_step(point, a, b) >= 1.5 * nib, f"crowded at {point}"
     for points in dishes:
-        for point in points:
+        for point in along(points, nib / 4):
             assert all(distance_to_step(point, a, b) > nib for _, _, a, b in near(point)), point
 
 
@@ -145,6 +166,7 @@ def check(count, paper, size, nib, seed, names=NAMES):
     guests = [names[i % len(names)] for i in range(count)]
     folder = f"{count}-{paper}-{seed}"
     options = ["--paper", paper, "--nib", str(nib / 100), "--seed", str(seed), "--out", folder]
+    print("dosa", *map(repr, guests), *options)
     report = subprocess.check_output([os.environ["PROGRAM"], *guests, *options], text=True)
     rows = [row.split() for row in report.splitlines()]
     assert sorted(os.listdir(folder)) == sorted(row[0] for row in rows) and len(rows) == count + 1
@@ -175,16 +197,30 @@ def check(count, paper, size, nib, seed, names=NAMES):
     line = chain([points for points in batter if points[0] != points[-1]])
     pores = [points for points in batter if points[0] == points[-1]]
     dishes = [points for mat in mats for pen, points in mat if pen not in BATTER]
+    check_spiral(line)
     check_room([line] + pores, dishes, nib)
     check_plate(line, mats[0])
 
 
+def check_any(seed):
+    """Makes up a party, with a nib as fine as README.md advises or finer."""
+    rng = random.Random(seed)
+    short = 10 * rng.randint(1000, 8000)
+    long = 10 * int(short / 10 * rng.uniform(1, 2))
+    nib = rng.randint(short // 150, short // 80)
+    names = rng.sample(NAMES, len(NAMES))
+    check(rng.randint(1, 12), f"{short / 100}x{long / 100}", [short, long], nib, seed, names)
+
+
 if not __debug__:
     sys.exit("this script needs its assertions")
-check(6, "a4", [21000, 29700], 200, 1)
-check(1, "a4", [21000, 29700], 200, 2)
-check(2, "a5", [14800, 21000], 150, 3)
-check(5, "letter", [21590, 27940], 300, 4)
-check(7, "450x300", [30000, 45000], 400, 5)
-check(13, "a4", [21000, 29700], 250, 6)
-check(5, "a4", [21000, 29700], 200, 7, ALPHABET)
+if __name__ == "__main__":
+    check(6, "a4", [21000, 29700], 200, 1)
+    check(1, "a4", [21000, 29700], 200, 2)
+    check(2, "a5", [14800, 21000], 150, 3)
+    check(5, "letter", [21590, 27940], 300, 4)
+    check(7, "450x300", [30000, 45000], 400, 5)
+    check(13, "a4", [21000, 29700], 250, 6)
+    check(5, "a4", [21000, 29700], 200, 7, ALPHABET)
+    for seed in range(100, 112):
+        check_any(seed)

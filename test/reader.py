@@ -3,6 +3,7 @@
 It knows roughly what capitals look like, and nothing of the program's own alphabet. Points are
 complex numbers here, with y pointing down.
 """
+import functools
 
 # Each pair of digits is a point on a grid from 0 to 4, and a comma lifts the pen.
 SHAPES = {
@@ -29,7 +30,7 @@ def sampled(strokes):
             for i in range(17):
                 point = 3 * (a + (b - a) * i / 16)
                 points.add(complex(round(point.real), round(point.imag)))
-    return points
+    return frozenset(points)
 
 
 TEMPLATES = {
@@ -38,8 +39,13 @@ TEMPLATES = {
 }
 
 
+@functools.cache
+def miss(point, others):
+    return min(abs(point - other) for other in others) ** 2
+
+
 def unlikeness(ones, others):
-    return sum(min(abs(one - other) for other in others) ** 2 for one in ones) / len(ones)
+    return sum(miss(one, others) for one in ones) / len(ones)
 
 
 def extent(strokes, axis):

@@ -1,0 +1,24 @@
+#!/usr/bin/env python3
+"""Measures 200 guests, and many more made-up parties than the gate has time for.
+
+It takes several minutes. Run `stet build`, and then `PROGRAM=$PWD/tmp/main slow/banquet.py`.
+"""
+import concurrent.futures
+import os
+import pathlib
+import sys
+import tempfile
+
+sys.dont_write_bytecode = True
+sys.path.insert(0, str(pathlib.Path(__file__).resolve().parent.parent / "test"))
+import measure
+
+if __name__ == "__main__":
+    with tempfile.TemporaryDirectory() as folder:
+        os.chdir(folder)
+        with concurrent.futures.ProcessPoolExecutor() as pool:
+            jobs = [pool.submit(measure.check, 200, "a4", [21000, 29700], 200, 1)]
+            jobs += [pool.submit(measure.check_any, seed) for seed in range(200, 500)]
+        for job in jobs:
+            job.result()
+    print("All of them keep the rules.")
