@@ -17,7 +17,7 @@
 - The program chooses the layout: rows of sheets, as near to a compact rectangle as it can. It may change with the seed, the names or the nib.
 - A lone guest gets the whole dosa on one sheet.
 - From about nine guests, some sheets have no free edge. Their names and tumblers stand tilted inside the dosa, and the line goes around them.
-- Names are drawn in capitals. A long one shrinks, then wraps, and then is hyphenated. One that needs more than three lines is refused, and so is a blank one.
+- Names are drawn in capitals. A long one shrinks, then wraps, and then is hyphenated. One that needs more than three lines is refused, and so is one that has only spaces or invisible characters.
 - Two guests may have the same name. A file's name keeps only the ASCII letters and digits of theirs.
 - The same command always gives the same files.
 - Files of the same name are replaced. Others in the folder are left alone, even those from an earlier, larger party.

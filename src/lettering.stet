@@ -24,6 +24,13 @@ const headroom = 3.2
 const line_height = 13.6
 const font_size = 9.0
 
+// Spaces aren't the only characters that leave no mark.
+pub fn is_visible(name: Str) -> Bool {
+  name.char_list().any(char => {
+    not (char.is_space() or char.is_unsafe_to_print() or unicode.is_default_ignorable(char))
+  })
+}
+
 pub fn letter(name: Str, scale: Scale) -> Lettering {
   require not unicode.words(name).is_empty()
 

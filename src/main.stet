@@ -35,7 +35,7 @@ Options is cli.Cli {
   out as "-o --out FOLDER"
 }
 
-type Name = Text where not unicode.words(it).is_empty(), "can't be blank"
+type Name = Text where lettering.is_visible(it), "can't be blank"
 type Guests = List<Name> where it.size > 0
 type Nib = F64 where 0.1 <= it <= 1000.0, "must be from 0.1 to 1000 millimeters"
 

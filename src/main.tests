@@ -34,6 +34,13 @@ test "refuses a wrong command line" with scenarios {
   })
 }
 
+test "refuses a name that would leave no mark" with scenarios {
+  with_tool(() => {
+    result = run_command("Amma '{each("\u{200B}", "\u{3164}", "\u{FEFF} \u{AD}", "\u{1}")}'")
+    expect result.exit_code == 2 and result.stderr.contains("can't be blank")
+  })
+}
+
 test "refuses a name that can't be read on the page" with scenarios {
   with_tool(() => {
     result = run_command("Amma {"Ravi".repeat(20)}")
