@@ -183,7 +183,6 @@ fn is_clear_from(line: [Dot], i: Size, gap: Size, stride: Int) -> Bool {
   safe = max(gap, 2 * stride)
   var j = i + 2
   while j < line.size {
-    invariant j >= i + 2
     invariant every k in i + 2..min(j, line.size) { is_clear_pair(line, i, k, gap) }
 
     distance = apart(line[i], line[j])

@@ -116,9 +116,7 @@ fn measure_share(sheet: Int, line: [Dot], pieces: [Piece], pores: [Pore]) -> Int
   claim result == share_of(sheet, line, pieces, pores)
 
   var total = ink.measure_pieces(sheet, line, pieces)
-  for i, pore in pores {
-    invariant total == share_of(sheet, line, pieces, pores[..i])
-
+  for pore in pores {
     if pore.sheet == sheet { total += ink.measure(pore.dots, 0, pore.dots.size - 1) }
   }
 

@@ -50,9 +50,7 @@ pub fn measure_pieces(sheet: Int, line: [Dot], pieces: [Piece]) -> Int {
   claim result == in_pieces(sheet, line, pieces)
 
   var total = 0
-  for i, piece in pieces {
-    invariant total == in_pieces(sheet, line, pieces[..i])
-
+  for piece in pieces {
     if piece.sheet == sheet { total += measure(line, piece.first, piece.last) }
   }
 

@@ -39,11 +39,6 @@ pub proof fn pores_leave_bare_paper(dosa: Dosa, at: Int) {
   }
 
   dots_decide(ring, dosa.line, dosa.terms.nib, dosa.terms.gap())
-  prove every other in 0..at {
-    leave_bare_paper(dosa.pores[other].dots, ring, dosa.terms.nib, 0)
-  } by {
-    dots_decide(dosa.pores[other].dots, ring, dosa.terms.nib, dosa.terms.gap())
-  }
 }
 
 // There's half a nib of bare paper between the batter and whatever is drawn inside a kept circle.
@@ -77,9 +72,6 @@ pub proof fn dishes_stay_clean(meal: Breakfast, seat: Int, at: Int) {
   }
 
   circles_decide(dish, meal.dosa.line, places, nib)
-  prove every pore in meal.dosa.pores { leave_bare_paper(dish, pore.dots, nib, -rounding) } by {
-    circles_decide(dish, pore.dots, places, nib)
-  }
 }
 
 // Strokes that leave bare paper between them don't cross.

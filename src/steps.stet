@@ -89,14 +89,10 @@ pub proof fn ends_decide(a: Dot, b: Dot, c: Dot, d: Dot, nib: Int, margin: Int, 
 
   half_dots = 2 * margin + 3 * nib
   longest = max(distance_squared(a, b), distance_squared(c, d))
-  gap_allows_for_steps(nib, margin, gap)
-  prove 4 * (gap * gap) - 2 * longest >= half_dots * half_dots
   prove every spots: Spots {
     if spots.are_valid() { are_apart_at(a, b, c, d, spots, half_dots) }
   } by {
     points_are_apart(a, b, c, d, spots, gap * gap, longest)
-    mul_nonnegative(spots.parts, spots.parts)
-    mul_monotonic(half_dots * half_dots, 4 * (gap * gap) - 2 * longest, spots.parts * spots.parts)
   }
 }
 
@@ -119,7 +115,6 @@ pub proof fn circle_decides(a: Dot, b: Dot, c: Dot, d: Dot, nib: Int, circle: Ci
     prove are_apart_at(center, center, c, d, spots, 2 * radius + 3 * nib)
     stays_inside(a, b, center, spots, reach * reach)
     mul_nonnegative(spots.parts, reach)
-    mul_nonnegative(spots.parts, half_dots)
     triangle(
       2 * spots.offset(a.x, b.x, center.x, center.x),
       2 * spots.offset(a.y, b.y, center.y, center.y),

@@ -57,8 +57,6 @@ fn count_quarters(line: [Dot], center: Dot) -> List<Int> {
 
   var counts: List<Int> = [0]
   for i in 1..line.size {
-    invariant counts.size == i and every k in 0..i { counts[k] == turned(line, center, k) }
-
     counts.push(
       counts[i - 1] + match quarter_of(line[i], center) - quarter_of(line[i - 1], center) {
         0 => 0

@@ -27,6 +27,7 @@ proof fn meeting_passes(a: Dot, b: Dot, c: Dot, d: Dot) {
   prove every spots: Spots {
     if meet_at(a, b, c, d, spots) { passes(a, b, c, d) }
   } by {
+    // The test has four parts: an overlap on each axis, and a straddle each way.
     shared_overlaps(a.x, b.x, c.x, d.x, spots)
     shared_overlaps(a.y, b.y, c.y, d.y, spots)
     shared_straddles(a, b, c, d, spots)
@@ -41,14 +42,6 @@ proof fn meeting_passes(a: Dot, b: Dot, c: Dot, d: Dot) {
 proof fn shared_overlaps(a: Int, b: Int, c: Int, d: Int, spots: Spots) {
   require spots.are_valid(), spots.offset(a, b, c, d) == 0
   claim overlap(a, b, c, d)
-
-  stays_between(a, b, spots.first, spots.parts)
-  stays_between(c, d, spots.second, spots.parts)
-}
-
-proof fn stays_between(a: Int, b: Int, along: Int, parts: Int) {
-  require 0 <= along <= parts
-  claim parts * min(a, b) <= parts * a + along * (b - a) <= parts * max(a, b)
 }
 
 proof fn shared_straddles(a: Dot, b: Dot, c: Dot, d: Dot, spots: Spots) {
@@ -58,8 +51,6 @@ proof fn shared_straddles(a: Dot, b: Dot, c: Dot, d: Dot, spots: Spots) {
   prove spots.parts * side(a, b, c) + spots.second * (side(a, b, d) - side(a, b, c))
     == (b.y - a.y) * spots.offset(a.x, b.x, c.x, d.x)
       - (b.x - a.x) * spots.offset(a.y, b.y, c.y, d.y)
-
-  stays_between(side(a, b, c), side(a, b, d), spots.second, spots.parts)
 }
 
 // Cramer's rule gives the point, unless the steps are on one straight line.
@@ -68,7 +59,6 @@ proof fn passing_meets(a: Dot, b: Dot, c: Dot, d: Dot) {
 
   if passes(a, b, c, d) {
     whole = side(a, b, c) - side(a, b, d)
-    prove side(c, d, b) - side(c, d, a) == whole
     if whole > 0 {
       prove meet_at(a, b, c, d, Spots {
         first: -side(c, d, a),
@@ -106,7 +96,6 @@ proof fn in_line_meet(a: Dot, b: Dot, c: Dot, d: Dot) {
     == spots.parts * side(c, d, a) + spots.first * (side(c, d, b) - side(c, d, a))
   prove x == 0
   prove y == 0
-  prove meet_at(a, b, c, d, spots)
 }
 
 // Where two ranges overlap, an end of one lies in the other.
@@ -120,16 +109,6 @@ spec fn common(a: Int, b: Int, c: Int, d: Int) -> Spots {
   } else {
     Spots { first: (d - a).abs(), second: (b - a).abs(), parts: (b - a).abs() }
   }
-}
-
-proof fn gap_allows_for_steps(nib: Int, margin: Int, gap: Int) {
-  require nib >= 0, margin >= 0, 100 * (gap - margin) >= 155 * nib
-  claim 800 * (gap * gap) - 121 * nib * nib
-    >= 200 * ((2 * margin + 3 * nib) * (2 * margin + 3 * nib))
-
-  least = 20 * margin + 31 * nib
-  prove 400 * (gap * gap) >= least * least
-  mul_nonnegative(margin, nib)
 }
 
 // The squared distance between two points on the steps is an average of those between their ends,
@@ -159,6 +138,8 @@ proof fn points_are_apart(
       + first * second * distance_squared(b, d)
       - first * (parts - first) * distance_squared(a, b)
       - second * (parts - second) * distance_squared(c, d)
+
+  // The four weights add up to the square of `parts`.
   weigh(parts - first, parts - second, nearest, distance_squared(a, c))
   weigh(parts - first, second, nearest, distance_squared(a, d))
   weigh(first, parts - second, nearest, distance_squared(b, c))
@@ -177,9 +158,6 @@ proof fn loses_a_quarter(along: Int, parts: Int, square: Int, longest: Int) {
   claim 4 * along * (parts - along) * square <= parts * parts * longest
 
   prove (parts - 2 * along) * (parts - 2 * along) >= 0
-
-  mul_monotonic(4 * along * (parts - along), parts * parts, square)
-  weigh(parts, parts, square, longest)
 }
 
 proof fn stays_inside(a: Dot, b: Dot, center: Dot, spots: Spots, square: Int) {
@@ -196,9 +174,10 @@ proof fn stays_inside(a: Dot, b: Dot, center: Dot, spots: Spots, square: Int) {
     == parts * (parts - first) * distance_squared(a, center)
       + parts * first * distance_squared(b, center)
       - first * (parts - first) * distance_squared(a, b)
+
+  // That's an average of the two ends' squares, less a part that's never negative.
   weigh(parts, parts - first, distance_squared(a, center), square)
   weigh(parts, first, distance_squared(b, center), square)
-  weigh(first, parts - first, 0, distance_squared(a, b))
 }
 
 // The triangle inequality, for the sides (x, y) and (u, v), without square roots.
@@ -210,10 +189,11 @@ proof fn triangle(x: Int, y: Int, u: Int, v: Int, near: Int, far: Int) {
   if u * u + v * v < far * far {
     along = -(x * u + y * v)
     across = x * v - y * u
+
+    // This is Lagrange's identity, which bounds `along` by the two lengths.
     prove along * along + across * across == (x * x + y * y) * (u * u + v * v)
     mul_monotonic(x * x + y * y, near * near, u * u + v * v)
     mul_monotonic(u * u + v * v, far * far, near * near)
-    mul_nonnegative(near, far)
     prove along * along <= (near * far) * (near * far)
     smaller_root(along, near * far)
   }
