@@ -14,7 +14,7 @@
 6. Every guest gets one SVG, at the paper's true size, with their own name, a tumbler and a bowl, and with nothing drawn off the page.
 
 ## Other rules
-- The program chooses the layout: rows of sheets, as near to a compact rectangle as it can. It may change with the seed, the names or the nib.
+- The program chooses the layout: rows of sheets, as near to a compact rectangle as it can. It falls back on another shape if no fair dosa fits, so it may change with the seed, the names or the nib.
 - A lone guest gets the whole dosa on one sheet.
 - From about nine guests, some sheets have no free edge. Their names and tumblers stand tilted inside the dosa, and the line goes around them.
 - Names are drawn in capitals. A long one shrinks, then wraps, and then is hyphenated. One that needs more than three lines is refused, and so is one that has only spaces or invisible characters.

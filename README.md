@@ -34,28 +34,39 @@ It exits with 1 if a name or a fair dosa won't fit, with 2 for a wrong command l
 
 - The files are at their true size, and the line runs to the paper's very edge. Don't scale them or add margins, and put scrap paper underneath. Some are landscape and some portrait.
 - There's a layer for each pen: cream, golden and crisp for the dosa, then coffee, steel and chutney. One pen for all of them works too.
-- It looks best when the paper's short edge is at least 70 nibs wide. With a fatter nib the dosa has few turns, and below about 50 there may be no fair one.
+- It looks best when the paper's short edge is at least 70 nibs wide. With a fatter nib the dosa has few turns, and below about 50 there may be no fair one. On square paper that can happen at 80 or so.
 - Names in Latin letters are drawn in single strokes. Any other name is saved as SVG text, with a warning, and has to be converted to paths.
 
 ## How it works
 
-The spiral is a radius on each of many spokes (`spiral`), which opens out to an oval that fits the table (`seating`, `outline`). Each bowl pushes the turns aside, and each turn hands on a lower, wider bump (`ripples`). Guests far from the plate get fewer turns, so their share is topped up with the little rings of the lace (`pores`, `portions`). The `kitchen` tries one recipe after another until a dosa passes inspection (`dosa`, `clearance`, `joins`).
+The spiral is a radius on each of many spokes (`spiral`), which opens out to an oval that fits the table (`seating`, `outline`). Each bowl pushes the turns aside, and each turn hands on a lower, wider bump (`ripples`). Guests far from the plate get fewer turns, so their share is topped up with the little rings of the lace (`pores`, `portions`). The `kitchen` tries one recipe after another until the dosa passes inspection (`dosa`, `clearance`, `steps`, `joins`, `winding`, `ink`), and then all else that will be drawn (`breakfast`, `rim`). `promises` says what follows from that.
 
 ## What's proved, and what's only tested
 
-These rules are **checked on every run**, in whole hundredths of a millimeter, and nothing is saved unless they hold. What's **proved** is that the check can't pass a dosa that breaks one:
+These rules are **checked on every run**, in whole hundredths of a millimeter, and nothing is saved unless they hold. What's **proved** is that the check can't pass a breakfast that breaks one. The line is a chain of straight steps, each at most 0.55 of a nib long.
 
-- The line is cut into pieces that leave none of it out. Each lies on one sheet, and begins on the very point where the one before ended.
-- The line never crosses itself: no step of it touches another, apart from the one before and the one after.
-- Any two points of the line that are over 12 steps apart along it keep a set gap. So does each point of a ring from the line, and from the other rings.
-- No point of the line or of a ring is inside the circles that are kept clear for names and dishes.
-- Everyone gets some dosa, and nobody over a tenth more than anybody else. The function that measures a share is only tested, as is the one that says whether two steps touch.
-- The line spans at least five times the width that's given for the plate.
+- **It's a spiral.** The line starts within half a radius of the plate's center, and goes clockwise around it through twelve quarters or more, which is about three turns. It never slips back by more than one quarter, and it enters each farther out than it did a turn before.
+- **It meets itself across every join.** It's cut into pieces that leave none of it out. Each lies on one sheet, and begins on the very point where the one before ended.
+- **It never crosses itself.** No step shares a point with another, apart from the one before and the one after. The same goes for each ring of the lace, which is closed.
+- **There's room for the nib.** All along their strokes, there's half a nib of bare paper between the turns, and between a ring and the line or another ring. Steps with twelve or fewer between them count as one turn, and only have to not cross. The hole inside a ring isn't measured.
+- **It reaches everyone, fairly.** Everyone gets some dosa, at least a tenth of it is the line itself, and nobody gets over a tenth more than anybody else. A share is the length of its steps, each rounded down to 0.0001 mm. Every step of the line counts for exactly one guest.
+- **The plate shows, and it's small.** Its rim is drawn on the first sheet, with a step of it in at least ten of the twelve hours of a clock face, and with its points a nib from those of the batter. The line spans at least five times that plate's width.
+- **The batter keeps off the names and dishes.** It leaves half a nib of bare paper, less 0.02 mm, to every stroke of them.
+- **Each guest has a whole sheet,** which overlaps no other. Every point of their dosa, name and dishes is on it. That's the pen's middle, so the line's ink runs over a join.
 
-It's also proved that turning a sheet to face its guest keeps its points on the page, and can be undone exactly.
+These are **proved** of the steps that follow the check:
+
+- The pens draw every step of a sheet's share once, and add no other to it.
+- Each guest's file is written from their own sheet's inspected strokes, turned to face them and otherwise unchanged.
+- The program saves nothing but the placemats and the picture of the table.
 
 The rest is **only tested**:
 
-- That some recipe passes. It's tried for 1 to 13 guests, and on several papers and nibs.
-- That the check is given the right gap, circles and plate, and that the SVG files hold what was checked. `test/measure.py` reads the files back, lays them out, and measures the joins, the shares, the plate, and half a nib of bare paper between strokes.
-- The lettering, the dishes, the ripples, the wobble and the colors.
+- That some recipe passes, since a program that refused every party would keep the rules above. It's tried for 1 to 13 guests, on several papers and nibs, and with made-up seeds and parties.
+- That the check is given a nib as wide as the real one, and that its twelve hours are equal.
+- That the SVG text says what it was given, and has the paper's true size. Generated strokes are read back from it. The files' names and `table.svg` are only tested too.
+- That a sheet has a tumbler, a bowl, and letters that spell its own guest's name. Accents are tested for being there, and not for their shapes.
+- A name that's left to a font. Only the ends of its baseline are inspected, and its width is a guess.
+- The ripples, the wobble, the frills and the colors.
+
+`test/measure.py` shares nothing with the program. For 19 parties, it lays out the saved files, reads each name from its strokes, and measures the joins, the turns, the shares, the plate and the bare paper. `slow/banquet.py` does the same for 300 more and for 200 guests, and isn't part of `stet test`.
