@@ -6,7 +6,7 @@
 - **May the dosa hang over the table's edge?** We take it that it may not, so that the placemats together show all of it. For a large party that makes it squarish.
 
 ## Rules that must always hold
-1. The spiral is one unbroken line, which starts in the middle of the plate and winds outward around it at least three times. Where it leaves a placemat, it enters the next at the very same spot.
+1. The spiral is one unbroken line, which starts in the middle of the plate and winds outward around it, through twelve quarters (about three turns) or more. Where it leaves a placemat, it enters the next at the very same spot.
 2. The line never crosses itself, and there's at least half a nib of bare paper between its turns, and around each ring of the lace.
 3. Nobody gets over a tenth more dosa than anybody else, and the spiral itself reaches every guest.
 4. The plate shows, on the first guest's sheet, and it's comically small: the dosa is at least five plates wide.
