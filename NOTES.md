@@ -12,6 +12,7 @@
 4. The plate shows, on the first guest's sheet, and it's comically small: the dosa is at least five plates wide.
 5. The batter never runs through a name, a tumbler or a bowl.
 6. Every guest gets one SVG, at the paper's true size, with their own name, a tumbler and a bowl, and with nothing drawn off the page.
+7. Each bowl stands in the line's way. One turn eases around its far side, and at least one later turn passes behind it, to remember the bump.
 
 ## Other rules
 - The program chooses the layout: rows of sheets, as near to a compact rectangle as it can. It falls back on another shape if no fair dosa fits, so it may change with the seed, the names or the nib.

@@ -124,6 +124,24 @@ def check_plate(line, host_strokes):
     assert span(line) >= 5 * span(rim), "the plate isn't small"
 
 
+def check_bowl(line, strokes, nib):
+    """Rule 7: the line passes close behind the bowl, and a later turn passes behind it too."""
+    start = complex(*line[0])
+    chutney = next(complex(*points[0]) for pen, points in strokes if pen == "chutney")
+    rings = [[complex(*p) for p in ps[1:]] for pen, ps in strokes if pen == "steel" and ps[0] == ps[-1]]
+    bowl = min(rings, key=lambda ring: abs(ring[0] - chutney))
+    center = sum(bowl) / len(bowl)
+    radius = abs(bowl[0] - center)
+
+    # Seen from the bowl's center, with the plate straight to the left.
+    outward = (center - start) / abs(center - start)
+    points = [(complex(*point) - center) / outward for point in line]
+    turns = sum((a.imag < 0) - (b.imag < 0) for a, b in zip(points, points[1:]) if a.real > 0)
+    assert turns >= 2, f"only {turns} turns pass behind a bowl"
+    nearest = min(abs(point) for point in points if point.real > 0)
+    assert nearest < 1.5 * radius + 2 * nib, "the line ignores a bowl"
+
+
 def check_place(guest, strokes):
     """Rule 6: there's a bowl of chutney and a tumbler of coffee, and the letters spell the name."""
     pens = collections.defaultdict(list)
@@ -200,6 +218,8 @@ def check(count, paper, size, nib, seed, names=NAMES):
     check_spiral(line)
     check_room([line] + pores, dishes, nib)
     check_plate(line, mats[0])
+    for mat in mats:
+        check_bowl(line, mat, nib)
 
 
 def check_any(seed):
@@ -222,5 +242,8 @@ if __name__ == "__main__":
     check(7, "450x300", [30000, 45000], 400, 5)
     check(13, "a4", [21000, 29700], 250, 6)
     check(5, "a4", [21000, 29700], 200, 7, ALPHABET)
+    # These dosas are thin enough for a bowl to fit between two turns.
+    check(10, "a4", [21000, 29700], 200, 505, ["Jo"])
+    check(3, "a4", [21000, 29700], 400, 100, ["Jo"])
     for seed in range(100, 112):
         check_any(seed)
