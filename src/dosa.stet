@@ -1,5 +1,6 @@
 // A dosa that has passed inspection.
 import ./clearance { Trail, are_apart }
+import ./detours
 import ./geometry { Circle, Dot, Length, Rect, distance_squared, to_mm }
 import ./ink
 import ./joins { Piece }
@@ -13,8 +14,14 @@ pub data Pore { sheet: Size, dots: List<Dot> }
 pub type Nib = Length where it >= 10
 
 // What a dosa is judged against. Lengths are in dots. The circles of `keep_out` cover the names and
-// the dishes, and the batter keeps its distance from their edges.
-pub data Terms { sheets: List<Rect>, nib: Nib, keep_out: List<Circle>, plate: Circle }
+// the dishes, and the batter keeps its distance from their edges. It has to go around `bowls`.
+pub data Terms {
+  sheets: List<Rect>,
+  nib: Nib,
+  keep_out: List<Circle>,
+  bowls: List<Circle>,
+  plate: Circle,
+}
 
 // The least distance between the dots of two strokes.
 pub fn Terms.gap(self) -> Size { steps.gap_for(@nib) }
@@ -34,6 +41,7 @@ pub type Dosa {
   claim every pore in @pores { clearance.is_simple_ring(pore.dots) }
   claim pores_have_room(@pores, @line, @terms)
   claim keeps_out(@line, @pores, @terms)
+  claim every bowl in @terms.bowls { detours.skirts(@line, @terms.plate.center, bowl, @terms.nib) }
   claim @line.size > 0 and is_in_the_middle(@line[0], @terms.plate)
   claim winding.winds_around(@line, @terms.plate.center)
   claim winding.opens_outward(@line, @terms.plate.center)

@@ -7,7 +7,7 @@ const two_sheets = [
 
 // The line goes from x = -190 to 190, and from y = -210 to 190. The gap is 16.
 const plate = Circle { center: Dot { x: 0, y: 0 }, radius: 35 }
-const terms = Terms { sheets: copy two_sheets, nib: 10, keep_out: [], plate }
+const terms = Terms { sheets: copy two_sheets, nib: 10, keep_out: [], bowls: [], plate }
 const line = coil(10)
 
 // The line, going on from its end at (10, -210).

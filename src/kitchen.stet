@@ -27,6 +27,7 @@ pub data NoRoom {}
 data Setting {
   outline: Outline,
   dishes: List<Drawing>,
+  bowls: List<Disc>,
   standing: List<Disc>,
   islands: List<Island>,
 }
@@ -102,7 +103,7 @@ fn set_table(names: [Lettering], recipe: Recipe, scale: Scale, edit rng: Rng) ->
   if recipe.seating.sheets[0].rect.depth(dish.center) < dish.radius + scale.nib { return none }
 
   var dishes = List<Drawing>()
-  var standing = List<Disc>()
+  var standing = List<Disc>(), chutneys = List<Disc>()
   var outer_names = List<Disc>(), outer_tumblers = List<Disc>()
   var islands = List<Island>()
   for seat, sheet in recipe.seating.sheets {
@@ -121,11 +122,12 @@ fn set_table(names: [Lettering], recipe: Recipe, scale: Scale, edit rng: Rng) ->
   for seat, sheet in recipe.seating.sheets {
     bowl = try bowls.place(sheet.rect, oval, standing, scale, edit rng)
     dishes[seat].strokes.append(bowls.draw(bowl, edit rng))
+    chutneys.push(bowl)
     standing.push(bowl)
     islands.push([bowl])
   }
 
-  Setting { outline: oval, dishes, standing, islands }
+  Setting { outline: oval, dishes, bowls: chutneys, standing, islands }
 }
 
 fn pour(setting: Setting, recipe: Recipe, scale: Scale, edit rng: Rng) -> Dosa? {
@@ -146,6 +148,7 @@ fn pour(setting: Setting, recipe: Recipe, scale: Scale, edit rng: Rng) -> Dosa? 
     sheets,
     nib: scale.inspected_nib(),
     keep_out: setting.standing.map(disc => Circle.nearest(disc)),
+    bowls: setting.bowls.map(disc => Circle.nearest(disc)),
     plate: Circle.nearest(setting.outline.plate),
   }
 
