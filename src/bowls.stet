@@ -3,23 +3,34 @@ import math { tau }
 import random { Rng }
 import ./geometry { Disc, Rect, Vec }
 import ./outline { Outline }
+import ./ripples
 import ./scale { Scale }
 import ./sketch
+import ./spiral { Spiral }
 import ./svg { Stroke, inked }
 
-// Chooses the free spot on the sheet whose worst shortage of room is the least. `others` are the
-// things that already stand on the table.
-pub fn place(sheet: Rect, outline: Outline, others: [Disc], scale: Scale, edit rng: Rng) -> Disc? {
+// Of the free spots on the sheet that are in the way of the ladle's `path`, chooses the one whose
+// worst shortage of room is the least. `others` are the things that already stand on the table.
+pub fn place(
+  sheet: Rect,
+  outline: Outline,
+  path: Spiral,
+  others: [Disc],
+  scale: Scale,
+  edit rng: Rng,
+) -> Disc? {
   needed = scale.bowl_radius() + scale.spacing()
-  var likings = List<(Vec, F64)>()
+  var likings = List<(Disc, F64)>()
   for spot in sheet.grid(28) {
     if sheet.depth(spot) < needed or others.any(other => other.distance(spot) < needed) { continue }
+    bowl = Disc { center: spot, radius: scale.bowl_radius() }
+    if not ripples.would_ripple(path, bowl, outline, scale) { continue }
+
     whim = 0.04 * scale.page * rng.float()
-    likings.push((spot, elbow_room(spot, sheet, outline, others, scale) + whim))
+    likings.push((bowl, elbow_room(spot, sheet, outline, others, scale) + whim))
   }
 
-  (center, _) = try likings.max_by(((_, liking)) => liking)
-  Disc { center, radius: scale.bowl_radius() }
+  likings.max_by(((_, liking)) => liking)?.0
 }
 
 fn elbow_room(spot: Vec, sheet: Rect, outline: Outline, others: [Disc], scale: Scale) -> F64 {

@@ -22,10 +22,11 @@ import ./toast
 
 pub data NoRoom {}
 
-// The table before the batter is poured. `standing` covers every name and dish, and `islands` are
-// those that stand inside the outline.
+// The table before the batter is poured. `path` is where the ladle would go if nothing stood in its
+// way. `standing` covers every name and dish, and `islands` are those inside the outline.
 data Setting {
   outline: Outline,
+  path: Spiral,
   dishes: List<Drawing>,
   bowls: List<Disc>,
   standing: List<Disc>,
@@ -119,22 +120,28 @@ fn set_table(names: [Lettering], recipe: Recipe, scale: Scale, edit rng: Rng) ->
   }
 
   oval = try Outline(recipe.seating, dish, outer_names, outer_tumblers, recipe.spill, scale)
+  path = try plan_path(oval, recipe, scale, edit rng)
   for seat, sheet in recipe.seating.sheets {
-    bowl = try bowls.place(sheet.rect, oval, standing, scale, edit rng)
+    bowl = try bowls.place(sheet.rect, oval, path, standing, scale, edit rng)
     dishes[seat].strokes.append(bowls.draw(bowl, edit rng))
     chutneys.push(bowl)
     standing.push(bowl)
     islands.push([bowl])
   }
 
-  Setting { outline: oval, dishes, bowls: chutneys, standing, islands }
+  Setting { outline: oval, path, dishes, bowls: chutneys, standing, islands }
+}
+
+fn plan_path(outline: Outline, recipe: Recipe, scale: Scale, edit rng: Rng) -> Spiral? {
+  var path = try Spiral(outline, scale, recipe.openness)
+  path.wobble(scale, edit rng)
+  path
 }
 
 fn pour(setting: Setting, recipe: Recipe, scale: Scale, edit rng: Rng) -> Dosa? {
   claim if result is some(poured) { poured.terms.nib == scale.inspected_nib() }
 
-  var spiral = try Spiral(setting.outline, scale, recipe.openness)
-  spiral.wobble(scale, edit rng)
+  var spiral = copy setting.path
   ripples.ease_around(edit spiral, setting.islands, setting.outline, scale)
 
   sheets = recipe.seating.sheets.map(sheet => sheet.rect)

@@ -60,9 +60,11 @@ test "a family on A4 gets a dosa, whatever the seed" (count: Family, seed: Int) 
 
 // With nothing on the table, only the hand can make one seed's inner turns differ from another's.
 fn line_on_a_bare_table(seed: Int) -> List<Dot> {
-  setting = Setting { outline: bare_outline(2), dishes: [], bowls: [], standing: [], islands: [] }
+  outline = bare_outline(2)
   recipe = Recipe { seating: seating.options(2, paper.a4)[0], openness: 2.0, spill: 1.0 }
   var rng = random.new(seed)
+  path = plan_path(outline, recipe, on_a4, edit rng) else panic("there is room on A4")
+  setting = Setting { outline, path, dishes: [], bowls: [], standing: [], islands: [] }
   (pour(setting, recipe, on_a4, edit rng) else panic("it passes inspection")).line
 }
 

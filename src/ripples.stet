@@ -38,6 +38,17 @@ pub fn ease_around(edit spiral: Spiral, islands: [Island], outline: Outline, sca
   }
 }
 
+// Whether a turn would be pushed well out by the bowl, with a later turn to remember it. On a thin
+// dosa, a bowl could otherwise sit between two turns and disturb neither.
+pub fn would_ripple(spiral: Spiral, bowl: Disc, outline: Outline, scale: Scale) -> Bool {
+  count = spiral.spokes.size
+  pushed = last_turn_inside(spiral, [bowl], outline, scale) + count
+
+  // The later turn has to go on for a while past the bowl, and not end beside it.
+  pushed + count + count / 24 < spiral.radii.size
+    and spiral.radii[pushed] < (bowl.center - spiral.center).length() + 0.5 * bowl.radius
+}
+
 // Returns the index at which the line last passes on the plate's side of the island. The turns part
 // short of its middle, so that the bump beyond it is larger than the dent before it. They part
 // sooner if no more would fit between the island and the plate.
