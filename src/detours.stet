@@ -6,12 +6,16 @@ import ./geometry { Circle, Dot }
 pub spec fn skirts(line: [Dot], plate: Dot, bowl: Circle, nib: Int) -> Bool {
   (any dot in line {
     is_beyond(dot, plate, bowl.center) and is_close(dot, bowl, nib)
-  })
-    and any i in 0..line.size, across in i + 1..line.size, j in across + 1..line.size {
-      passes_behind(line, i, plate, bowl.center)
-        and toward(line[across], plate, bowl.center) < 0
-        and passes_behind(line, j, plate, bowl.center)
-    }
+  }) and is_behind_twice(line, plate, bowl.center)
+}
+
+// In between, the line goes around to the other side of the plate, so a frill doesn't count twice.
+spec fn is_behind_twice(line: [Dot], plate: Dot, bowl: Dot) -> Bool {
+  any i in 0..line.size, across in i + 1..line.size, j in across + 1..line.size {
+    passes_behind(line, i, plate, bowl)
+      and toward(line[across], plate, bowl) < 0
+      and passes_behind(line, j, plate, bowl)
+  }
 }
 
 // The dot is no farther from the bowl's edge than half its radius and one and a half nibs.
@@ -39,4 +43,37 @@ fn toward(dot: Dot, plate: Dot, bowl: Dot) -> Int {
 // How far the dot is clockwise of that ray, times the bowl's distance.
 fn aside(dot: Dot, plate: Dot, bowl: Dot) -> Int {
   (bowl.x - plate.x) * (dot.y - plate.y) - (bowl.y - plate.y) * (dot.x - plate.x)
+}
+
+pub fn goes_around(line: [Dot], plate: Dot, bowl: Circle, nib: Int) -> Bool {
+  claim result == skirts(line, plate, bowl, nib)
+
+  line.any(dot => is_beyond(dot, plate, bowl.center) and is_close(dot, bowl, nib))
+    and passes_twice(line, plate, bowl.center)
+}
+
+fn passes_twice(line: [Dot], plate: Dot, bowl: Dot) -> Bool {
+  claim result == is_behind_twice(line, plate, bowl)
+
+  first = next_behind(line, 0, plate, bowl)
+  var across = first + 1
+  while across < line.size and toward(line[across], plate, bowl) >= 0 {
+    invariant across > first and every k in first + 1..across { toward(line[k], plate, bowl) >= 0 }
+
+    across += 1
+  }
+
+  next_behind(line, across + 1, plate, bowl) < line.size
+}
+
+// Returns the first step from here on that passes behind the bowl, or else is past the line's end.
+fn next_behind(line: [Dot], from: Size, plate: Dot, bowl: Dot) -> Int {
+  claim result >= from
+  claim result >= line.size or passes_behind(line, result, plate, bowl)
+  claim every i in from..result { not passes_behind(line, i, plate, bowl) }
+
+  var i = from
+  while i < line.size and not passes_behind(line, i, plate, bowl) { i += 1 }
+
+  i
 }

@@ -62,6 +62,7 @@ pub type Flaw =
   | tangled
   | off_the_plate
   | not_a_spiral
+  | missed_a_bowl
 
 // The length of the line and the pores on one sheet, in hundredths of a dot.
 pub spec fn share_of(sheet: Int, line: [Dot], pieces: [Piece], pores: [Pore]) -> Int {
@@ -117,6 +118,10 @@ pub fn inspect(line: [Dot], pores: [Pore], terms: Terms) -> Dosa {
   Circle { center, radius } = terms.plate
   if 4 * line[0].squared_distance_to(center) > radius * radius { fail Flaw.off_the_plate }
   if not winding.is_spiral(line, center) { fail Flaw.not_a_spiral }
+  if not terms.bowls.all(bowl => detours.goes_around(line, center, bowl, terms.nib)) {
+    fail Flaw.missed_a_bowl
+  }
+
   Dosa { line: copy line, pieces, pores: copy pores, terms, inks }
 }
 

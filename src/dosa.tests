@@ -49,6 +49,14 @@ test "the line is a spiral that starts in the middle of the plate" {
   expect inspect(straight, [], Terms { ..terms, plate: at_its_start }) fails :not_a_spiral
 }
 
+test "a bowl has to be among the turns" {
+  inside = Circle { center: Dot { x: 160, y: 0 }, radius: 6 }
+  expect inspect(line, [], Terms { ..terms, bowls: [inside] }) succeeds
+
+  outside = Circle { ..inside, center: Dot { x: 212, y: 0 } }
+  expect inspect(line, [], Terms { ..terms, bowls: [inside, outside] }) fails :missed_a_bowl
+}
+
 test "a pore keeps to its sheet, and clear of the line, the dishes and the other pores" {
   pore = pore_at(206, 0)
   expect inspect(line, [pore, pore_at(206, 26)], terms).pores == [pore, pore_at(206, 26)]
