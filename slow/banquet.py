@@ -18,6 +18,8 @@ if __name__ == "__main__":
         os.chdir(folder)
         with concurrent.futures.ProcessPoolExecutor() as pool:
             jobs = [pool.submit(measure.check, 200, "a4", [21000, 29700], 200, 1)]
+            # Here many ripples pile up on the way out to the last bowls.
+            jobs += [pool.submit(measure.check, 93, "a4", [21000, 29700], 300, 3, ["Jo"])]
             jobs += [pool.submit(measure.check_any, seed) for seed in range(200, 500)]
         for job in jobs:
             job.result()

@@ -22,15 +22,14 @@ import ./toast
 
 pub data NoRoom {}
 
-// The table before the batter is poured. `path` is where the ladle would go if nothing stood in its
-// way. `standing` covers every name and dish, and `islands` are those inside the outline.
+// The table before the batter is poured. `standing` covers every name and dish, and `path` is the
+// way that the ladle will take around them.
 data Setting {
   outline: Outline,
   path: Spiral,
   dishes: List<Drawing>,
   bowls: List<Disc>,
   standing: List<Disc>,
-  islands: List<Island>,
 }
 
 // See `Spiral.new` for `openness`, and `Outline.new` for `spill`.
@@ -104,7 +103,7 @@ fn set_table(names: [Lettering], recipe: Recipe, scale: Scale, edit rng: Rng) ->
   if recipe.seating.sheets[0].rect.depth(dish.center) < dish.radius + scale.nib { return none }
 
   var dishes = List<Drawing>()
-  var standing = List<Disc>(), chutneys = List<Disc>()
+  var standing = List<Disc>()
   var outer_names = List<Disc>(), outer_tumblers = List<Disc>()
   var islands = List<Island>()
   for seat, sheet in recipe.seating.sheets {
@@ -120,16 +119,24 @@ fn set_table(names: [Lettering], recipe: Recipe, scale: Scale, edit rng: Rng) ->
   }
 
   oval = try Outline(recipe.seating, dish, outer_names, outer_tumblers, recipe.spill, scale)
-  path = try plan_path(oval, recipe, scale, edit rng)
-  for seat, sheet in recipe.seating.sheets {
-    bowl = try bowls.place(sheet.rect, oval, path, standing, scale, edit rng)
+  var path = try plan_path(oval, recipe, scale, edit rng)
+  ripples.ease_around(edit path, islands, oval, scale)
+
+  // Ripples run outward, so the bowls go down in that order, each in the way of the path as it is
+  // by then. Otherwise a ripple from further in could carry the line clear of a bowl.
+  var chutneys = List<Disc>()
+  for seat in recipe.seating.seats_outward_from(dish.center) {
+    bowl = try bowls.place(recipe.seating.sheets[seat].rect, oval, path, standing, scale, edit rng)
     dishes[seat].strokes.append(bowls.draw(bowl, edit rng))
     chutneys.push(bowl)
     standing.push(bowl)
     islands.push([bowl])
+    ripples.ease_around(edit path, [[bowl]], oval, scale)
   }
 
-  Setting { outline: oval, path, dishes, bowls: chutneys, standing, islands }
+  // A later bowl may have washed a turn back against something.
+  ripples.ease_around(edit path, islands, oval, scale)
+  Setting { outline: oval, path, dishes, bowls: chutneys, standing }
 }
 
 fn plan_path(outline: Outline, recipe: Recipe, scale: Scale, edit rng: Rng) -> Spiral? {
@@ -141,13 +148,10 @@ fn plan_path(outline: Outline, recipe: Recipe, scale: Scale, edit rng: Rng) -> S
 fn pour(setting: Setting, recipe: Recipe, scale: Scale, edit rng: Rng) -> Dosa? {
   claim if result is some(poured) { poured.terms.nib == scale.inspected_nib() }
 
-  var spiral = copy setting.path
-  ripples.ease_around(edit spiral, setting.islands, setting.outline, scale)
-
   sheets = recipe.seating.sheets.map(sheet => sheet.rect)
-  line = lace.frill(spiral, setting.outline, setting.standing, scale, edit rng)
+  line = lace.frill(setting.path, setting.outline, setting.standing, scale, edit rng)
   points = resample(line, scale.step())
-  sites = pores.sites(spiral, setting.outline, scale, edit rng)
+  sites = pores.sites(setting.path, setting.outline, scale, edit rng)
   rings = portions.share_out(points, sites, sheets, setting.standing, scale)
   dots = points.map(point => Dot.nearest(point))
 

@@ -64,7 +64,7 @@ fn line_on_a_bare_table(seed: Int) -> List<Dot> {
   recipe = Recipe { seating: seating.options(2, paper.a4)[0], openness: 2.0, spill: 1.0 }
   var rng = random.new(seed)
   path = plan_path(outline, recipe, on_a4, edit rng) else panic("there is room on A4")
-  setting = Setting { outline, path, dishes: [], bowls: [], standing: [], islands: [] }
+  setting = Setting { outline, path, dishes: [], bowls: [], standing: [] }
   (pour(setting, recipe, on_a4, edit rng) else panic("it passes inspection")).line
 }
 

@@ -128,6 +128,12 @@ pub fn overlaps(a: Rect, b: Rect) -> Bool {
 
 pub fn Seating.middle(self) -> Vec { middle_of(@sheets.map(sheet => sheet.rect)) }
 
+pub fn Seating.seats_outward_from(self, point: Vec) -> List<Int> {
+  List
+    .filled_by(@sheets.size, seat => seat)
+    .sorted_by(seat => (@sheets[seat].rect.center() - point).length())
+}
+
 pub fn Seating.row_count(self) -> Int { Set.of(@sheets.map(sheet => sheet.rect.top)).size }
 
 pub fn Seating.bounds(self) -> Rect {
