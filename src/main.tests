@@ -57,6 +57,16 @@ test "warns of a name that's left to a font, and escapes it" with scenarios {
   })
 }
 
+// In a common font, these are 1.25 and 1.74 times as wide as the font's size.
+test "a name of wide characters is held to the 141 mm that a name may have on A4" with scenarios {
+  with_tool(() => {
+    expect run_command("Amma {each("🥞", "‱").repeat(9)}").exit_code == 0
+    (_, some(rest)) = (read_file("placemats/2.svg") else "").cut_text(` textLength="`)
+      else panic("the name's width is set")
+    expect rest.cut('"').0.to_float() is some(width) and 0.0 < width <= 141.0
+  })
+}
+
 test "saves nothing if no dosa fits" with scenarios {
   with_tool(() => {
     result = run_command("A B -p a6 -n 6")
