@@ -4,10 +4,12 @@
 It shares nothing with the program. It lays the placemats where table.svg shows them, and then works
 from their own paths alone. Lengths are in hundredths of a millimeter.
 """
+import cmath
 import collections
 import math
 import os
 import random
+import re
 import subprocess
 import sys
 import unicodedata
@@ -20,6 +22,7 @@ SVG = "{http://www.w3.org/2000/svg}"
 BATTER = ("cream", "golden", "crisp")
 NAMES = ["Amma", "Appa", "Meera Krishnan", "Jo", "Zoë", "Thatha", "Ravi & Co."]
 ALPHABET = ["Abcdefghi", "Jklmnopqr Stuvwxyz", "123456789", "Venkatanarasimharaju", "José Müller-Iyer"]
+SCRIPTS = ["அம்மா", "வெங்கடசுப்பிரமணியன்", "Nguyễn Thị Minh Khai", "李明", "فاطمة", "🥞" * 9, "‱" * 30]
 
 
 def units(text):
@@ -142,7 +145,22 @@ def check_bowl(line, strokes, nib):
     assert nearest < 1.5 * radius + 2 * nib, "the line ignores a bowl"
 
 
-def check_place(guest, strokes):
+def check_typeset(text, strokes, page, nib):
+    """Rules 5 and 6: whatever the font, a line of text is on the page, and no stroke touches it."""
+    assert text.get("text-anchor") == "middle"
+    assert text.get("lengthAdjust") == "spacingAndGlyphs", "the font decides how wide a name is"
+    half, size = units(text.get("textLength")) / 2, units(text.get("font-size"))
+    x, y, degrees = re.fullmatch(r"translate\((.+) (.+)\) rotate\((.+)\)", text.get("transform")).groups()
+    middle, rightward = complex(units(x), units(y)), cmath.rect(1, math.radians(float(degrees)))
+    top, bottom = -size, 0.3 * size
+    for corner in (middle + rightward * complex(x, y) for x in (-half, half) for y in (top, bottom)):
+        assert 0 <= corner.real <= page[0] and 0 <= corner.imag <= page[1], "a name is off the page"
+    for point in (point for _, points in strokes for point in along(points, nib / 2)):
+        at = (complex(*point) - middle) / rightward
+        assert max(abs(at.real) - half, top - at.imag, at.imag - bottom) > nib / 2, "a name is drawn over"
+
+
+def check_place(guest, strokes, typeset):
     """Rule 6: there's a bowl of chutney and a tumbler of coffee, and the letters spell the name."""
     pens = collections.defaultdict(list)
     for pen, points in strokes:
@@ -170,6 +188,9 @@ def check_place(guest, strokes):
     ]
     name = [stroke for stroke in upright if abs(stroke[0].real) > abs(rightward) / 2]
     assert len(name) < len(upright), "the tumbler is empty"
+    if typeset:
+        assert not name and "\n".join(typeset).replace("-\n", "").replace("\n", " ") == guest
+        return
     spelled = unicodedata.normalize("NFD", guest.upper())
     expected = "".join("^" if unicodedata.combining(char) else char for char in spelled)
     lines = reader.read(name)
@@ -201,7 +222,10 @@ def check(count, paper, size, nib, seed, names=NAMES):
         strokes = read_strokes(root, nib)
         assert {pen for pen, _ in strokes} >= {"coffee", "steel", "chutney"}
         assert all(0 <= x <= page[0] and 0 <= y <= page[1] for _, points in strokes for x, y in points)
-        check_place(guest, strokes)
+        texts = list(root.iter(SVG + "text"))
+        check_place(guest, strokes, [text.text for text in texts])
+        for text in texts:
+            check_typeset(text, strokes, page, nib)
         mats.append(lay_on_table(strokes, page, rect, pictured))
 
     # Rule 3.
@@ -242,6 +266,8 @@ if __name__ == "__main__":
     check(7, "450x300", [30000, 45000], 400, 5)
     check(13, "a4", [21000, 29700], 250, 6)
     check(5, "a4", [21000, 29700], 200, 7, ALPHABET)
+    check(7, "a4", [21000, 29700], 200, 8, SCRIPTS)
+    check(16, "a3", [29700, 42000], 300, 9, SCRIPTS)
     # These dosas are thin enough for a bowl to fit between two turns.
     check(10, "a4", [21000, 29700], 200, 505, ["Jo"])
     check(3, "a4", [21000, 29700], 400, 100, ["Jo"])
