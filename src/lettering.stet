@@ -5,7 +5,7 @@ import ./geometry { Vec, vec }
 import ./scale { Scale }
 import ./sketch { Sketch }
 
-// A line of text that the alphabet can't draw, which is left to a font. It's centered on the
+// A line of text that the alphabet can't draw, which is left to a font. It's made to fill the
 // baseline between two points.
 pub data Typeset { text: Text, from: Vec, to: Vec, size: F64 }
 
@@ -47,11 +47,12 @@ pub fn letter(name: Str, scale: Scale) -> Lettering {
       left = (width - width_of(line, is_drawn)) / 2.0
       strokes.append(sketch.placed(draw(line).0, unit, vec(left, top) * unit))
     } else {
-      from = vec(0.0, top + alphabet.height - 1.0) * unit
+      middle = vec(width / 2.0, top + alphabet.height - 1.0) * unit
+      half = vec(likely_width(line) / 2.0, 0.0) * unit
       typeset.push(Typeset {
         text: line,
-        from,
-        to: from + vec(width * unit, 0.0),
+        from: middle - half,
+        to: middle + half,
         size: font_size * unit,
       })
     }
@@ -121,9 +122,22 @@ fn split(word: Str, room: F64, is_drawn: Bool) -> List<Text> {
   parts + [part]
 }
 
-// The font isn't known, so text that's left to it gets a generous guess.
+// Text that's left to a font gets generous room, in case a program ignores the width that it's
+// given.
 fn width_of(line: Str, is_drawn: Bool) -> F64 {
   if is_drawn { draw(line).1 } else { font_size * F64(line.char_count()) }
+}
+
+// The font isn't known, so text is stretched or squeezed to a width that's usual for its script.
+// That's never more than `width_of` keeps for it.
+fn likely_width(line: Str) -> F64 {
+  sizes = line.char_list().sum(char => match unicode.char_width(char) {
+    0 => 0.0
+    1 => if unicode.script(char) is :tamil | :malayalam { 0.85 } else { 0.58 }
+    else => 1.0
+  })
+
+  font_size * max(sizes, 0.5)
 }
 
 // Returns the strokes of one line, and its width.

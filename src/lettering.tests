@@ -41,4 +41,5 @@ test "any name fits its box or is refused" (name: Text) {
   if unicode.words(name).is_empty() { return }
   lettering = letter(name, on_a4) catch _ { return }
   expect is_in_its_box(lettering)
+  for line in lettering.typeset { expect 0.0 <= line.from.x < line.to.x <= lettering.size.x }
 }

@@ -14,7 +14,7 @@ pub table Pen | color: Str {
 
 pub data Stroke { pen: Pen, dots: List<Dot> }
 
-// Text in the coffee pen, centered on the baseline between two dots. `size` is in millimeters.
+// Text in the coffee pen, which fills the baseline between two dots. `size` is in millimeters.
 pub data Caption { text: Text, from: Dot, to: Dot, size: F64 }
 
 pub data Drawing { strokes: List<Stroke> = [], captions: List<Caption> = [] }
@@ -92,9 +92,10 @@ fn layer(pen: Pen, nib: F64, drawing: Drawing) -> Html {
 
 fn text_element(caption: Caption) -> Html {
   middle = Dot.nearest(caption.from.vec().mix(caption.to.vec(), 0.5)).vec()
-  degrees = bearing(caption.to.vec() - caption.from.vec()).to_degrees().round_to(1)
+  baseline = caption.to.vec() - caption.from.vec()
+  degrees = bearing(baseline).to_degrees().round_to(1)
   """
-    <text transform="translate({middle.x} {middle.y}) rotate({degrees})" font-family="sans-serif" font-size="{caption.size.round_to(2)}" text-anchor="middle" fill="{Pen.coffee.color}" stroke="none">{caption.text}</text>
+    <text transform="translate({middle.x} {middle.y}) rotate({degrees})" font-family="sans-serif" font-size="{caption.size.round_to(2)}" text-anchor="middle" textLength="{baseline.length().round_to(2)}" lengthAdjust="spacingAndGlyphs" fill="{Pen.coffee.color}" stroke="none">{caption.text}</text>
 
     """
 }

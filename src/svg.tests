@@ -54,5 +54,6 @@ test "a caption is centered between its ends, and runs along them" {
   coffee = Stroke { pen: :coffee, dots: [name.from, name.to] }
   text = document("", page, 2.0, Drawing { strokes: [coffee], captions: [name] })
   expect text.contains(`<text transform="translate(1 4) rotate(90)"`)
+    and text.contains(`textLength="4" lengthAdjust="spacingAndGlyphs"`)
     and text.contains(">李明</text>")
 }
