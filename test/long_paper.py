@@ -18,3 +18,7 @@ def seconds_to_refuse(*arguments):
 if not __debug__:
     sys.exit("this script needs its assertions")
 seconds_to_refuse("Amma", "--paper", "100x100000")
+
+# Six times the paper should take about six times as long, and not thirty-six.
+short, long = (seconds_to_refuse("Amma", "--paper", f"100x{length}") for length in (6_000, 36_000))
+assert long < 15 * short, f"the time went up {long / short:.0f} times"
