@@ -31,12 +31,12 @@ pub fn Outline.new(
   spokes = spread_spokes(whole(tau * farthest / scale.grain))
   shape = Oval.fit(middle, hard_walls, scale)
   spilled = spokes.map(spoke => spill * shape.reach(plate.center, spoke))
-  hard_room = spokes.map(spoke => room_along(plate.center, spoke, hard_walls))
+  hard_room = room_around(plate.center, spokes, hard_walls)
   Outline {
     plate,
     spokes,
     reach: press(spilled, hard_room, whole(0.16 * scale.page / scale.grain)),
-    room: spokes.map(spoke => room_along(plate.center, spoke, walls)),
+    room: room_around(plate.center, spokes, walls),
   }
 }
 
@@ -60,9 +60,24 @@ fn spread_spokes(count: Int) -> List<Vec> {
   List.filled_by(count, i => heading(tau * F64(i) / F64(count)))
 }
 
-fn room_along(from: Vec, spoke: Vec, walls: [Disc]) -> F64 {
-  walls.filter_map(disc => Disc { ..disc, center: disc.center - from }.span(spoke)?.0).min()
-    else panic("the edge is all around")
+// How far each spoke goes before it meets a wall. A long table has very many of both, so each wall
+// is only tried against the spokes that point at it.
+fn room_around(from: Vec, spokes: [Vec], walls: [Disc]) -> List<F64> {
+  var room = List.filled(spokes.size, F64.infinity())
+  spokes_per_radian = F64(spokes.size) / tau
+  for wall in walls {
+    disc = Disc { ..wall, center: wall.center - from }
+    middle = whole(bearing(disc.center) * spokes_per_radian)
+    half = whole((disc.radius / disc.center.length()).asin() * spokes_per_radian) + 1
+    for i in middle - half..=middle + half {
+      spoke = i.floor_mod(spokes.size)
+      (near, _) = disc.span(spokes[spoke]) else continue
+      room[spoke] = min(room[spoke], near)
+    }
+  }
+
+  if room.has(F64.infinity()) { panic("the edge is all around") }
+  room
 }
 
 // The spoke that passes nearest to a point.
@@ -84,7 +99,7 @@ data Oval { center: Vec, axes: List<F64>, squareness: F64 }
 // Starts at full stretch, and keeps drawing in the two axes beside the spoke that sticks out most.
 fn Oval.fit(center: Vec, walls: [Disc], scale: Scale) -> Oval {
   spokes = spread_spokes(720)
-  room = spokes.map(spoke => room_along(center, spoke, walls))
+  room = room_around(center, spokes, walls)
 
   // A larger table has to be followed more closely, or its corner sheets would go without.
   squareness = max(2.4, 1.7 * room.sum() / F64(room.size) / scale.page)

@@ -27,3 +27,22 @@ test "the outline has no dent, even beside a name" {
     expect name.distance(outline.plate.center + points[i]) > 0.0
   }
 }
+
+type Place = Int where -500 <= it <= 500
+
+test "each spoke stops at the first wall, as if every wall were tried" (
+  others: List<(Place, Place, u8)>,
+  spoke_count: u8,
+) {
+  from = vec(30.0, -20.0)
+  fence = spread_spokes(8).map(way => Disc { center: way * 900.0, radius: 400.0 })
+  walls = fence
+    + others
+      .map(((x, y, radius)) => Disc { center: vec(F64(x), F64(y)), radius: F64(radius) })
+      .filter(wall => wall.distance(from) > 0.0)
+  spokes = spread_spokes(Int(spoke_count) + 1)
+  expect room_around(from, spokes, walls) == spokes.map(spoke => {
+    walls.filter_map(wall => Disc { ..wall, center: wall.center - from }.span(spoke)?.0).min()
+      else panic("the fence is all around")
+  })
+}
