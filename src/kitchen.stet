@@ -57,7 +57,14 @@ pub fn serve(names: [Lettering], paper: Paper, scale: Scale, seed: Int) -> Break
       rim: plate.draw(setting.outline.plate, poured.line, scale),
     }
 
-    return breakfast.inspect(names.size, paper, recipe.seating, poured, spread) catch _ { continue }
+    return breakfast.inspect(names.size, paper, recipe.seating, poured, spread) catch flaw {
+      // No paper or nib can cause these, so the guest mustn't be told to try another.
+      if flaw is :miscounted | :misplaced_sheet | :uncovered_dish {
+        panic("the table is laid wrongly: {flaw}")
+      }
+
+      continue
+    }
   }
 
   fail NoRoom {}
