@@ -164,6 +164,11 @@ pub fn Sheet.to_page(self, dot: Dot) -> Dot {
   claim @page().has(result) == @rect.has(dot)
   claim @to_table(result) == dot
 
+  // Down the page is toward the guest, and across it is to their right, so it's never mirrored.
+  spec corner = @to_table(Dot { x: 0, y: 0 })
+  claim result.y == (dot.x - corner.x) * @side.x + (dot.y - corner.y) * @side.y
+  claim result.x == (dot.x - corner.x) * @side.y - (dot.y - corner.y) * @side.x
+
   match @side {
     :south => Dot { x: dot.x - @rect.left, y: dot.y - @rect.top }
     :north => Dot { x: @rect.right - dot.x, y: @rect.bottom - dot.y }
