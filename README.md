@@ -9,15 +9,15 @@ Draws one dosa spiral for a pen plotter, so wide that it runs off its little pla
 
 That saves these in the folder `placemats`:
 
-    1-amma.svg    5.44 m of dosa, and the plate
-    2-appa.svg    5.12 m of dosa
-    3-meera.svg   5.13 m of dosa
-    4-ravi.svg    5.13 m of dosa
+    1-amma.svg    5.46 m of dosa, and the plate
+    2-appa.svg    5.13 m of dosa
+    3-meera.svg   5.14 m of dosa
+    4-ravi.svg    5.15 m of dosa
     5-paati.svg   5.13 m of dosa
     6-thatha.svg  5.15 m of dosa
     table.svg     how to lay them out, 630 by 594 mm
 
-Plot the numbered files, and lay them out as `table.svg` shows. The first guest gets the plate, and the others follow clockwise.
+Plot the numbered files that it lists, and lay them out as `table.svg` shows. The first guest gets the plate, and the others follow clockwise. Placemats from two runs don't join up, and older ones may still be in the folder.
 
     tmp/main "Meera K." Zoë Jo --paper 300x450 --nib 3 --seed 7 --out brunch
 
@@ -28,18 +28,18 @@ Plot the numbered files, and lay them out as `table.svg` shows. The first guest 
 | `-s`, `--seed` | another number gives another dosa | 1 |
 | `-o`, `--out` | the folder to save in | `placemats` |
 
-It exits with 1 if a name or a fair dosa won't fit, with 2 for a wrong command line, and with 3 if it can't save. Six guests take a fifth of a second, and 200 take about a minute.
+It exits with 1 if a name or a fair dosa won't fit, with 2 for a wrong command line, and with 3 if it can't save, which may leave only some of the files replaced. Six guests take a fifth of a second, 50 take a few seconds, and 200 can take a minute or more.
 
 ## Plotting it
 
 - The files are at their true size, and the line runs to the paper's very edge. Don't scale them or add margins, and put scrap paper underneath. Some are landscape and some portrait.
 - There's a layer for each pen: cream, golden and crisp for the dosa, then coffee, steel and chutney. One pen for all of them works too.
-- It looks best when the paper's short edge is at least 70 nibs wide. With a fatter nib the dosa has few turns, and below about 50 there may be no fair one. On square paper that can happen at 80 or so.
-- Names in Latin letters are drawn in single strokes. Any other name is saved as SVG text, with a warning, and has to be converted to paths.
+- It looks best when the paper's short edge is at least 70 nibs wide. With a fatter nib the dosa has few turns, and below about 50 there may be no fair one. That can happen at 75 for a lone guest with a long name, and on square paper at 80, or 90 with long names.
+- Names in the letters A to Z, with at most one common accent on each, are drawn in single strokes. Any other name, such as அம்மா, Nguyễn or Þór, is saved as SVG text, with a warning, and has to be converted to paths.
 
 ## How it works
 
-The spiral is a radius on each of many spokes (`spiral`), which opens out to an oval that fits the table (`seating`, `outline`). Each bowl pushes the turns aside, and each turn hands on a lower, wider bump (`ripples`). Guests far from the plate get fewer turns, so their share is topped up with the little rings of the lace (`pores`, `portions`). The `kitchen` tries one recipe after another until the dosa passes inspection (`dosa`, `clearance`, `steps`, `joins`, `winding`, `ink`), and then all else that will be drawn (`breakfast`, `rim`). `promises` says what follows from that.
+The spiral is a radius on each of many spokes (`spiral`), which opens out to an oval that fits the table (`seating`, `outline`). Each bowl is put in the line's way (`bowls`) and pushes the turns aside, and each turn hands on a lower, wider bump (`ripples`). Guests far from the plate get fewer turns, so their share is topped up with the little rings of the lace (`pores`, `portions`). The `kitchen` tries one recipe after another until the dosa passes inspection (`dosa`, `clearance`, `steps`, `joins`, `winding`, `detours`, `ink`), and then all else that will be drawn (`breakfast`, `rim`). `promises` says what follows from that.
 
 ## What's proved, and what's only tested
 
@@ -52,21 +52,22 @@ These rules are **checked on every run**, in whole hundredths of a millimeter, a
 - **It reaches everyone, fairly.** Everyone gets some dosa, at least a tenth of it is the line itself, and nobody gets over a tenth more than anybody else. A share is the length of its steps, each rounded down to 0.0001 mm. Every step of the line counts for exactly one guest.
 - **The plate shows, and it's small.** Its rim is drawn on the first sheet, with a step of it in at least ten of the twelve hours of a clock face, and with its points a nib from those of the batter. The line spans at least five times that plate's width.
 - **The batter keeps off the names and dishes.** It leaves half a nib of bare paper, less 0.02 mm, to every stroke of them.
+- **The line goes around each bowl.** Seen from the plate, it passes behind the bowl on two turns or more, and comes within half a radius and one and a half nibs of its far side. The short formulas for "behind" and "within" are shared by the claim and the check, so they're only tested.
 - **Each guest has a whole sheet,** which overlaps no other. Every point of their dosa, name and dishes is on it. That's the pen's middle, so the line's ink runs over a join.
 
 These are **proved** of the steps that follow the check:
 
 - The pens draw every step of a sheet's share once, and add no other to it.
-- Each guest's file is written from their own sheet's inspected strokes, turned to face them and otherwise unchanged.
+- Each guest's file is written from their own sheet's inspected strokes, turned to face their side of it, and not mirrored or otherwise changed.
 - The program saves nothing but the placemats and the picture of the table.
 
 The rest is **only tested**:
 
 - That some recipe passes, since a program that refused every party would keep the rules above. It's tried for 1 to 13 guests, on several papers and nibs, and with made-up seeds and parties.
-- That the check is given a nib as wide as the real one, and that its twelve hours are equal.
+- That the check is given a nib as wide as the real one and the bowls that are drawn, and that its twelve hours are equal.
 - That the SVG text says what it was given, and has the paper's true size. Generated strokes are read back from it. The files' names and `table.svg` are only tested too.
 - That a sheet has a tumbler, a bowl, and letters that spell its own guest's name. Accents are tested for being there, and not for their shapes.
-- A name that's left to a font. Only the ends of its baseline are inspected, and its width is a guess.
-- The ripples, the wobble, the frills and the colors.
+- A name that's left to a font. The SVG sets its width, and the inspection only sees that the ends of its baseline are on the sheet. That nothing is drawn over it is tested for letters of ordinary height. A tall stack of accents can stick out.
+- That the line bends at a bowl, and that the ripples soften. So too the wobble, the frills and the colors.
 
-`test/measure.py` shares nothing with the program. For 19 parties, it lays out the saved files, reads each name from its strokes, and measures the joins, the turns, the shares, the plate and the bare paper. `slow/banquet.py` does the same for 300 more and for 200 guests, and isn't part of `stet test`.
+`test/measure.py` shares nothing with the program. For 23 parties, it lays out the saved files, reads each name from its strokes, and measures the joins, the turns, the shares, the plate, the bowls and the bare paper. `slow/banquet.py` does the same for 300 more and for 93 and 200 guests, and isn't part of `stet test`. `test/long_paper.py` checks that the time grows in step with the paper's length.
