@@ -9,12 +9,12 @@ Draws one dosa spiral for a pen plotter, so wide that it runs off its little pla
 
 That saves these in the folder `placemats`:
 
-    1-amma.svg    5.46 m of dosa, and the plate
-    2-appa.svg    5.13 m of dosa
-    3-meera.svg   5.14 m of dosa
-    4-ravi.svg    5.15 m of dosa
-    5-paati.svg   5.13 m of dosa
-    6-thatha.svg  5.15 m of dosa
+    1-amma.svg    5.48 m of dosa, and the plate
+    2-appa.svg    5.15 m of dosa
+    3-meera.svg   5.15 m of dosa
+    4-ravi.svg    5.16 m of dosa
+    5-paati.svg   5.15 m of dosa
+    6-thatha.svg  5.14 m of dosa
     table.svg     how to lay them out, 630 by 594 mm
 
 Plot the numbered files that it lists, and lay them out as `table.svg` shows. The first guest gets the plate, and the others follow clockwise. Placemats from two runs don't join up, and older ones may still be in the folder.
@@ -63,7 +63,7 @@ These are **proved** of the steps that follow the check:
 
 The rest is **only tested**:
 
-- That some recipe passes, since a program that refused every party would keep the rules above. It's tried for 1 to 13 guests, on several papers and nibs, and with made-up seeds and parties.
+- That some recipe passes, since a program that refused every party would keep the rules above. It's tried for 1 to 13 guests and for 80, on several papers and nibs, and with made-up seeds and parties.
 - That the check is given a nib as wide as the real one and the bowls that are drawn, and that its twelve hours are equal.
 - That the SVG text says what it was given, and has the paper's true size. Generated strokes are read back from it. The files' names and `table.svg` are only tested too.
 - That a sheet has a tumbler, a bowl, and letters that spell its own guest's name. Accents are tested for being there, and not for their shapes.

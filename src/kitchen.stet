@@ -112,7 +112,7 @@ fn set_table(names: [Lettering], recipe: Recipe, scale: Scale, edit rng: Rng) ->
   var dishes = List<Drawing>()
   var standing = List<Disc>()
   var outer_names = List<Disc>(), outer_tumblers = List<Disc>()
-  var islands = List<Island>()
+  var inner_cards = Map<Int, Island>()
   for seat, sheet in recipe.seating.sheets {
     card = try cards.place(names[seat], sheet, dish.center, scale)
     dishes.push(card.drawing)
@@ -121,27 +121,30 @@ fn set_table(names: [Lettering], recipe: Recipe, scale: Scale, edit rng: Rng) ->
       outer_names.extend(card.name_discs())
       outer_tumblers.extend(card.tumbler_discs())
     } else {
-      islands.push(card.discs)
+      inner_cards[seat] = card.discs
     }
   }
 
   oval = try Outline(recipe.seating, dish, outer_names, outer_tumblers, recipe.spill, scale)
   var path = try plan_path(oval, recipe, scale, edit rng)
-  ripples.ease_around(edit path, islands, oval, scale)
 
-  // Ripples run outward, so the bowls go down in that order, each in the way of the path as it is
-  // by then. Otherwise a ripple from further in could carry the line clear of a bowl.
-  var chutneys = List<Disc>()
+  // Ripples run outward, so the turns are parted in that order. Otherwise a ripple from further in
+  // could carry the line clear of a bowl, or jam it against a card.
+  var chutneys = List<Disc>(), islands = List<Island>()
   for seat in recipe.seating.seats_outward_from(dish.center) {
     bowl = try bowls.place(recipe.seating.sheets[seat].rect, oval, path, standing, scale, edit rng)
     dishes[seat].strokes.append(bowls.draw(bowl, edit rng))
     chutneys.push(bowl)
     standing.push(bowl)
     islands.push([bowl])
-    ripples.ease_around(edit path, [[bowl]], oval, scale)
+    ripples.part_around(edit path, [bowl], oval, scale)
+    if inner_cards.get(seat) is some(card) {
+      islands.push(card)
+      ripples.part_around(edit path, card, oval, scale)
+    }
   }
 
-  // A later bowl may have washed a turn back against something.
+  // Those ripples may have washed a turn against something else, or off the table.
   ripples.ease_around(edit path, islands, oval, scale)
   Setting { outline: oval, path, dishes, bowls: chutneys, standing }
 }

@@ -29,6 +29,14 @@ test "on squarish paper, a table of another shape is tried" {
   expect breakfast_for(count, size, nib, 1) succeeds
 }
 
+test "there's a dosa for a crowd, whose ripples pile up on the way to the table's edge" {
+  set_time_limit(120s)
+  sizes = Scale(paper.a4, 2.5)
+  guests = ["Amma", "Appa", "Meera Krishnan", "Jo", "Zoë", "Thatha", "Ravi & Co."]
+  names = List.filled_by(80, i => lettering.letter(guests[i % 7], sizes))
+  expect serve(names, paper.a4, sizes, 3) succeeds
+}
+
 test "six on A4 get the roundest table, and nearly equal shares" {
   set_time_limit(120s)
   breakfast = breakfast_for(6, "a4", 2.0, each(0..4))

@@ -38,6 +38,13 @@ pub fn ease_around(edit spiral: Spiral, islands: [Island], outline: Outline, sca
   }
 }
 
+// Parts the turns around one island, with no regard for the others or for the table's edge.
+pub fn part_around(edit spiral: Spiral, island: Island, outline: Outline, scale: Scale) {
+  inside = last_turn_inside(spiral, island, outline, scale)
+  clear(edit spiral, inside + spiral.spokes.size, :outward, island, scale)
+  clear(edit spiral, inside, :inward, island, scale)
+}
+
 // Whether a turn would be pushed well out by the bowl, with a later turn to remember it. On a thin
 // dosa, a bowl could otherwise sit between two turns and disturb neither.
 pub fn would_ripple(spiral: Spiral, bowl: Disc, outline: Outline, scale: Scale) -> Bool {
