@@ -1,7 +1,9 @@
 // These tests run the real main on a simulated machine.
-import server/scenarios { read_file, run_command, write_file }
+import server/scenarios { CommandResult, main_host, read_file, run_command, write_file }
 
 fn with_tool(scene: fn()) { scenarios.run(main, autostart: false, scene) }
+
+fn all_files() -> Map<Text, List<u8>> { main_host().edit_disk(disk => copy disk.files) }
 
 test "saves a placemat for each guest, and the whole table" with scenarios {
   with_tool(() => {
@@ -23,6 +25,31 @@ test "says so when it can't save" with scenarios {
     write_file("placemats", "in the way")
     result = run_command("Amma Appa")
     expect result.exit_code == 3 and result.stdout == "" and result.stderr.contains("placemats")
+  })
+}
+
+test "a smaller party is refused the folder of a larger one" with scenarios {
+  with_tool(() => {
+    served = CommandResult {
+      stdout: """
+        1-amma.svg   3.45 m of dosa, and the plate
+        2-appa.svg   3.25 m of dosa
+        3-meera.svg  3.25 m of dosa
+        table.svg    how to lay them out, 420 by 507 mm
+
+        """,
+    }
+
+    expect run_command("Amma Appa Meera") == served
+    saved = all_files()
+
+    result = run_command("Amma Meera")
+    expect result.exit_code == 3 and result.stdout == ""
+    expect result.stderr.contains("2-appa.svg") and result.stderr.contains("3-meera.svg")
+    expect result.stderr.contains("remove them or choose another --out")
+    expect all_files() == saved
+
+    expect run_command("Amma Appa Meera") == served
   })
 }
 
