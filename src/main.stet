@@ -16,6 +16,26 @@ claim before io.save(_, bytes) {
   }
 }
 
+// The folder isn't touched unless it's missing, or all its placemats are about to be replaced.
+claim before io.make_folders(folder) { was_found_free(folder) }
+
+claim before io.save(_, _) {
+  any io.make_folders(folder) returned _ { was_found_free(folder) }
+}
+
+spec fn was_found_free(folder: Path) -> Bool {
+  io.list_names(folder) failed io.Error { reason: :missing, .. }
+    or any io.list_names(listed) returned names {
+      identical(listed, folder) and any placemats.files returned files {
+        every name in names {
+          if placemats.is_placemat(name) {
+            any file in files { file.name == name }
+          }
+        }
+      }
+    }
+}
+
 claim never uses files except [io.make_folders, io.save]
 
 // Draws one enormous dosa across a placemat for each guest.

@@ -53,6 +53,23 @@ test "a smaller party is refused the folder of a larger one" with scenarios {
   })
 }
 
+test "after any two runs, the folder holds just the last dosa that was served" with scenarios {
+  set_time_limit(120s)
+  with_tool(() => {
+    expect run_command(each("Jo", "Jo Al", "Jo 李")).exit_code == 0
+    earlier = all_files()
+
+    result = run_command("{each("Jo", "Jo Al", "Al Jo", "Jo 明")} --seed 2")
+    if result.exit_code == 0 {
+      listed = result.stdout.lines().map(line => "placemats/{line.cut(' ').0}")
+      expect all_files().keys().sorted() == listed.sorted()
+      expect all_files().all((path, contents) => earlier.get(path) != contents)
+    } else {
+      expect result.exit_code == 3 and all_files() == earlier
+    }
+  })
+}
+
 test "refuses a wrong command line" with scenarios {
   with_tool(() => {
     expect run_command(

@@ -67,3 +67,34 @@ fn file_name(seat: Int, guest: Str) -> Text {
 expect file_name(0, "Zoë O'Neill") == "1-zoe-oneill.svg"
 expect file_name(11, "../../etc") == "12-etc.svg"
 expect file_name(2, "அம்மா") == "3.svg"
+
+// Whether a file is named like a placemat, whatever is in it.
+pub fn is_placemat(name: Str) -> Bool {
+  stem = name.strip_suffix(".svg") else return false
+  (seat, hint) = stem.cut('-')
+  not seat.is_empty()
+    and seat.bytes.all(byte => byte.is_digit())
+    and (hint else "").bytes.all(byte => byte is 'a'..='z' | '0'..='9' | '-')
+}
+
+test "a placemat's name is digits, then perhaps a hyphen and a plain hint, and then .svg" {
+  expect is_placemat(
+    each("3-meera.svg", "10.svg", "007.svg", "1-.svg", "1--a-2.svg", "2024-trip.svg")
+  )
+}
+
+test "no other name is a placemat's" {
+  for name in ["table.svg", ".svg", "-1.svg", "3a.svg", "a3.svg", "٣.svg", ".3.svg", "3", "3.SVG"] {
+    expect not is_placemat(name)
+  }
+
+  for ending in [
+    "Meera.svg", "zoë.svg", "a_b.svg", "a b.svg", "a.svg.svg", "a.svg.bak", "a.svg\n",
+  ] {
+    expect not is_placemat("3-{ending}")
+  }
+}
+
+test "a later run knows any guest's file for a placemat" (seat: u32, guest: Text) {
+  expect is_placemat(file_name(seat, guest.repeat(each(1, 40))))
+}
