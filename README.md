@@ -17,7 +17,7 @@ That saves these in the folder `placemats`:
     6-thatha.svg  5.14 m of dosa
     table.svg     how to lay them out, 630 by 594 mm
 
-Plot the numbered files that it lists, and lay them out as `table.svg` shows. The first guest gets the plate, and the others follow clockwise. Placemats from two runs don't join up, and older ones may still be in the folder.
+Plot the numbered files that it lists, and lay them out as `table.svg` shows. The first guest gets the plate, and the others follow clockwise.
 
     tmp/main "Meera K." Zoë Jo --paper 300x450 --nib 3 --seed 7 --out brunch
 
@@ -28,7 +28,9 @@ Plot the numbered files that it lists, and lay them out as `table.svg` shows. Th
 | `-s`, `--seed` | another number gives another dosa | 1 |
 | `-o`, `--out` | the folder to save in | `placemats` |
 
-It exits with 1 if a name or a fair dosa won't fit, with 2 for a wrong command line, and with 3 if it can't save, which may leave only some of the files replaced. Six guests take a fifth of a second, 50 take a few seconds, and 200 can take a minute or more.
+Placemats from two runs don't join up, so it refuses a folder that has leftovers, names each one, and changes nothing. Remove them yourself, or choose another `--out`. A leftover is anything directly in the folder that's named like a placemat, and that this run wouldn't replace. Such a name is one or more digits, then optionally a hyphen and any number of a to z, digits and hyphens, then `.svg`. It goes by the name alone, so `2024-trip.svg` counts too. Files of the same name are replaced, so you can try another seed. Other files, and whatever is in subfolders, are left alone.
+
+It exits with 1 if a name or a fair dosa won't fit, with 2 for a wrong command line, and with 3 if the folder has leftovers, can't be listed or can't be saved in. A save that fails part way may leave sheets of two dosas. Six guests take a fifth of a second, 50 take a few seconds, and 200 can take a minute or more.
 
 ## Plotting it
 

@@ -36,7 +36,7 @@ spec fn was_found_free(folder: Path) -> Bool {
     }
 }
 
-claim never uses files except [io.make_folders, io.save]
+claim never uses files except [io.list_names, io.make_folders, io.save]
 
 // Draws one enormous dosa across a placemat for each guest.
 data Options {
@@ -59,7 +59,13 @@ type Name = Text where lettering.is_visible(it), "can't be blank"
 type Guests = List<Name> where it.size > 0
 type Nib = F64 where 0.1 <= it <= 1000.0, "must be from 0.1 to 1000 millimeters"
 
+data Leftovers { names: List<Text> }
+
 fn save(folder: Path, files: [placemats.File]) {
+  found = io.list_names(folder) catch io.Error { reason: :missing, .. } { [] }
+  names = placemats.leftovers(found, files)
+  if not names.is_empty() { fail Leftovers { names } }
+
   io.make_folders(folder)
   for file in files { io.save("{folder}/{file.name}", file.contents) }
 }
@@ -99,7 +105,18 @@ fn main() -> u8 {
 
   files = placemats.files(options.guests, breakfast, scale)
   folder: Path = if options.out is some(out) { out.path() } else { "placemats" }
-  save(folder, files) catch e { return io.report(3, "dosa: {e}") }
+  save(folder, files) catch e {
+    match e {
+      io.Error(cause) => Log.line("dosa: {cause}")
+      Leftovers(leftovers) => {
+        for name in leftovers.names { Log.line("dosa: {name} isn't part of this dosa") }
+        Log.line("dosa: there are leftovers in {folder}; remove them or choose another --out")
+      }
+    }
+
+    return 3
+  }
+
   for seat, name in names {
     if name.typeset.is_empty() { continue }
     Log.line(

@@ -1,4 +1,5 @@
 // These tests run the real main on a simulated machine.
+import file_details
 import server/scenarios { CommandResult, main_host, read_file, run_command, write_file }
 
 fn with_tool(scene: fn()) { scenarios.run(main, autostart: false, scene) }
@@ -67,6 +68,67 @@ test "after any two runs, the folder holds just the last dosa that was served" w
     } else {
       expect result.exit_code == 3 and all_files() == earlier
     }
+  })
+}
+
+test "files of the same name are replaced, and others are left alone" with scenarios {
+  with_tool(() => {
+    replaced = ["2-appa.svg", "table.svg"]
+    others = ["menu.svg", "3-meera.svg.bak", "old/3-meera.svg"]
+    for name in replaced { write_file("placemats/{name}", "old\n") }
+    for name in others { write_file("placemats/{name}", "old\n") }
+    expect run_command("Amma Appa --seed 2") == CommandResult {
+      stdout: """
+        1-amma.svg  5.44 m of dosa, and the plate
+        2-appa.svg  5.20 m of dosa
+        table.svg   how to lay them out, 420 by 297 mm
+
+        """,
+    }
+
+    for name in replaced {
+      expect (read_file("placemats/{name}") else "").contains("<svg ")
+    }
+
+    for name in others { expect read_file("placemats/{name}") == "old\n" }
+  })
+}
+
+test "a leftover goes by its name alone, even if it's a folder" with scenarios {
+  with_tool(() => {
+    path = each("10.svg", "2024-trip.svg", "3.svg/notes")
+    write_file("brunch/{path}", "old\n")
+    earlier = all_files()
+    expect run_command("Amma Appa --out brunch") == CommandResult {
+      exit_code: 3,
+      stderr: """
+        dosa: {path.cut('/').0} isn't part of this dosa
+        dosa: there are leftovers in brunch; remove them or choose another --out
+
+        """,
+    }
+
+    expect all_files() == earlier
+  })
+}
+
+test "leftovers don't hide another refusal, or stop a run in another folder" with scenarios {
+  with_tool(() => {
+    write_file("placemats/10.svg", "old\n")
+    expect run_command("Amma --nib 0").exit_code == 2
+    expect run_command("Amma {"Ravi".repeat(20)}").exit_code == 1
+    expect run_command("A B -p a6 -n 6").exit_code == 1
+    expect run_command("Amma --out placemats/for/one").exit_code == 0
+  })
+}
+
+test "saves nothing in a folder that it may write in, but can't list" with scenarios {
+  with_tool(() => {
+    write_file("placemats/10.svg", "old\n")
+    main_host().run_function(() => file_details.chmod("placemats", 0o300))
+    result = run_command("Amma")
+    expect result.exit_code == 3 and result.stdout == "" and result.stderr.contains("placemats")
+    expect all_files().keys() == ["placemats/10.svg"]
   })
 }
 

@@ -68,6 +68,11 @@ expect file_name(0, "Zoë O'Neill") == "1-zoe-oneill.svg"
 expect file_name(11, "../../etc") == "12-etc.svg"
 expect file_name(2, "அம்மா") == "3.svg"
 
+// The placemats among a folder's names that saving `files` there wouldn't replace.
+pub fn leftovers(names: [Text], files: [File]) -> List<Text> {
+  names.filter(name => is_placemat(name) and not files.any(file => file.name == name))
+}
+
 // Whether a file is named like a placemat, whatever is in it.
 pub fn is_placemat(name: Str) -> Bool {
   stem = name.strip_suffix(".svg") else return false
