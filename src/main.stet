@@ -60,6 +60,7 @@ type Guests = List<Name> where it.size > 0
 type Nib = F64 where 0.1 <= it <= 1000.0, "must be from 0.1 to 1000 millimeters"
 
 data Leftovers { names: List<Text> }
+data PartlySaved { cause: io.Error }
 
 fn save(folder: Path, files: [placemats.File]) {
   found = io.list_names(folder) catch io.Error { reason: :missing, .. } { [] }
@@ -67,7 +68,9 @@ fn save(folder: Path, files: [placemats.File]) {
   if not names.is_empty() { fail Leftovers { names } }
 
   io.make_folders(folder)
-  for file in files { io.save("{folder}/{file.name}", file.contents) }
+  for file in files {
+    io.save("{folder}/{file.name}", file.contents) catch cause { fail PartlySaved { cause } }
+  }
 }
 
 // Lists the files, with each guest's share.
@@ -87,6 +90,13 @@ fn summary(files: [placemats.File], breakfast: Breakfast) -> Text {
 }
 
 fn main() -> u8 {
+  // No old placemat outlasts a run that succeeds because its replacement was skipped, or failed.
+  claim if result == 0 {
+    after placemats.files returned files {
+      every file in files { io.save(_, file.contents.bytes) returned _ }
+    }
+  }
+
   options = cli.read<Options>("dosa") catch e { return cli.report(e) }
   scale = Scale(options.paper, options.nib)
   names = options.guests.map(guest => lettering.letter(guest, scale)) catch e {
@@ -108,6 +118,9 @@ fn main() -> u8 {
   save(folder, files) catch e {
     match e {
       io.Error(cause) => Log.line("dosa: {cause}")
+      PartlySaved(partly) => {
+        Log.line("dosa: {partly.cause}; the folder may now hold sheets of two dosas")
+      }
       Leftovers(leftovers) => {
         for name in leftovers.names { Log.line("dosa: {name} isn't part of this dosa") }
         Log.line("dosa: there are leftovers in {folder}; remove them or choose another --out")

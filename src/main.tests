@@ -26,6 +26,19 @@ test "says so when it can't save" with scenarios {
     write_file("placemats", "in the way")
     result = run_command("Amma Appa")
     expect result.exit_code == 3 and result.stdout == "" and result.stderr.contains("placemats")
+    expect not result.stderr.contains("two dosas")
+  })
+}
+
+test "a save that fails part way warns of two dosas" with scenarios {
+  with_tool(() => {
+    write_file("placemats/2-appa.svg", "old\n")
+    path = each("placemats/2-appa.svg", "placemats/table.svg")
+    main_host().edit_disk(disk => disk.denied.push(path))
+    result = run_command("Amma Appa")
+    expect result.exit_code == 3 and result.stdout == "" and result.stderr.contains(path)
+    expect result.stderr.contains("the folder may now hold sheets of two dosas")
+    expect read_file("placemats/1-amma.svg") is not none
   })
 }
 
