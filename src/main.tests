@@ -160,6 +160,27 @@ test "refuses a name that would leave no mark" with scenarios {
   })
 }
 
+test "refuses a name of blank Braille cells, or of accents with no letter" with scenarios {
+  with_tool(() => {
+    result = run_command("Amma '{each("\u{2800}", "\u{301}", "\u{2800} \u{301}")}'")
+    expect result.exit_code == 2 and result.stdout == "" and all_files().is_empty()
+    expect result.stderr.contains("can't be blank")
+  })
+}
+
+test "accepts a name that's typed with a separate accent" with scenarios {
+  with_tool(() => {
+    expect run_command("Amma Zoe\u{308} --out brunch") == CommandResult {
+      stdout: """
+        1-amma.svg  5.60 m of dosa, and the plate
+        2-zoe.svg   5.27 m of dosa
+        table.svg   how to lay them out, 420 by 297 mm
+
+        """,
+    }
+  })
+}
+
 test "refuses a name that can't be read on the page" with scenarios {
   with_tool(() => {
     result = run_command("Amma {"Ravi".repeat(20)}")
