@@ -43,3 +43,37 @@ test "any name fits its box or is refused" (name: Text) {
   expect is_in_its_box(lettering)
   for line in lettering.typeset { expect 0.0 <= line.from.x < line.to.x <= lettering.size.x }
 }
+
+// All that a name can't be read from, by Unicode's own lists.
+fn blank_chars() -> List<Char> {
+  var chars: List<Char> = ['\u{2800}']
+  for property in ["White_Space", "Control", "Default_Ignorable_Code_Point", "Combining_Mark"] {
+    ranges = unicode.property_ranges(property) else panic("it's a property")
+    for range in ranges.chunks(2) {
+      for code in range[0]..=range[1] {
+        chars.push(Char.of(u32(code)) else panic("it's a character"))
+      }
+    }
+  }
+
+  chars
+}
+
+test "of all Unicode's characters, just the blank ones are no name" {
+  blanks = Set.of(blank_chars())
+
+  // The planes above these are for private use.
+  for code in 0..0xF0000 {
+    char = Char.of(u32(code)) else continue
+    expect (char, is_visible("{char}")) == (char, not blanks.has(char))
+  }
+}
+
+test "no mixture of blanks is a name, until it has a letter" (picks: List<u16>, place: u8) {
+  blanks = blank_chars()
+  var parts: List<Text> = picks.map(pick => "{blanks[pick % blanks.size]}")
+  expect not is_visible(parts.join(""))
+
+  parts.insert(place % (parts.size + 1), each("e", "ம", "\u{2801}"))
+  expect is_visible(parts.join(""))
+}
