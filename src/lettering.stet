@@ -24,10 +24,16 @@ const headroom = 3.2
 const line_height = 13.6
 const font_size = 9.0
 
-// Spaces aren't the only characters that leave no mark.
+const blank_braille = '\u{2800}'
+
+// Spaces aren't the only characters that leave nothing to read.
 pub fn is_visible(name: Str) -> Bool {
   name.char_list().any(char => {
-    not (char.is_space() or char.is_unsafe_to_print() or unicode.is_default_ignorable(char))
+    not (char.is_space()
+      or char.is_unsafe_to_print()
+      or unicode.is_default_ignorable(char)
+      or char == blank_braille
+      or unicode.category(char) is :nonspacing_mark | :spacing_mark | :enclosing_mark)
   })
 }
 
