@@ -21,6 +21,23 @@ test "saves a placemat for each guest, and the whole table" with scenarios {
   })
 }
 
+test "six guests get the dosa that README.md shows" with scenarios {
+  with_tool(() => {
+    expect run_command("Amma Appa Meera Ravi Paati Thatha") == CommandResult {
+      stdout: """
+        1-amma.svg    5.48 m of dosa, and the plate
+        2-appa.svg    5.15 m of dosa
+        3-meera.svg   5.15 m of dosa
+        4-ravi.svg    5.16 m of dosa
+        5-paati.svg   5.15 m of dosa
+        6-thatha.svg  5.14 m of dosa
+        table.svg     how to lay them out, 630 by 594 mm
+
+        """,
+    }
+  })
+}
+
 test "says so when it can't save" with scenarios {
   with_tool(() => {
     write_file("placemats", "in the way")

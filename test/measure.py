@@ -116,6 +116,24 @@ def check_room(batter, dishes, nib):
             assert all(distance_to_step(point, a, b) > nib for _, _, a, b in near(point)), point
 
 
+def check_hole(ring, nib):
+    """Rule 9: a round spot, a quarter of a nib across, fits on the bare paper inside the ring."""
+    steps = list(zip(ring, ring[1:]))
+
+    def is_bare(point):
+        return all(distance_to_step(point, a, b) >= nib / 2 + nib / 8 for a, b in steps)
+
+    def is_inside(point):
+        at = complex(*point)
+        return abs(sum(cmath.phase((complex(*b) - at) / (complex(*a) - at)) for a, b in steps)) > math.pi
+
+    # A ring may be dented, so places all over it are tried, from its middle outward.
+    offsets = sorted((i / 40 for i in range(-20, 21)), key=abs)
+    xs, ys = ((min(axis), max(axis) - min(axis)) for axis in zip(*ring))
+    places = ((xs[0] + (0.5 + x) * xs[1], ys[0] + (0.5 + y) * ys[1]) for x in offsets for y in offsets)
+    assert any(is_bare(place) and is_inside(place) for place in places), f"a blot at {ring[0]}"
+
+
 def check_plate(line, host_strokes):
     """Rule 4: most of a steel circle shows around the start of the line, and it's small."""
     steel = [point for pen, points in host_strokes if pen == "steel" for point in points]
@@ -241,6 +259,9 @@ def check(count, paper, size, nib, seed, names=NAMES):
     dishes = [points for mat in mats for pen, points in mat if pen not in BATTER]
     check_spiral(line)
     check_room([line] + pores, dishes, nib)
+    assert pores, "there's no lace"
+    for ring in pores:
+        check_hole(ring, nib)
     check_plate(line, mats[0])
     for mat in mats:
         check_bowl(line, mat, nib)
