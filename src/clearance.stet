@@ -80,7 +80,7 @@ pub spec fn is_away(a: Dot, b: Dot, gap: Int) -> Bool {
 }
 
 // Dots that are joined in order, measured once so that they can be compared with many others.
-pub type Trail { pub readonly dots: List<Dot>, stride: Int, box: Rect }
+pub type Trail { pub readonly dots: List<Dot>, stride: Int, pub readonly box: Rect }
   claim @stride >= 1 and has_stride(@dots, @stride)
   claim every dot in @dots { @box.has(dot) }
 

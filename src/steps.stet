@@ -70,6 +70,35 @@ pub spec fn are_apart_at(a: Dot, b: Dot, c: Dot, d: Dot, spots: Spots, half_dots
   4 * (x * x + y * y) >= spots.parts * spots.parts * (half_dots * half_dots)
 }
 
+// Every point of a-b is five eighths of a nib or more from `center`. A stroke reaches half a nib to
+// each side, so it leaves a round spot there bare, a quarter of a nib across.
+pub spec fn leaves_spot_bare(a: Dot, b: Dot, center: Dot, nib: Int) -> Bool {
+  opaque
+  every spots: Spots {
+    if spots.are_valid() { leaves_spot_bare_at(a, b, center, spots, nib) }
+  }
+}
+
+pub spec fn leaves_spot_bare_at(a: Dot, b: Dot, center: Dot, spots: Spots, nib: Int) -> Bool {
+  x = spots.offset(a.x, b.x, center.x, center.x)
+  y = spots.offset(a.y, b.y, center.y, center.y)
+  64 * (x * x + y * y) >= spots.parts * spots.parts * (25 * nib * nib)
+}
+
+// Measures from the step's nearest point, which is an end unless `center` is alongside it.
+pub fn misses_spot(a: Dot, b: Dot, center: Dot, nib: Size) -> Bool {
+  claim if result { leaves_spot_bare(a, b, center, nib) }
+
+  proof nearest_decides(a, b, center, nib)
+  least = 25 * nib * nib
+  square = a.squared_distance_to(b)
+  along = (b.x - a.x) * (center.x - a.x) + (b.y - a.y) * (center.y - a.y)
+  if along <= 0 { return 64 * a.squared_distance_to(center) >= least }
+  if along >= square { return 64 * b.squared_distance_to(center) >= least }
+  aside = i128((b.x - a.x) * (center.y - a.y) - (b.y - a.y) * (center.x - a.x))
+  64 * aside * aside >= i128(least) * square
+}
+
 // The step is at most 0.55 of a nib long.
 pub spec fn is_short(a: Dot, b: Dot, nib: Int) -> Bool {
   400 * distance_squared(a, b) <= 121 * nib * nib

@@ -1,4 +1,5 @@
-// Judges whether a line is a spiral, by the quarters that it passes through around a center.
+// Judges whether a line is a spiral or a ring around a center, by the quarters that it passes
+// through.
 import ./geometry { Dot, distance_squared }
 
 pub const least_turns = 3
@@ -48,6 +49,24 @@ pub fn is_spiral(line: [Dot], center: Dot) -> Bool {
 
   counts = count_quarters(line, center)
   keeps_on(counts) and widens(line, center, counts)
+}
+
+// It goes once around the center, in either direction, and never steps across it.
+pub spec fn encircles(ring: [Dot], center: Dot) -> Bool {
+  turned(ring, center, ring.size - 1).abs() == 4
+    and every i in 1..ring.size { turned(ring, center, i) <= turned(ring, center, i - 1) + 1 }
+}
+
+pub fn goes_once_around(ring: [Dot], center: Dot) -> Bool {
+  require ring.size > 0
+  claim result == encircles(ring, center)
+
+  counts = count_quarters(ring, center)
+  for i in 1..counts.size {
+    if counts[i] > counts[i - 1] + 1 { return false }
+  }
+
+  counts[counts.size - 1].abs() == 4
 }
 
 fn count_quarters(line: [Dot], center: Dot) -> List<Int> {

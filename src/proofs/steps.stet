@@ -180,6 +180,76 @@ proof fn stays_inside(a: Dot, b: Dot, center: Dot, spots: Spots, square: Int) {
   weigh(parts, first, distance_squared(b, center), square)
 }
 
+// How far c is along the way from a to b, times that step's length.
+spec fn progress(a: Dot, b: Dot, c: Dot) -> Int {
+  (b.x - a.x) * (c.x - a.x) + (b.y - a.y) * (c.y - a.y)
+}
+
+spec fn nearest_is_far(a: Dot, b: Dot, center: Dot, least: Int) -> Bool {
+  if progress(a, b, center) <= 0 {
+    64 * distance_squared(a, center) >= least
+  } else if progress(a, b, center) >= distance_squared(a, b) {
+    64 * distance_squared(b, center) >= least
+  } else {
+    64 * side(a, b, center) * side(a, b, center) >= least * distance_squared(a, b)
+  }
+}
+
+proof fn nearest_decides(a: Dot, b: Dot, center: Dot, nib: Int) {
+  claim if nearest_is_far(a, b, center, 25 * nib * nib) { leaves_spot_bare(a, b, center, nib) }
+
+  if nearest_is_far(a, b, center, 25 * nib * nib) {
+    prove every spots: Spots {
+      if spots.are_valid() { leaves_spot_bare_at(a, b, center, spots, nib) }
+    } by {
+      none_is_nearer(a, b, center, spots, 25 * nib * nib)
+    }
+  }
+}
+
+// A point's squared distance is that of the nearest point, plus parts that are never negative.
+proof fn none_is_nearer(a: Dot, b: Dot, center: Dot, spots: Spots, least: Int) {
+  require spots.are_valid(), nearest_is_far(a, b, center, least)
+
+  spec x = spots.offset(a.x, b.x, center.x, center.x)
+  spec y = spots.offset(a.y, b.y, center.y, center.y)
+  claim 64 * (x * x + y * y) >= spots.parts * spots.parts * least
+
+  Spots { first, parts, .. } = spots
+  square = distance_squared(a, b)
+  along = progress(a, b, center)
+  if along <= 0 {
+    prove x * x + y * y
+      == parts * parts * distance_squared(a, center)
+        - 2 * parts * first * along
+        + first * first * square
+    weigh(parts, parts, least, 64 * distance_squared(a, center))
+    weigh(parts, first, along, 0)
+    weigh(first, first, 0, square)
+  } else if along >= square {
+    rest = parts - first
+    prove x * x + y * y
+      == parts * parts * distance_squared(b, center)
+        + 2 * parts * rest * (along - square)
+        + rest * rest * square
+    weigh(parts, parts, least, 64 * distance_squared(b, center))
+    weigh(parts, rest, square, along)
+    weigh(rest, rest, 0, square)
+  } else {
+    aside = side(a, b, center)
+    past = first * square - parts * along
+    prove square * (x * x + y * y) == parts * parts * (aside * aside) + past * past
+    weigh(parts, parts, least * square, 64 * aside * aside)
+    prove past * past >= 0
+    cancel(square, parts * parts * least, 64 * (x * x + y * y))
+  }
+}
+
+proof fn cancel(factor: Int, low: Int, high: Int) {
+  require factor > 0, factor * low <= factor * high
+  claim low <= high
+}
+
 // The triangle inequality, for the sides (x, y) and (u, v), without square roots.
 proof fn triangle(x: Int, y: Int, u: Int, v: Int, near: Int, far: Int) {
   require near >= 0, far >= 0, x * x + y * y <= near * near
