@@ -2,6 +2,7 @@
 import ./clearance { Trail, are_apart }
 import ./detours
 import ./geometry { Circle, Dot, Length, Rect, distance_squared, to_mm }
+import ./holes
 import ./ink
 import ./joins { Piece }
 import ./steps
@@ -39,6 +40,7 @@ pub type Dosa {
   claim clearance.has_short_steps(@line, @terms.nib)
   claim every pore in @pores { clearance.has_short_steps(pore.dots, @terms.nib) }
   claim every pore in @pores { clearance.is_simple_ring(pore.dots) }
+  claim every pore in @pores { holes.has_hole(pore.dots, @terms.nib) }
   claim pores_have_room(@pores, @line, @terms)
   claim keeps_out(@line, @pores, @terms)
   claim every bowl in @terms.bowls { detours.skirts(@line, @terms.plate.center, bowl, @terms.nib) }
