@@ -41,7 +41,7 @@ It exits with 1 if a name or a fair dosa won't fit, with 2 for a wrong command l
 
 ## How it works
 
-The spiral is a radius on each of many spokes (`spiral`), which opens out to an oval that fits the table (`seating`, `outline`). Each bowl is put in the line's way (`bowls`) and pushes the turns aside, and each turn hands on a lower, wider bump (`ripples`). Guests far from the plate get fewer turns, so their share is topped up with the little rings of the lace (`pores`, `portions`). The `kitchen` tries one recipe after another until the dosa passes inspection (`dosa`, `clearance`, `steps`, `joins`, `winding`, `detours`, `ink`), and then all else that will be drawn (`breakfast`, `rim`). `promises` says what follows from that.
+The spiral is a radius on each of many spokes (`spiral`), which opens out to an oval that fits the table (`seating`, `outline`). Each bowl is put in the line's way (`bowls`) and pushes the turns aside, and each turn hands on a lower, wider bump (`ripples`). Guests far from the plate get fewer turns, so their share is topped up with the little rings of the lace (`pores`, `portions`). The `kitchen` tries one recipe after another until the dosa passes inspection (`dosa`, `clearance`, `steps`, `joins`, `winding`, `detours`, `holes`, `ink`), and then all else that will be drawn (`breakfast`, `rim`). `promises` says what follows from that.
 
 ## What's proved, and what's only tested
 
@@ -50,7 +50,8 @@ These rules are **checked on every run**, in whole hundredths of a millimeter, a
 - **It's a spiral.** The line starts within half a radius of the plate's center, and goes clockwise around it through twelve quarters or more, which is about three turns. It never slips back by more than one quarter, and it enters each farther out than it did a turn before.
 - **It meets itself across every join.** It's cut into pieces that leave none of it out. Each lies on one sheet, and begins on the very point where the one before ended.
 - **It never crosses itself.** No step shares a point with another, apart from the one before and the one after. The same goes for each ring of the lace, which is closed.
-- **There's room for the nib.** All along their strokes, there's half a nib of bare paper between the turns, and between a ring and the line or another ring. Steps with twelve or fewer between them count as one turn, and only have to not cross. The hole inside a ring isn't measured.
+- **There's room for the nib.** All along their strokes, there's half a nib of bare paper between the turns, and between a ring and the line or another ring. Steps with twelve or fewer between them count as one turn, and only have to not cross.
+- **The lace is open.** Once it's inked, every ring has a round spot inside it, a quarter of a nib across, that none of that ring's ink reaches.
 - **It reaches everyone, fairly.** Everyone gets some dosa, at least a tenth of it is the line itself, and nobody gets over a tenth more than anybody else. A share is the length of its steps, each rounded down to 0.0001 mm. Every step of the line counts for exactly one guest.
 - **The plate shows, and it's small.** Its rim is drawn on the first sheet, with a step of it in at least ten of the twelve hours of a clock face, and with its points a nib from those of the batter. The line spans at least five times that plate's width.
 - **The batter keeps off the names and dishes.** It leaves half a nib of bare paper, less 0.02 mm, to every stroke of them.
@@ -72,4 +73,4 @@ The rest is **only tested**:
 - A name that's left to a font. The SVG sets its width, and the inspection only sees that the ends of its baseline are on the sheet. That nothing is drawn over it is tested for letters of ordinary height. A tall stack of accents can stick out.
 - That the line bends at a bowl, and that the ripples soften. So too the wobble, the frills and the colors.
 
-`test/measure.py` shares nothing with the program. For 23 parties, it lays out the saved files, reads each name from its strokes, and measures the joins, the turns, the shares, the plate, the bowls and the bare paper. `slow/banquet.py` does the same for 300 more and for 93 and 200 guests, and isn't part of `stet test`. `test/long_paper.py` checks that the time grows in step with the paper's length.
+`test/measure.py` shares nothing with the program. For 23 parties, it lays out the saved files, reads each name from its strokes, and measures the joins, the turns, the shares, the plate, the bowls, the rings' holes and the bare paper. `slow/banquet.py` does the same for 300 more and for 93 and 200 guests, and isn't part of `stet test`. `test/long_paper.py` checks that the time grows in step with the paper's length.

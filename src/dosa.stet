@@ -62,6 +62,7 @@ pub type Flaw =
   | all_lace
   | coarse
   | tangled
+  | blotted
   | off_the_plate
   | not_a_spiral
   | missed_a_bowl
@@ -117,6 +118,7 @@ pub fn inspect(line: [Dot], pores: [Pore], terms: Terms) -> Dosa {
   if not clearance.is_finely_stepped(line, terms.nib) { fail Flaw.coarse }
   if not pores.all(pore => clearance.is_finely_stepped(pore.dots, terms.nib)) { fail Flaw.coarse }
   if not pores.all(pore => clearance.is_clear_ring(pore.dots)) { fail Flaw.tangled }
+  if not pores.all(pore => holes.is_open(pore.dots, terms.nib)) { fail Flaw.blotted }
   Circle { center, radius } = terms.plate
   if 4 * line[0].squared_distance_to(center) > radius * radius { fail Flaw.off_the_plate }
   if not winding.is_spiral(line, center) { fail Flaw.not_a_spiral }

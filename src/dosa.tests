@@ -14,7 +14,7 @@ const line = coil(10)
 fn line_then(corners: [(Int, Int)]) -> List<Dot> { line + walk([(10, -210)] + corners)[1..] }
 
 // A square pore on the right sheet, with its top left corner here.
-fn pore_at(x: Int, y: Int, side: Int = 10) -> Pore {
+fn pore_at(x: Int, y: Int, side: Int = 14) -> Pore {
   Pore { sheet: 1, dots: walk([(x, y), (x + side, y + side), (x, y)]) }
 }
 
@@ -59,11 +59,11 @@ test "a bowl has to be among the turns" {
 
 test "a pore keeps to its sheet, and clear of the line, the dishes and the other pores" {
   pore = pore_at(206, 0)
-  expect inspect(line, [pore, pore_at(206, 26)], terms).pores == [pore, pore_at(206, 26)]
+  expect inspect(line, [pore, pore_at(206, 30)], terms).pores == [pore, pore_at(206, 30)]
   expect inspect(line, [Pore { ..pore, sheet: each(0, 2) }], terms) fails :crowded
   expect inspect(line, [pore_at(205, 0)], terms) fails :crowded
-  expect inspect(line, [pore, pore_at(206, 25)], terms) fails :crowded
-  expect inspect(line, [pore], with_bowl(237, 0)) fails :in_a_dish
+  expect inspect(line, [pore, pore_at(206, 29)], terms) fails :crowded
+  expect inspect(line, [pore], with_bowl(241, 0)) fails :in_a_dish
 }
 
 test "a long step can't slip between the dots that are measured" {
@@ -84,6 +84,11 @@ test "a pore is a closed ring that doesn't cross itself" {
   expect inspect(line, [Pore { sheet: 1, dots }], terms) fails :tangled
 }
 
+test "a pore that the nib would fill in is a blot" {
+  expect inspect(line, [pore_at(206, 0), pore_at(206, 50, 14)], terms) succeeds
+  expect inspect(line, [pore_at(206, 0), pore_at(206, 50, each(5, 10, 12))], terms) fails :blotted
+}
+
 test "a share may be a tenth larger than another, and no more" {
   expect inspect(line, [], terms).inks == [420_000, 400_000]
   expect is_fair([5_000, 5_500]) and not is_fair([5_000, 5_501]) and not is_fair([10_000, 0])
@@ -92,7 +97,7 @@ test "a share may be a tenth larger than another, and no more" {
 }
 
 test "pores count toward a share" {
-  expect inspect(line, [pore_at(206, 0)], terms).inks == [420_000, 404_000]
+  expect inspect(line, [pore_at(206, 0)], terms).inks == [420_000, 405_600]
 }
 
 test "a tenth of a share has to be the line, however many pores there are" {

@@ -1,4 +1,6 @@
 import ./fixtures { bare_outline, least_gap, on_a4, plain_spiral }
+import ./geometry { Dot }
+import ./holes
 
 const far_corner = Rect { left: -31_500, top: 0, right: -10_500, bottom: 29_700 }
 
@@ -27,5 +29,11 @@ test "a sheet that's packed full has closed rings, clear of the line, a bowl and
     expect far_corner.depth(point) > least_gap / 2.0
     expect bowl.distance(point) > least_gap
     expect line.all(other => (other - point).length_squared() > least_gap.powi(2))
+  }
+}
+
+test "even the smallest pores of a sheet that's packed full have their holes" {
+  for ring in pores_for(1e9, []).0 {
+    expect holes.is_open(ring.map(point => Dot.nearest(point)), on_a4.inspected_nib())
   }
 }
