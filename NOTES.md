@@ -1,7 +1,7 @@
 # Notes
 
 ## Open questions
-None.
+- **Should two runs that save in one folder at the same moment take turns?** We take it that a folder has one run at a time. Otherwise both could find no leftovers, and mix their sheets against rule 10. Locking the folder would stop that, but the program has only been allowed to list it.
 
 ## Rules that must always hold
 1. The spiral is one unbroken line, which starts in the middle of the plate and winds outward around it, through twelve quarters (about three turns) or more. Where it leaves a placemat, it enters the next at the very same spot.

@@ -28,7 +28,7 @@ Plot the numbered files that it lists, and lay them out as `table.svg` shows. Th
 | `-s`, `--seed` | another number gives another dosa | 1 |
 | `-o`, `--out` | the folder to save in | `placemats` |
 
-Placemats from two runs don't join up, so it refuses a folder that has leftovers, names each one, and changes nothing. Remove them yourself, or choose another `--out`. A leftover is anything directly in the folder that's named like a placemat, and that this run wouldn't replace. Such a name is one or more digits, then optionally a hyphen and any number of a to z, digits and hyphens, then `.svg`. It goes by the name alone, so `2024-trip.svg` counts too. Files of the same name are replaced, so you can try another seed. Other files, and whatever is in subfolders, are left alone.
+Placemats from two runs don't join up, so it refuses a folder that has leftovers, names each one, and changes nothing. Remove them yourself, or choose another `--out`. A leftover is anything directly in the folder that's named like a placemat, and that this run wouldn't replace. Such a name is one or more digits, then optionally a hyphen and any number of a to z, digits and hyphens, then `.svg`. It goes by the name alone, so `2024-trip.svg` counts too. Files of the same name are replaced, so you can try another seed. Other files, and whatever is in subfolders, are left alone. It looks once, just before it saves, so give runs at the same time their own folders.
 
 It exits with 1 if a name or a fair dosa won't fit, with 2 for a wrong command line, and with 3 if the folder has leftovers, can't be listed or can't be saved in. A save that fails part way may leave sheets of two dosas. Six guests take a fifth of a second, 50 take a few seconds, and 200 can take a minute or more.
 
@@ -51,7 +51,7 @@ These rules are **checked on every run**, in whole hundredths of a millimeter, a
 - **It meets itself across every join.** It's cut into pieces that leave none of it out. Each lies on one sheet, and begins on the very point where the one before ended.
 - **It never crosses itself.** No step shares a point with another, apart from the one before and the one after. The same goes for each ring of the lace, which is closed.
 - **There's room for the nib.** All along their strokes, there's half a nib of bare paper between the turns, and between a ring and the line or another ring. Steps with twelve or fewer between them count as one turn, and only have to not cross.
-- **The lace is open.** Once it's inked, every ring has a round spot inside it, a quarter of a nib across, that none of that ring's ink reaches.
+- **The lace is open.** Once it's inked, every ring has a round spot inside it, a quarter of a nib across, that none of that ring's ink reaches. The rest of the batter keeps half a nib from the ring, as above.
 - **It reaches everyone, fairly.** Everyone gets some dosa, at least a tenth of it is the line itself, and nobody gets over a tenth more than anybody else. A share is the length of its steps, each rounded down to 0.0001 mm. Every step of the line counts for exactly one guest.
 - **The plate shows, and it's small.** Its rim is drawn on the first sheet, with a step of it in at least ten of the twelve hours of a clock face, and with its points a nib from those of the batter. The line spans at least five times that plate's width.
 - **The batter keeps off the names and dishes.** It leaves half a nib of bare paper, less 0.02 mm, to every stroke of them.
@@ -62,13 +62,17 @@ These are **proved** of the steps that follow the check:
 
 - The pens draw every step of a sheet's share once, and add no other to it.
 - Each guest's file is written from their own sheet's inspected strokes, turned to face their side of it, and not mirrored or otherwise changed.
-- The program saves nothing but the placemats and the picture of the table.
+- The program saves nothing but the placemats and the picture of the table, and never removes anything.
+- It makes no folder and saves no file until it has found the folder missing, or listed it and seen no leftover. Once it has made the placemats, it only succeeds if it has saved every one.
 
 The rest is **only tested**:
 
 - That some recipe passes, since a program that refused every party would keep the rules above. It's tried for 1 to 13 guests and for 80, on several papers and nibs, and with made-up seeds and parties.
 - That the check is given a nib as wide as the real one and the bowls that are drawn, and that its twelve hours are equal.
 - That the SVG text says what it was given, and has the paper's true size. Generated strokes are read back from it. The files' names and `table.svg` are only tested too.
+- Which names are a placemat's, that each file is saved under its own name in the folder that was listed, and what a refusal says.
+- Which guests' names are blank. That's tried for every character below the planes for private use.
+- That a ring with a hole isn't taken for a blot. The check searches for the hole, and could miss one that's barely large enough.
 - That a sheet has a tumbler, a bowl, and letters that spell its own guest's name. Accents are tested for being there, and not for their shapes.
 - A name that's left to a font. The SVG sets its width, and the inspection only sees that the ends of its baseline are on the sheet. That nothing is drawn over it is tested for letters of ordinary height. A tall stack of accents can stick out.
 - That the line bends at a bowl, and that the ripples soften. So too the wobble, the frills and the colors.
