@@ -1,7 +1,7 @@
 # Notes
 
 ## Open questions
-- **Should two runs that save in one folder at the same moment take turns?** We take it that a folder has one run at a time. Otherwise both could find no leftovers, and mix their sheets against rule 10. Locking the folder would stop that, but the program has only been allowed to list it.
+None.
 
 ## Rules that must always hold
 1. The spiral is one unbroken line, which starts in the middle of the plate and winds outward around it, through twelve quarters (about three turns) or more. Where it leaves a placemat, it enters the next at the very same spot.
@@ -14,18 +14,24 @@
 8. The dosa stays on the sheets, so the placemats together show all of it. For a large party that makes it squarish.
 9. Once inked with the nib, every ring of the lace has a round spot of bare paper inside it, at least a quarter of a nib across.
 10. After a run that succeeds, every placemat in the folder is from that run. A run that's refused for leftovers changes nothing, and no run removes anything.
+11. With `--table`, every mat lies wholly on the table, in the place that `--plan` gives, whatever the seed, the names and the nib.
+12. With `--table`, everyone can sit. Their name and tumbler are upright for them, and no mat lies between theirs and their edge of the table.
+13. `--plan` makes no dosa, and neither looks at nor changes the folder.
 
 ## Other rules
-- The program chooses the layout: rows of sheets, as near to a compact rectangle as it can. It falls back on another shape if no fair dosa fits, so it may change with the seed, the names or the nib.
+- Without `--table`, the program chooses the layout: rows of sheets, as near to a compact rectangle as it can. It falls back on another shape if no fair dosa fits, so it may change with the seed, the names or the nib.
+- With `--table`, up to twelve guests with names of up to eight letters get a dosa on A4, letter and A3 with the usual nib, whenever the layout fits. If landscape rows fit the table but no fair dosa fits them, it refuses, and doesn't try portrait rows.
+- A table that's too small is reported ahead of a name that's too long. A lone guest has just one layout, so just one size is given.
 - It refuses rather than bend a rule. A lone "Meera Krishnan" on A5 with the usual nib gets no dosa, and nor do some parties on square paper that's under about 100 nibs wide.
 - The two sides of one sharp bend may touch. With a very fat nib, that can happen near the tip of a frill or a bump.
 - Only the pen's middle counts at a join. So where the line skims one, it loses up to half its width.
 - A lone guest gets the whole dosa on one sheet.
-- From about nine guests, some sheets have no free edge. Their names and tumblers stand tilted inside the dosa, and the line goes around them.
+- Without `--table`, from about nine guests, some sheets have no free edge. Their names and tumblers stand tilted inside the dosa, and the line goes around them.
 - Names are drawn in capitals. A long one shrinks, then wraps, and then is hyphenated. One that needs more than three lines is refused, and so is one that has only spaces, invisible characters, blank Braille cells (U+2800) and combining marks.
 - A name that's left to a font is stretched or squeezed to a width that's usual for its script, so that it keeps to its place in any font.
 - Two guests may have the same name. A file's name keeps only the ASCII letters and digits of theirs.
 - The same command always gives the same files.
+- A folder has one run at a time, with no lock.
 - The out folder is only looked at once there's a dosa to save, so a wrong command line or a party that won't fit is reported ahead of any leftovers.
-- Paper is rounded to a tenth of a millimeter, and each edge is from 1 mm to 100 m. Very long, narrow paper is refused only once it has been tried, which takes minutes if it's a million nibs long. A nib is from 0.1 to 1000 mm.
+- Paper and the tabletop are rounded to a tenth of a millimeter, and each edge is from 1 mm to 100 m. Very long, narrow paper is refused only once it has been tried, which takes minutes if it's a million nibs long. A nib is from 0.1 to 1000 mm.
 - A nib finer than about 1/200 of the paper's short edge is spaced as if it were that wide.
