@@ -37,6 +37,10 @@ pub fn Dot.squared_distance_to(self, other: Dot) -> Int {
   (@x - other.x) * (@x - other.x) + (@y - other.y) * (@y - other.y)
 }
 
+pub fn Rect.at(left: Int, top: Int, width: Int, height: Int) -> Rect {
+  Rect { left, top, right: left + width, bottom: top + height }
+}
+
 pub fn Rect.has(self, dot: Dot) -> Bool { @left <= dot.x <= @right and @top <= dot.y <= @bottom }
 
 // The distance from a point inside to the nearest edge, which is negative outside.
