@@ -26,6 +26,15 @@ fn read_edge(text: Str) -> Edge? {
   tenths * 10
 }
 
+// Reads millimeters such as 300x450, either way round, and returns the shorter edge first.
+pub fn read_edges(text: Str) -> (Edge, Edge)? {
+  size = text.lower_ascii()
+  (first, second) = size.cut('x')
+  a = try read_edge(first)
+  b = try read_edge(try second)
+  (min(a, b), max(a, b))
+}
+
 pub Paper is Shown {
   fn text(self) -> Text { "{to_mm(@short)}x{to_mm(@long)}" }
 }
@@ -36,10 +45,8 @@ pub Paper is FromText {
   fn read(text: Str) -> Paper? {
     name = text.lower_ascii()
     size = if Standard.from_name(name) is some(standard) { standard.size } else { name[..] }
-    (first, second) = size.cut('x')
-    a = try read_edge(first)
-    b = try read_edge(try second)
-    Paper { short: min(a, b), long: max(a, b) }
+    (short, long) = try read_edges(size)
+    Paper { short, long }
   }
 }
 
