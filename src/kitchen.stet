@@ -39,7 +39,7 @@ const seatings_to_try = 5
 const other_shapes_to_try = 2
 const thinnings_to_try = 10
 
-// Tries one recipe after another, and serves the first breakfast that passes inspection.
+// Lays the sheets in whichever way suits the dosa.
 pub fn serve(names: [Lettering], paper: Paper, scale: Scale, seed: Int) -> Breakfast {
   claim if succeeds {
     result.paper == paper and result.seating.sheets.size == names.size
@@ -47,8 +47,30 @@ pub fn serve(names: [Lettering], paper: Paper, scale: Scale, seed: Int) -> Break
 
   claim if succeeds { result.dosa.terms.nib == scale.inspected_nib() }
 
+  cook(recipes(names.size, paper), names, paper, scale, seed)
+}
+
+// Makes the dosa suit this seating, and never tries another.
+pub fn serve_at(
+  layout: Seating,
+  names: [Lettering],
+  paper: Paper,
+  scale: Scale,
+  seed: Int,
+) -> Breakfast {
+  cook(recipes_for(names.size, [layout]), names, paper, scale, seed)
+}
+
+// Tries one recipe after another, and serves the first breakfast that passes inspection.
+fn cook(menu: [Recipe], names: [Lettering], paper: Paper, scale: Scale, seed: Int) -> Breakfast {
+  claim if succeeds {
+    result.paper == paper and result.seating.sheets.size == names.size
+  }
+
+  claim if succeeds { result.dosa.terms.nib == scale.inspected_nib() }
+
   var rng = random.new(seed)
-  for recipe in recipes(names.size, paper) {
+  for recipe in menu {
     setting = set_table(names, recipe, scale, edit rng) else continue
     poured = pour(setting, recipe, scale, edit rng) else continue
     spread = Spread {

@@ -1,13 +1,15 @@
 import cli
 import io
+import system
 import unicode
 import ./breakfast { Breakfast }
-import ./geometry { to_mm }
+import ./geometry { Rect, to_mm }
 import ./kitchen
 import ./lettering
 import ./paper { Paper }
 import ./placemats
 import ./scale { Scale }
+import ./tabletop { Plan, Tabletop }
 
 // Nothing is saved but the files made from a breakfast, which has passed inspection.
 claim before io.save(_, bytes) {
@@ -40,16 +42,18 @@ claim never uses files except [io.list_names, io.make_folders, io.save]
 
 // Draws one enormous dosa across a placemat for each guest.
 data Options {
-  guests: Guests,           // who is coming to breakfast; the first gets the plate
+  guests: Guests,  // who is coming to breakfast; the first gets the plate
   paper: Paper = paper.a4,  // a0 to a6, letter, legal, tabloid, or millimeters such as 300x450
-  nib: Nib = 2.0,           // the width of the felt-tip, in millimeters
-  seed: Int = 1,            // another number gives another dosa
-  out: cli.File?,           // the folder to save in (placemats by default)
+  tabletop: Tabletop?,  // seat everyone in two rows at this table, in millimeters such as 1800x900
+  nib: Nib = 2.0,  // the width of the felt-tip, in millimeters
+  seed: Int = 1,  // another number gives another dosa
+  out: cli.File?,  // the folder to save in (placemats by default)
 }
 
 Options is cli.Cli {
   guests as "GUEST",
   paper as "-p --paper SIZE",
+  tabletop as "-t --table SIZE",
   nib as "-n --nib MM",
   seed as "-s --seed N",
   out as "-o --out FOLDER"
@@ -73,14 +77,15 @@ fn save(folder: Path, files: [placemats.File]) {
   }
 }
 
+fn size_of(mats: Rect) -> Text { "{to_mm(mats.width())} by {to_mm(mats.height())} mm" }
+
 // Lists the files, with each guest's share.
 fn summary(files: [placemats.File], breakfast: Breakfast) -> Text {
-  bounds = breakfast.seating.bounds()
   rows: List<List<Text>> = List.filled_by(files.size, i => {
     remark = if i < breakfast.seating.sheets.size {
       "{breakfast.dosa.meters_on(i).to_fixed(2)} m of dosa{if i == 0 { ", and the plate" } else { "" }}"
     } else {
-      "how to lay them out, {to_mm(bounds.right - bounds.left)} by {to_mm(bounds.bottom - bounds.top)} mm"
+      "how to lay them out, {size_of(breakfast.seating.bounds())}"
     }
 
     [files[i].name, remark]
@@ -98,6 +103,11 @@ fn main() -> u8 {
   }
 
   options = cli.read<Options>("dosa") catch e { return cli.report(e) }
+  plan = options.tabletop.map(top => top.plan(options.guests.size, options.paper)) catch e {
+    sizes = system.unquoted_line(e.needed.map(mats => size_of(mats)).join(", or "))
+    return io.report(1, "dosa: the table is too small; the mats need {sizes}")
+  }
+
   scale = Scale(options.paper, options.nib)
   names = options.guests.map(guest => lettering.letter(guest, scale)) catch e {
     return io.report(
@@ -106,7 +116,11 @@ fn main() -> u8 {
     )
   }
 
-  breakfast = kitchen.serve(names, options.paper, scale, options.seed) catch _ {
+  breakfast = match plan {
+    some(planned) =>
+      kitchen.serve_at(planned.rows.seating(), names, options.paper, scale, options.seed)
+    none => kitchen.serve(names, options.paper, scale, options.seed)
+  } catch _ {
     return io.report(
       1,
       "dosa: no fair dosa fits between the dishes; try larger paper or a finer nib",

@@ -231,3 +231,54 @@ test "saves nothing if no dosa fits" with scenarios {
     expect read_file("placemats/table.svg") is none
   })
 }
+
+const six = "Amma Appa Meera Ravi Paati Thatha"
+
+test "at a table, six guests get landscape rows if they fit, and otherwise portrait ones"
+    with scenarios {
+  set_time_limit(120s)
+  with_tool(() => {
+    (top, mats, page) = each(
+      ("1800x900", "891 by 420 mm", `width="297mm" height="210mm"`),
+      ("600x800", "630 by 594 mm", `width="210mm" height="297mm"`),
+    )
+    result = run_command("{six} --table {top}")
+    expect result.exit_code == 0 and result.stderr == ""
+    expect result.stdout.lines()[0].ends_with(" m of dosa, and the plate")
+    expect result.stdout.lines()[6] == "table.svg     how to lay them out, {mats}"
+    for line in result.stdout.lines()[..6] {
+      expect (read_file("placemats/{line.cut(' ').0}") else "").contains(page)
+    }
+  })
+}
+
+test "a table that's too small is told the size of each layout that's allowed" with scenarios {
+  with_tool(() => {
+    (command, sizes) = each(
+      ("{six} --table 890.9x593.9", "891 by 420 mm, or 630 by 594 mm"),
+      ("{six} Jo Uma -t 2000x500", "840 by 594 mm"),
+      ("{"Ravi".repeat(20)} -t 296.9x296.9", "297 by 210 mm"),
+    )
+    expect run_command(command) == CommandResult {
+      exit_code: 1,
+      stderr: "dosa: the table is too small; the mats need {sizes}\n",
+    }
+
+    expect all_files().is_empty()
+  })
+}
+
+test "refuses a table that isn't given in millimeters" with scenarios {
+  with_tool(() => {
+    result = run_command("Amma --table {each("a0", "1800", "0x900", "1800x100001")}")
+    expect result.exit_code == 2 and result.stderr.contains("must be millimeters such as 1800x900")
+  })
+}
+
+test "saves nothing if the mats fit the table, but no dosa fits the mats" with scenarios {
+  with_tool(() => {
+    result = run_command("A B -p a6 -n 6 -t 1800x900")
+    expect result.exit_code == 1 and result.stderr.contains("no fair dosa fits")
+    expect all_files().is_empty()
+  })
+}
