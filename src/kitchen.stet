@@ -32,12 +32,15 @@ data Setting {
   standing: List<Disc>,
 }
 
-// See `Spiral.new` for `openness`, and `Outline.new` for `spill`.
-data Recipe { seating: Seating, openness: F64, spill: F64 }
+// See `Spiral.new` for `openness`, and `Outline.new` for `spill` and `stretch`.
+data Recipe { seating: Seating, openness: F64, spill: F64, stretch: F64 = 1.0 }
 
 const seatings_to_try = 5
 const other_shapes_to_try = 2
 const thinnings_to_try = 10
+
+// Each is a stretch and a spill, and the roundest come first.
+const shapes_for_rows = [(1.0, 1.0), (1.2, 0.98), (1.4, 0.96), (1.5, 1.0), (2.0, 0.92), (2.0, 0.97)]
 
 // Lays the sheets in whichever way suits the dosa.
 pub fn serve(names: [Lettering], paper: Paper, scale: Scale, seed: Int) -> Breakfast {
@@ -58,7 +61,7 @@ pub fn serve_at(
   scale: Scale,
   seed: Int,
 ) -> Breakfast {
-  cook(recipes_for(names.size, [layout]), names, paper, scale, seed)
+  cook(recipes_for_rows(names.size, layout), names, paper, scale, seed)
 }
 
 // Tries one recipe after another, and serves the first breakfast that passes inspection.
@@ -111,10 +114,9 @@ fn recipes(count: GuestCount, paper: Paper) -> List<Recipe> {
 // pores that even out the shares. Each worse seating counts as much as thinning it twice.
 fn recipes_for(count: GuestCount, layouts: [Seating]) -> List<Recipe> {
   var ranked = List<(Int, Recipe)>()
-  usual_openness = min(1.15 * F64(count).sqrt(), 5.0)
   for rank, layout in layouts {
     for thinning in 0..thinnings_to_try {
-      openness = usual_openness * 1.22.powi(thinning)
+      openness = openness_for(count, thinning)
       ranked.push(
         (
           thinning + 2 * rank,
@@ -125,6 +127,25 @@ fn recipes_for(count: GuestCount, layouts: [Seating]) -> List<Recipe> {
   }
 
   ranked.sorted_by(((cost, _)) => cost).map(((_, recipe)) => recipe)
+}
+
+// An oval that fits inside two rows hardly reaches their ends, or the head, so it's stretched along
+// them. Spilling it all around would jam the turns against the tumblers on the long sides, so a
+// long one is drawn in from those. The usual recipes come last, for a small and crowded table.
+fn recipes_for_rows(count: GuestCount, layout: Seating) -> List<Recipe> {
+  var ranked = List<(Int, Recipe)>()
+  for rank, (stretch, spill) in shapes_for_rows {
+    for thinning in 0..thinnings_to_try {
+      openness = openness_for(count, thinning)
+      ranked.push((thinning + rank, Recipe { seating: layout, openness, spill, stretch }))
+    }
+  }
+
+  ranked.sorted_by(((cost, _)) => cost).map(((_, recipe)) => recipe) + recipes_for(count, [layout])
+}
+
+fn openness_for(count: GuestCount, thinning: Int) -> F64 {
+  min(1.15 * F64(count).sqrt(), 5.0) * 1.22.powi(thinning)
 }
 
 fn set_table(names: [Lettering], recipe: Recipe, scale: Scale, edit rng: Rng) -> Setting? {
@@ -147,7 +168,9 @@ fn set_table(names: [Lettering], recipe: Recipe, scale: Scale, edit rng: Rng) ->
     }
   }
 
-  oval = try Outline(recipe.seating, dish, outer_names, outer_tumblers, recipe.spill, scale)
+  oval = try Outline(
+    recipe.seating, dish, outer_names, outer_tumblers, recipe.spill, scale, recipe.stretch,
+  )
   var path = try plan_path(oval, recipe, scale, edit rng)
 
   // Ripples run outward, so the turns are parted in that order. Otherwise a ripple from further in

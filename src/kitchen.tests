@@ -1,6 +1,7 @@
 import ./fixtures { bare_outline, on_a4 }
 import ./lettering
 import ./paper
+import ./rows
 
 fn breakfast_for(count: Int, size: Str, nib: F64, seed: Int) -> Breakfast {
   sheet = Paper.read(size) else panic("it's a size")
@@ -64,6 +65,39 @@ type Family = Int where 1 <= it <= 6
 test "a family on A4 gets a dosa, whatever the seed" (count: Family, seed: Int) {
   set_time_limit(120s)
   expect breakfast_for(count, "a4", 2.0, seed) succeeds
+}
+
+// Each has up to eight letters, and they run from the narrowest to the widest.
+const short_names = ["I", "Amma", "Lakshmi", "Mohammed", "WWWWWWWW", "李明李明李明李明"]
+
+fn breakfast_in(layout: rows.Rows, name_for: fn(Int) -> Int, seed: Int) -> Breakfast {
+  sizes = Scale(layout.paper, 2.0)
+  names = List.filled_by(layout.count, seat => {
+    lettering.letter(short_names[name_for(seat) % short_names.size], sizes)
+  })
+
+  serve_at(layout.seating(), names, layout.paper, sizes, seed)
+}
+
+test "up to twelve guests get a dosa in any rows that they may have, on A4, letter and A3" {
+  set_time_limit(120s)
+  sheet = Paper.read(each("a4", "letter", "a3")) else panic("it's a size")
+  for layout in rows.allowed(each(1..=12), sheet) {
+    expect breakfast_in(layout, seat => seat, 1).seating == layout.seating()
+  }
+}
+
+type Dozen = Int where 1 <= it <= 12
+
+test "they get one whatever the seed, and whoever has the widest names" (
+  count: Dozen,
+  picks: [u8; 12],
+  seed: Int,
+) {
+  set_time_limit(120s)
+  for layout in rows.allowed(count, paper.a4) {
+    expect breakfast_in(layout, seat => picks[seat], seed) succeeds
+  }
 }
 
 // With nothing on the table, only the hand can make one seed's inner turns differ from another's.

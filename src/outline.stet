@@ -11,6 +11,7 @@ pub data Outline { plate: Disc, spokes: List<Vec>, reach: List<F64>, room: List<
 // Names and tumblers stand outside the dosa, at the table's edge. The outline keeps clear of the
 // names, but a tumbler may take a bite out of it. With a `spill` of 1 it's an oval. With more, that
 // oval is enlarged and pressed against the table's edge, which feeds the sheets in the corners.
+// `stretch` enlarges it only to the left and right, which feeds the ends of a long table.
 // Returns none if there's no room around the plate.
 pub fn Outline.new(
   seating: Seating,
@@ -19,6 +20,7 @@ pub fn Outline.new(
   tumblers: [Disc],
   spill: F64,
   scale: Scale,
+  stretch: F64 = 1.0,
 ) -> Outline? {
   hard_walls = edge_of(seating, scale.margin()) + padded(names, scale)
   walls = hard_walls + padded(tumblers, scale)
@@ -29,7 +31,7 @@ pub fn Outline.new(
 
   farthest = walls.map(disc => disc.distance(plate.center)).max() else panic("a table has an edge")
   spokes = spread_spokes(whole(tau * farthest / scale.grain))
-  shape = Oval.fit(middle, hard_walls, scale)
+  shape = Oval.fit(middle, hard_walls, scale).stretched(stretch)
   spilled = spokes.map(spoke => spill * shape.reach(plate.center, spoke))
   hard_room = room_around(plate.center, spokes, hard_walls)
   Outline {
@@ -115,6 +117,10 @@ fn Oval.fit(center: Vec, walls: [Disc], scale: Scale) -> Oval {
     oval.axes[across] /= 1.0 + shrink.x
     oval.axes[along] /= 1.0 + shrink.y
   }
+}
+
+fn Oval.stretched(self, stretch: F64) -> Oval {
+  Oval { ..self, axes: [stretch * @axes[0], @axes[1], stretch * @axes[2], @axes[3]] }
 }
 
 // The two terms of the superellipse's equation, which add up to less than 1 inside it.
