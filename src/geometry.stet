@@ -45,6 +45,15 @@ pub fn Rect.width(self) -> Int { @right - @left }
 
 pub fn Rect.height(self) -> Int { @bottom - @top }
 
+pub fn Rect.padded(self, margin: Int) -> Rect {
+  Rect {
+    left: @left - margin,
+    top: @top - margin,
+    right: @right + margin,
+    bottom: @bottom + margin,
+  }
+}
+
 pub fn Rect.has(self, dot: Dot) -> Bool { @left <= dot.x <= @right and @top <= dot.y <= @bottom }
 
 // The distance from a point inside to the nearest edge, which is negative outside.

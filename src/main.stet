@@ -127,7 +127,7 @@ fn main() -> u8 {
     )
   }
 
-  files = placemats.files(options.guests, breakfast, scale)
+  files = placemats.files(options.guests, breakfast, scale, plan?.edge)
   folder: Path = if options.out is some(out) { out.path() } else { "placemats" }
   save(folder, files) catch e {
     match e {

@@ -252,6 +252,21 @@ test "at a table, six guests get landscape rows if they fit, and otherwise portr
   })
 }
 
+// Two on A4 take 297 mm along the rows, and 420 across them.
+test "the picture shows the whole tabletop, around the mats" with scenarios {
+  with_tool(() => {
+    (top, edge, view) = each(
+      ("900x1800", `x="-751.5" y="-450" width="1800" height="900"`, "-753.5 -452 1804 904"),
+      ("420x297", `x="0" y="-210" width="297" height="420"`, "-2 -212 301 424"),
+    )
+    expect run_command("Amma Appa -t {top}").exit_code == 0
+    picture = read_file("placemats/table.svg") else ""
+    expect picture.contains("<rect {edge}") and picture.contains("viewBox=\"{view}\"")
+    expect picture.count("<rect ") == 3
+    expect not (read_file("placemats/1-amma.svg") else "<rect ").contains("<rect ")
+  })
+}
+
 test "a table that's too small is told the size of each layout that's allowed" with scenarios {
   with_tool(() => {
     (command, sizes) = each(

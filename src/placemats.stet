@@ -1,12 +1,13 @@
 // Turns a breakfast into files: a placemat for each guest, and a picture of the whole table.
 import unicode
 import ./breakfast { Breakfast }
+import ./geometry { Rect, to_dots }
 import ./scale { Scale }
 import ./svg { Drawing }
 
 pub data File { name: Text, contents: Text }
 
-pub fn files(guests: [Text], breakfast: Breakfast, scale: Scale) -> List<File> {
+pub fn files(guests: [Text], breakfast: Breakfast, scale: Scale, tabletop: Rect?) -> List<File> {
   require guests.size == breakfast.seating.sheets.size
   claim result.size == guests.size + 1
   claim every seat, sheet in breakfast.seating.sheets {
@@ -24,13 +25,10 @@ pub fn files(guests: [Text], breakfast: Breakfast, scale: Scale) -> List<File> {
     everything.add(breakfast.drawing(seat))
   }
 
-  whole_table = svg.document(
-    "One dosa",
-    breakfast.seating.bounds(),
-    scale.nib,
-    everything,
-    breakfast.dosa.terms.sheets,
-  )
+  // The margin leaves room for the stroke of the tabletop's outline.
+  view = tabletop?.padded(to_dots(scale.nib)) else breakfast.seating.bounds()
+  whole_table =
+    svg.document("One dosa", view, scale.nib, everything, breakfast.dosa.terms.sheets, tabletop)
   files.push(File { name: "table.svg", contents: whole_table })
   files
 }

@@ -48,14 +48,23 @@ pub fn inked(pen: Pen, sketch: [List<Vec>]) -> List<Stroke> {
   sketch.map(points => Stroke { pen, dots: points.map(point => Dot.nearest(point)) })
 }
 
-// `sheets` are outlined faintly under the drawing, as a guide to laying them out.
-pub fn document(title: Str, page: Rect, nib: F64, drawing: Drawing, sheets: [Rect] = []) -> Text {
+// `sheets` are outlined faintly under the drawing, as a guide to laying them out, and a `tabletop`
+// more boldly.
+pub fn document(
+  title: Str,
+  page: Rect,
+  nib: F64,
+  drawing: Drawing,
+  sheets: [Rect] = [],
+  tabletop: Rect? = none,
+) -> Text {
   width = to_mm(page.right - page.left)
   height = to_mm(page.bottom - page.top)
   layers = Pen.all
     .filter(pen => drawing.strokes.any(stroke => stroke.pen == pen))
     .map(pen => layer(pen, nib, drawing))
-  guides = sheets.map(sheet => guide(sheet, nib))
+  var guides = sheets.map(sheet => guide(sheet, "#cfc5b4", nib / 4.0))
+  if tabletop is some(edge) { guides.push(guide(edge, "#7a6a55", nib)) }
   picture: Html = """
     <svg xmlns="http://www.w3.org/2000/svg" xmlns:inkscape="http://www.inkscape.org/namespaces/inkscape" width="{width}mm" height="{height}mm" viewBox="{to_mm(page.left)} {to_mm(page.top)} {width} {height}" style="background:#fffdf7">
     <title>{title}</title>
@@ -65,9 +74,9 @@ pub fn document(title: Str, page: Rect, nib: F64, drawing: Drawing, sheets: [Rec
   picture.xml()
 }
 
-fn guide(sheet: Rect, nib: F64) -> Html {
+fn guide(rect: Rect, color: Str, thickness: F64) -> Html {
   """
-    <rect x="{to_mm(sheet.left)}" y="{to_mm(sheet.top)}" width="{to_mm(sheet.right - sheet.left)}" height="{to_mm(sheet.bottom - sheet.top)}" fill="none" stroke="#cfc5b4" stroke-width="{nib / 4.0}"/>
+    <rect x="{to_mm(rect.left)}" y="{to_mm(rect.top)}" width="{to_mm(rect.width())}" height="{to_mm(rect.height())}" fill="none" stroke="{color}" stroke-width="{thickness}"/>
 
     """
 }
