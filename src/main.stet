@@ -45,15 +45,17 @@ data Options {
   guests: Guests,  // who is coming to breakfast; the first gets the plate
   paper: Paper = paper.a4,  // a0 to a6, letter, legal, tabloid, or millimeters such as 300x450
   tabletop: Tabletop?,  // seat everyone in two rows at this table, in millimeters such as 1800x900
+  is_plan_only: Bool,  // only list each guest's place at the table, and save nothing
   nib: Nib = 2.0,  // the width of the felt-tip, in millimeters
   seed: Int = 1,  // another number gives another dosa
   out: cli.File?,  // the folder to save in (placemats by default)
-}
+} where not is_plan_only or tabletop is not none, "--plan needs --table"
 
 Options is cli.Cli {
   guests as "GUEST",
   paper as "-p --paper SIZE",
   tabletop as "-t --table SIZE",
+  is_plan_only as "--plan",
   nib as "-n --nib MM",
   seed as "-s --seed N",
   out as "-o --out FOLDER"
@@ -79,19 +81,16 @@ fn save(folder: Path, files: [placemats.File]) {
 
 fn size_of(mats: Rect) -> Text { "{to_mm(mats.width())} by {to_mm(mats.height())} mm" }
 
-// Lists the files, with each guest's share.
-fn summary(files: [placemats.File], breakfast: Breakfast) -> Text {
-  rows: List<List<Text>> = List.filled_by(files.size, i => {
-    remark = if i < breakfast.seating.sheets.size {
-      "{breakfast.dosa.meters_on(i).to_fixed(2)} m of dosa{if i == 0 { ", and the plate" } else { "" }}"
-    } else {
-      "how to lay them out, {size_of(breakfast.seating.bounds())}"
-    }
+// Lists the files, with a remark on each guest's.
+fn listing(guests: [Text], mats: Rect, remark: fn(Int) -> Text) -> Text {
+  var lines: List<List<Text>> =
+    List.filled_by(guests.size, seat => [placemats.file_name(seat, guests[seat]), remark(seat)])
+  lines.push([placemats.picture_name, "how to lay them out, {size_of(mats)}"])
+  unicode.format_table(lines, [:left, :left]).trim_end()
+}
 
-    [files[i].name, remark]
-  })
-
-  unicode.format_table(rows, [:left, :left]).trim_end()
+fn share_of(seat: Int, breakfast: Breakfast) -> Text {
+  "{breakfast.dosa.meters_on(seat).to_fixed(2)} m of dosa{if seat == 0 { ", and the plate" } else { "" }}"
 }
 
 fn main() -> u8 {
@@ -106,6 +105,12 @@ fn main() -> u8 {
   plan = options.tabletop.map(top => top.plan(options.guests.size, options.paper)) catch e {
     sizes = system.unquoted_line(e.needed.map(mats => size_of(mats)).join(", or "))
     return io.report(1, "dosa: the table is too small; the mats need {sizes}")
+  }
+
+  if options.is_plan_only {
+    rows = plan?.rows else panic("--plan needs --table")
+    Console.print(listing(options.guests, rows.bounds(), seat => "{rows.place(seat)}"))
+    return 0
   }
 
   scale = Scale(options.paper, options.nib)
@@ -151,6 +156,8 @@ fn main() -> u8 {
     )
   }
 
-  Console.print(summary(files, breakfast))
+  Console.print(
+    listing(options.guests, breakfast.seating.bounds(), seat => share_of(seat, breakfast))
+  )
   0
 }

@@ -297,3 +297,125 @@ test "saves nothing if the mats fit the table, but no dosa fits the mats" with s
     expect all_files().is_empty()
   })
 }
+
+test "a plan gives each guest's place" with scenarios {
+  with_tool(() => {
+    expect run_command("{six} --table 1800x900 --plan") == CommandResult {
+      stdout: """
+        1-amma.svg    near row, 2 from the left
+        2-appa.svg    near row, 1 from the left
+        3-meera.svg   far row, 1 from the left
+        4-ravi.svg    far row, 2 from the left
+        5-paati.svg   far row, 3 from the left
+        6-thatha.svg  near row, 3 from the left
+        table.svg     how to lay them out, 891 by 420 mm
+
+        """,
+    }
+
+    expect all_files().is_empty()
+  })
+}
+
+test "a plan has portrait rows if landscape ones don't fit" with scenarios {
+  with_tool(() => {
+    expect run_command("Amma Appa Meera Ravi Paati --paper a3 --table 900x1100 --plan")
+      == CommandResult {
+        stdout: """
+          1-amma.svg   near row, 2 from the left
+          2-appa.svg   near row, 1 from the left
+          3-meera.svg  far row, 1 from the left
+          4-ravi.svg   far row, 2 from the left
+          5-paati.svg  head
+          table.svg    how to lay them out, 891 by 840 mm
+
+          """,
+      }
+  })
+}
+
+test "in a plan, the head comes between the far row and the rest of the near one" with scenarios {
+  with_tool(() => {
+    expect run_command("{six} Jo Uma Hari -t 1800x900 --plan") == CommandResult {
+      stdout: """
+        1-amma.svg    near row, 3 from the left
+        2-appa.svg    near row, 2 from the left
+        3-meera.svg   near row, 1 from the left
+        4-ravi.svg    far row, 1 from the left
+        5-paati.svg   far row, 2 from the left
+        6-thatha.svg  far row, 3 from the left
+        7-jo.svg      far row, 4 from the left
+        8-uma.svg     head
+        9-hari.svg    near row, 4 from the left
+        table.svg     how to lay them out, 1050 by 594 mm
+
+        """,
+    }
+  })
+}
+
+test "a plan gives the size along the rows first, even if they run across the table"
+    with scenarios {
+  with_tool(() => {
+    expect run_command("Amma Appa --paper letter --table 431.8x279.4 --plan") == CommandResult {
+      stdout: """
+        1-amma.svg  near row, 1 from the left
+        2-appa.svg  far row, 1 from the left
+        table.svg   how to lay them out, 279.4 by 431.8 mm
+
+        """,
+    }
+  })
+}
+
+test "a plan pays no heed to leftovers" with scenarios {
+  with_tool(() => {
+    write_file("placemats/4-ravi.svg", "old\n")
+    earlier = all_files()
+    expect run_command("Amma Appa Meera --paper 150x400 --table 550x400 --plan") == CommandResult {
+      stdout: """
+        1-amma.svg   near row, 1 from the left
+        2-appa.svg   far row, 1 from the left
+        3-meera.svg  head
+        table.svg    how to lay them out, 550 by 400 mm
+
+        """,
+    }
+
+    expect all_files() == earlier
+  })
+}
+
+test "a plan checks only the command line and the fit" with scenarios {
+  with_tool(() => {
+    write_file("placemats", "in the way")
+    expect run_command("A {each("Ravi".repeat(20), "B -p a6 -n 6", "李明")} -t 1800x900 --plan")
+      is CommandResult { exit_code: 0, stderr: "", .. }
+    expect run_command("A ' ' -t 1800x900 --plan").exit_code == 2
+    expect run_command("A B -t 300x300 --plan") is CommandResult { exit_code: 1, stdout: "", .. }
+  })
+}
+
+test "a plan needs a table" with scenarios {
+  with_tool(() => {
+    result = run_command("Amma Appa --plan")
+    expect result.exit_code == 2 and result.stdout == "" and result.stderr.contains("--table")
+  })
+}
+
+test "twelve guests get portrait mats at a table, once the folder has no leftover" with scenarios {
+  set_time_limit(120s)
+  with_tool(() => {
+    command = "{six} Jo Uma Hari Lakshmi Karthik Devi --table 1800x900"
+    write_file("placemats/13-mani.svg", "old\n")
+    refused = run_command(command)
+    expect refused.exit_code == 3 and refused.stdout == ""
+    expect refused.stderr.contains("13-mani.svg") and all_files().size == 1
+
+    served = run_command("{command} --out brunch")
+    expect served.exit_code == 0
+    expect served.stdout.ends_with("how to lay them out, 1260 by 594 mm\n")
+    expect all_files().count((_, contents) => contents.contains(`width="210mm" height="297mm"`))
+      == 12
+  })
+}

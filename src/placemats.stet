@@ -7,6 +7,8 @@ import ./svg { Drawing }
 
 pub data File { name: Text, contents: Text }
 
+pub const picture_name = "table.svg"
+
 pub fn files(guests: [Text], breakfast: Breakfast, scale: Scale, tabletop: Rect?) -> List<File> {
   require guests.size == breakfast.seating.sheets.size
   claim result.size == guests.size + 1
@@ -29,7 +31,7 @@ pub fn files(guests: [Text], breakfast: Breakfast, scale: Scale, tabletop: Rect?
   view = tabletop?.padded(to_dots(scale.nib)) else breakfast.seating.bounds()
   whole_table =
     svg.document("One dosa", view, scale.nib, everything, breakfast.dosa.terms.sheets, tabletop)
-  files.push(File { name: "table.svg", contents: whole_table })
+  files.push(File { name: picture_name, contents: whole_table })
   files
 }
 
@@ -52,7 +54,7 @@ fn page_for(seat: Int, breakfast: Breakfast) -> Drawing {
 }
 
 // The seat's number keeps namesakes apart. The name is only a hint, so it's kept short and plain.
-fn file_name(seat: Int, guest: Str) -> Text {
+pub fn file_name(seat: Int, guest: Str) -> Text {
   var name = "{seat + 1}"
   for word in unicode.words(unicode.nfd(guest)) {
     letters = word.lower_ascii().bytes.filter(byte => byte.is_letter() or byte.is_digit())
