@@ -56,6 +56,11 @@ pub fn Rect.padded(self, margin: Int) -> Rect {
 
 pub fn Rect.has(self, dot: Dot) -> Bool { @left <= dot.x <= @right and @top <= dot.y <= @bottom }
 
+pub spec fn lies_within(inner: Rect, outer: Rect) -> Bool {
+  outer.left <= inner.left < inner.right <= outer.right
+    and outer.top <= inner.top < inner.bottom <= outer.bottom
+}
+
 // The distance from a point inside to the nearest edge, which is negative outside.
 pub fn Rect.depth(self, point: Vec) -> F64 {
   min(

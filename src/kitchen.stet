@@ -61,6 +61,9 @@ pub fn serve_at(
   scale: Scale,
   seed: Int,
 ) -> Breakfast {
+  claim if succeeds { result.seating == layout and result.paper == paper }
+  claim if succeeds { result.dosa.terms.nib == scale.inspected_nib() }
+
   cook(recipes_for_rows(names.size, layout), names, paper, scale, seed)
 }
 
@@ -71,6 +74,9 @@ fn cook(menu: [Recipe], names: [Lettering], paper: Paper, scale: Scale, seed: In
   }
 
   claim if succeeds { result.dosa.terms.nib == scale.inspected_nib() }
+  claim if succeeds {
+    any recipe in menu { result.seating == recipe.seating }
+  }
 
   var rng = random.new(seed)
   for recipe in menu {
@@ -113,6 +119,8 @@ fn recipes(count: GuestCount, paper: Paper) -> List<Recipe> {
 // The handsomest come first. A thinner and squarer dosa has more room for the dishes, and for the
 // pores that even out the shares. Each worse seating counts as much as thinning it twice.
 fn recipes_for(count: GuestCount, layouts: [Seating]) -> List<Recipe> {
+  claim every recipe in result { layouts.has(recipe.seating) }
+
   var ranked = List<(Int, Recipe)>()
   for rank, layout in layouts {
     for thinning in 0..thinnings_to_try {
@@ -133,6 +141,8 @@ fn recipes_for(count: GuestCount, layouts: [Seating]) -> List<Recipe> {
 // them. Spilling it all around would jam the turns against the tumblers on the long sides, so a
 // long one is drawn in from those. The usual recipes come last, for a small and crowded table.
 fn recipes_for_rows(count: GuestCount, layout: Seating) -> List<Recipe> {
+  claim every recipe in result { recipe.seating == layout }
+
   var ranked = List<(Int, Recipe)>()
   for rank, (stretch, spill) in shapes_for_rows {
     for thinning in 0..thinnings_to_try {

@@ -3,7 +3,7 @@ import io
 import system
 import unicode
 import ./breakfast { Breakfast }
-import ./geometry { Rect, to_mm }
+import ./geometry { Rect, lies_within, to_mm }
 import ./kitchen
 import ./lettering
 import ./paper { Paper }
@@ -36,6 +36,20 @@ spec fn was_found_free(folder: Path) -> Bool {
         }
       }
     }
+}
+
+// With a table, the mats are laid just as its plan has them, and each is wholly on it.
+claim before placemats.files(_, breakfast, _, pictured) {
+  any cli.read<Options> returned options {
+    if options.tabletop is some(top) {
+      any Tabletop.plan(planned, count, size) returned plan {
+        (planned, count, size) == (top, options.guests.size, options.paper)
+          and breakfast.seating == plan.rows.seating()
+          and pictured == plan.edge
+          and every sheet in breakfast.seating.sheets { lies_within(sheet.rect, plan.edge) }
+      }
+    }
+  }
 }
 
 claim never uses files except [io.list_names, io.make_folders, io.save]
@@ -99,6 +113,15 @@ fn main() -> u8 {
     after placemats.files returned files {
       every file in files { io.save(_, file.contents.bytes) returned _ }
     }
+  }
+
+  // A plan makes no dosa, and neither looks at nor changes the folder.
+  claim if any cli.read<Options> returned options { options.is_plan_only } {
+    kitchen.serve never called
+      and kitchen.serve_at never called
+      and io.list_names never called
+      and io.make_folders never called
+      and io.save never called
   }
 
   options = cli.read<Options>("dosa") catch e { return cli.report(e) }

@@ -1,5 +1,5 @@
 // Seats a party as at a dining table: in two facing rows, with any odd guest at the head.
-import ./geometry { Rect }
+import ./geometry { Rect, lies_within }
 import ./paper { Paper }
 import ./seating { GuestCount, Seating, Sheet, Side }
 
@@ -67,7 +67,41 @@ fn Rows.sheet_at(self, place: Place) -> Sheet {
   Sheet { rect, side, is_outer: true }
 }
 
+// Whether any part of `other` lies between a sheet and its guest's edge of the table.
+pub spec fn is_in_the_way(other: Rect, sheet: Sheet) -> Bool {
+  mine = sheet.rect
+  shares_columns = other.left < mine.right and mine.left < other.right
+  shares_rows = other.top < mine.bottom and mine.top < other.bottom
+  match sheet.side {
+    :south => shares_columns and other.bottom > mine.bottom
+    :north => shares_columns and other.top < mine.top
+    :west => shares_rows and other.left < mine.left
+    :east => shares_rows and other.right > mine.right
+  }
+}
+
+// Whether a guest who's told this place would find the sheet there, facing them.
+pub spec fn is_found_at(place: Place, sheet: Sheet, mats: Rect) -> Bool {
+  Rect { left, top, right, bottom } = sheet.rect
+  match place {
+    :near(column) =>
+      sheet.side is :south and top == 0 and left == mats.left + column * (right - left)
+    :far(column) =>
+      sheet.side is :north and bottom == 0 and left == mats.left + column * (right - left)
+    :head => sheet.side is :east and top == -bottom and right == mats.right
+  }
+}
+
 pub fn Rows.seating(self) -> Seating {
+  claim result.sheets.size == @count
+  claim every sheet in result.sheets { lies_within(sheet.rect, @bounds()) }
+  claim every seat, sheet in result.sheets { is_found_at(@place(seat), sheet, @bounds()) }
+
+  // Everyone can sit.
+  claim every sheet in result.sheets, other in result.sheets {
+    sheet.is_outer and not is_in_the_way(other.rect, sheet)
+  }
+
   Seating { sheets: List.filled_by(@count, seat => @sheet_at(@place(seat))) }
 }
 

@@ -1,5 +1,5 @@
 // Fits the rows of mats on a real table.
-import ./geometry { Rect, to_mm }
+import ./geometry { Rect, lies_within, to_mm }
 import ./paper { Edge, Paper }
 import ./rows { Rows }
 import ./seating { GuestCount }
@@ -22,12 +22,36 @@ pub Tabletop is FromText {
 
 // Rows that fit the table, and the tabletop's edge around them.
 pub type Plan { pub readonly rows: Rows, pub readonly edge: Rect }
+  claim lies_within(@rows.bounds(), @edge)
 
 // `needed` has the bounds of each layout that the party was allowed.
 pub data TooSmall { needed: List<Rect> }
 
+spec fn fits(mats: Rect, top: Tabletop) -> Bool {
+  width = mats.right - mats.left
+  height = mats.bottom - mats.top
+  min(width, height) <= top.short and max(width, height) <= top.long
+}
+
+// The edge has the tabletop's size, and the mats have the same room on opposite sides.
+spec fn is_centered(mats: Rect, edge: Rect, top: Tabletop) -> Bool {
+  width = edge.right - edge.left
+  height = edge.bottom - edge.top
+  min(width, height) == top.short
+    and max(width, height) == top.long
+    and mats.left - edge.left == edge.right - mats.right
+    and mats.top - edge.top == edge.bottom - mats.bottom
+}
+
 // Chooses the first layout that fits. The table's longer side runs along the rows if it can.
 pub fn Tabletop.plan(self, count: GuestCount, paper: Paper) -> Plan {
+  claim fails == rows.allowed(count, paper).all(layout => not fits(layout.bounds(), self))
+  claim if succeeds {
+    result.rows.count == count
+      and result.rows.paper == paper
+      and is_centered(result.rows.bounds(), result.edge, self)
+  }
+
   layouts = rows.allowed(count, paper)
   for layout in layouts {
     mats = layout.bounds()
