@@ -21,6 +21,7 @@ if __name__ == "__main__":
             # Here many ripples pile up on the way out to the last bowls.
             jobs += [pool.submit(measure.check, 93, "a4", [21000, 29700], 300, 3, ["Jo"])]
             jobs += [pool.submit(measure.check_any, seed) for seed in range(200, 500)]
+            jobs += [pool.submit(measure.check_any_table, seed) for seed in range(700, 1000)]
         for job in jobs:
             job.result()
     print("All of them keep the rules.")

@@ -23,6 +23,8 @@ BATTER = ("cream", "golden", "crisp")
 NAMES = ["Amma", "Appa", "Meera Krishnan", "Jo", "Zoë", "Thatha", "Ravi & Co."]
 ALPHABET = ["Abcdefghi", "Jklmnopqr Stuvwxyz", "123456789", "Venkatanarasimharaju", "José Müller-Iyer"]
 SCRIPTS = ["அம்மா", "வெங்கடசுப்பிரமணியன்", "Nguyễn Thị Minh Khai", "李明", "فاطمة", "🥞" * 9, "‱" * 30]
+SHORT_NAMES = ["Amma", "Jo", "Zoë", "Lakshmi", "Mohammed", "WWWWWWWW", "அம்மா", "李明李明李明李明"]
+PAPERS = {"a4": [21000, 29700], "letter": [21590, 27940], "a3": [29700, 42000]}
 
 
 def units(text):
@@ -41,13 +43,20 @@ def read_strokes(root, nib):
     return strokes
 
 
+def read_rect(rect):
+    return tuple(units(rect.get(key)) for key in ("x", "y", "width", "height"))
+
+
 def lay_on_table(strokes, page, rect, pictured):
-    """Turns a placemat until it's what the picture of the table shows in its place."""
-    left, top, width, height = (units(rect.get(key)) for key in ("x", "y", "width", "height"))
-    for _ in range(4):
+    """Turns a placemat until it's what the picture of the table shows in its place.
+
+    Returns its strokes there, and the way that the foot of its page faces.
+    """
+    left, top, width, height = rect
+    for facing in ("down", "left", "up", "right"):
         moved = [(pen, tuple((x + left, y + top) for x, y in points)) for pen, points in strokes]
         if page == (width, height) and pictured.issuperset(moved):
-            return moved
+            return moved, facing
         strokes = [(pen, tuple((page[1] - y, x) for x, y in points)) for pen, points in strokes]
         page = page[::-1]
     raise AssertionError("a placemat isn't in the picture of the table")
@@ -145,11 +154,17 @@ def check_plate(line, host_strokes):
     assert span(line) >= 5 * span(rim), "the plate isn't small"
 
 
+def is_closed_dish(stroke):
+    """Where a bowl's center is midway between two hundredths, its ends can round opposite ways."""
+    return abs(stroke[0] - stroke[-1]) <= 1
+
+
 def check_bowl(line, strokes, nib):
     """Rule 7: the line passes close behind the bowl, and a later turn passes behind it too."""
     start = complex(*line[0])
     chutney = next(complex(*points[0]) for pen, points in strokes if pen == "chutney")
-    rings = [[complex(*p) for p in ps[1:]] for pen, ps in strokes if pen == "steel" and ps[0] == ps[-1]]
+    steel = [[complex(*point) for point in points] for pen, points in strokes if pen == "steel"]
+    rings = [stroke[1:] for stroke in steel if is_closed_dish(stroke)]
     bowl = min(rings, key=lambda ring: abs(ring[0] - chutney))
     center = sum(bowl) / len(bowl)
     radius = abs(bowl[0] - center)
@@ -178,8 +193,8 @@ def check_typeset(text, strokes, page, nib):
         assert max(abs(at.real) - half, top - at.imag, at.imag - bottom) > nib / 2, "a name is drawn over"
 
 
-def check_place(guest, strokes, typeset):
-    """Rule 6: there's a bowl of chutney and a tumbler of coffee, and the letters spell the name."""
+def check_place(guest, strokes, typeset, must_be_upright):
+    """Rules 6 and 12: there's a bowl of chutney and a tumbler of coffee, and the letters spell the name."""
     pens = collections.defaultdict(list)
     for pen, points in strokes:
         pens[pen].append([complex(*point) for point in points])
@@ -189,7 +204,7 @@ def check_place(guest, strokes, typeset):
 
     # The closed steel strokes are the bowl and the tumbler's mouth.
     chutney = [point for stroke in pens["chutney"] for point in stroke]
-    closed = [stroke for stroke in pens["steel"] if stroke[0] == stroke[-1]]
+    closed = [stroke for stroke in pens["steel"] if is_closed_dish(stroke)]
     bowl, mouth = sorted(closed, key=lambda stroke: abs(middle(stroke) - chutney[0]))
     center = middle(bowl)
     radius = min(abs(point - center) for point in bowl)
@@ -199,6 +214,8 @@ def check_place(guest, strokes, typeset):
     a, b = max((s for s in pens["steel"] if len(s) == 2), key=lambda s: abs(s[0] - s[1]))
     foot = (a + b) / 2
     rightward = b - a if ((middle(mouth) - foot) / (b - a)).imag < 0 else a - b
+    if must_be_upright:
+        assert rightward.real > 0 and rightward.imag == 0, "a tumbler isn't upright"
     upright = [
         [(point - foot) / rightward * abs(rightward) for point in stroke]
         for stroke in pens["coffee"]
@@ -215,14 +232,80 @@ def check_place(guest, strokes, typeset):
     assert "\n".join(lines).replace("-\n", "").replace("\n", " ") == expected, (guest, lines)
 
 
+def layouts_for(count, size):
+    """The ticket's layouts, best first. Each gives the rectangle and the facing of every place."""
+    short, long = size
+    if count == 1:
+        return [{"near row, 1 from the left": ((0, 0, long, short), "down")}]
+    layouts = []
+    for width, depth in [(long, short)] * (count <= 7) + [(short, long)]:
+        places = {}
+        for i in range(count // 2):
+            places[f"near row, {i + 1} from the left"] = (i * width, 0, width, depth), "down"
+            places[f"far row, {i + 1} from the left"] = (i * width, -depth, width, depth), "up"
+        if count % 2:
+            places["head"] = (count // 2 * width, -long // 2, short, long), "right"
+        layouts.append(places)
+    return layouts
+
+
+def seats_for(count):
+    """The guests' places, clockwise from the first's."""
+    numbers = range(1, max(count // 2, 1) + 1)
+    around = [f"near row, {i} from the left" for i in reversed(numbers)]
+    if count > 1:
+        around += [f"far row, {i} from the left" for i in numbers] + ["head"] * (count % 2)
+    first = (len(numbers) - 1) // 2
+    return around[first:] + around[:first]
+
+
+def bounds(rects):
+    left, top = min(x for x, _, _, _ in rects), min(y for _, y, _, _ in rects)
+    return left, top, max(x + w for x, _, w, _ in rects) - left, max(y + h for _, y, _, h in rects) - top
+
+
+def size_of(layout):
+    return bounds([rect for rect, _ in layout.values()])[2:]
+
+
+def check_seating(plan, seated, edge, view, size, tabletop):
+    """Rules 11 and 12. `seated` has each mat's rectangle and facing, and `edge` is the table's outline."""
+    short, long = sorted(tabletop)
+    fitting = [
+        (layout, way)
+        for layout in layouts_for(len(seated), size)
+        for way in ((long, short), (short, long))
+        if all(needed <= room for needed, room in zip(size_of(layout), way))
+    ]
+    layout, way = fitting[0]
+    assert plan == seats_for(len(seated))
+    assert seated == [layout[place] for place in plan], "a mat isn't where the plan has it"
+
+    mats = bounds([rect for rect, _ in seated])
+    assert edge[2:] == way and bounds([mats, edge]) == edge, "a mat is off the table"
+    assert all(2 * mats[i] + mats[i + 2] == 2 * edge[i] + edge[i + 2] for i in (0, 1)), "they're off center"
+    assert bounds([edge, view]) == view, "the picture cuts off the table"
+
+    # Nothing lies on the strip from a mat to its guest's edge of the table.
+    for (x, y, w, h), facing in seated:
+        left, top, right, bottom = {
+            "down": (x, y + h, x + w, math.inf),
+            "up": (x, -math.inf, x + w, y),
+            "right": (x + w, y, math.inf, y + h),
+        }[facing]
+        assert not any(a < right and left < a + c and b < bottom and top < b + d for (a, b, c, d), _ in seated)
+
+
 def span(points):
     return max(max(axis) - min(axis) for axis in zip(*points))
 
 
-def check(count, paper, size, nib, seed, names=NAMES):
+def check(count, paper, size, nib, seed, names=NAMES, tabletop=None):
     guests = [names[i % len(names)] for i in range(count)]
     folder = f"{count}-{paper}-{seed}"
     options = ["--paper", paper, "--nib", str(nib / 100), "--seed", str(seed), "--out", folder]
+    if tabletop:
+        options += ["--table", "x".join(str(edge / 100) for edge in tabletop)]
     print("dosa", *map(repr, guests), *options)
     report = subprocess.check_output([os.environ["PROGRAM"], *guests, *options], text=True)
     rows = [row.split() for row in report.splitlines()]
@@ -230,8 +313,10 @@ def check(count, paper, size, nib, seed, names=NAMES):
 
     table = xml.parse(f"{folder}/table.svg").getroot()
     pictured = set(read_strokes(table, nib))
-    mats = []
-    for guest, row, rect in zip(guests, rows[:-1], table.findall(SVG + "rect"), strict=True):
+    rects = [read_rect(rect) for rect in table.findall(SVG + "rect")]
+    edge = rects.pop() if tabletop else None
+    mats, seated = [], []
+    for guest, row, rect in zip(guests, rows[:-1], rects, strict=True):
         # Rule 6.
         root = xml.parse(f"{folder}/{row[0]}").getroot()
         page = units(root.get("width")), units(root.get("height"))
@@ -241,10 +326,20 @@ def check(count, paper, size, nib, seed, names=NAMES):
         assert {pen for pen, _ in strokes} >= {"coffee", "steel", "chutney"}
         assert all(0 <= x <= page[0] and 0 <= y <= page[1] for _, points in strokes for x, y in points)
         texts = list(root.iter(SVG + "text"))
-        check_place(guest, strokes, [text.text for text in texts])
+        check_place(guest, strokes, [text.text for text in texts], must_be_upright=bool(tabletop))
         for text in texts:
             check_typeset(text, strokes, page, nib)
-        mats.append(lay_on_table(strokes, page, rect, pictured))
+            assert not tabletop or re.search(r"rotate\(-?0\)", text.get("transform")), "a name isn't upright"
+        mat, facing = lay_on_table(strokes, page, rect, pictured)
+        mats.append(mat)
+        seated.append((rect, facing))
+
+    if tabletop:
+        plan = subprocess.check_output([os.environ["PROGRAM"], *guests, *options, "--plan"], text=True)
+        files, places = zip(*(row.split(maxsplit=1) for row in plan.splitlines()))
+        assert list(files) == [row[0] for row in rows] and plan.splitlines()[-1] == report.splitlines()[-1]
+        view = tuple(map(units, table.get("viewBox").split()))
+        check_seating(list(places[:-1]), seated, edge, view, size, tabletop)
 
     # Rule 3.
     shares = [[points for pen, points in mat if pen in BATTER] for mat in mats]
@@ -277,6 +372,16 @@ def check_any(seed):
     check(rng.randint(1, 12), f"{short / 100}x{long / 100}", [short, long], nib, seed, names)
 
 
+def check_any_table(seed):
+    """Makes up a party that has to get a dosa, at a table that one of its layouts fits or just fits."""
+    rng = random.Random(seed)
+    count = 1 + seed % 12
+    paper, size = rng.choice(list(PAPERS.items()))
+    needed = size_of(rng.choice(layouts_for(count, size)))
+    tabletop = [edge + 10 * rng.choice([0, rng.randint(1, 5000)]) for edge in rng.sample(needed, 2)]
+    check(count, paper, size, 200, seed, rng.choices(SHORT_NAMES, k=count), tabletop)
+
+
 if not __debug__:
     sys.exit("this script needs its assertions")
 if __name__ == "__main__":
@@ -294,3 +399,7 @@ if __name__ == "__main__":
     check(3, "a4", [21000, 29700], 400, 100, ["Jo"])
     for seed in range(100, 112):
         check_any(seed)
+    # On this paper, the head's mat sticks out past both rows.
+    check(3, "150x400", [15000, 40000], 150, 10, ["Jo"], [55000, 40000])
+    for seed in range(600, 612):
+        check_any_table(seed)
