@@ -20,7 +20,8 @@ None.
 
 ## Other rules
 - Without `--table`, the program chooses the layout: rows of sheets, as near to a compact rectangle as it can. It falls back on another shape if no fair dosa fits, so it may change with the seed, the names or the nib.
-- With `--table`, up to twelve guests with names of up to eight letters get a dosa on A4, letter and A3 with the usual nib, whenever the layout fits. If landscape rows fit the table but no fair dosa fits them, it refuses, and doesn't try portrait rows.
+- With `--table`, up to twelve guests with names of up to eight letters have to get a dosa on A4, letter and A3 with the usual nib, whenever the layout fits. If landscape rows fit the table but no fair dosa fits them, it refuses, and doesn't try portrait rows.
+- With `--table`, the dosa is as long as it has to be to feed the ends of the rows, and narrows to reach the head. `table.svg` has a margin of one nib around the tabletop.
 - A table that's too small is reported ahead of a name that's too long. A lone guest has just one layout, so just one size is given.
 - It refuses rather than bend a rule. A lone "Meera Krishnan" on A5 with the usual nib gets no dosa, and nor do some parties on square paper that's under about 100 nibs wide.
 - The two sides of one sharp bend may touch. With a very fat nib, that can happen near the tip of a frill or a bump.
@@ -33,5 +34,5 @@ None.
 - The same command always gives the same files.
 - A folder has one run at a time, with no lock.
 - The out folder is only looked at once there's a dosa to save, so a wrong command line or a party that won't fit is reported ahead of any leftovers.
-- Paper and the tabletop are rounded to a tenth of a millimeter, and each edge is from 1 mm to 100 m. Very long, narrow paper is refused only once it has been tried, which takes minutes if it's a million nibs long. A nib is from 0.1 to 1000 mm.
+- Paper and the tabletop are rounded to a tenth of a millimeter, and each edge is from 1 mm to 100 m. Very long, narrow paper is refused only once it has been tried, which takes minutes if it's a million nibs long, and several times as long with `--table`. A nib is from 0.1 to 1000 mm.
 - A nib finer than about 1/200 of the paper's short edge is spaced as if it were that wide.

@@ -24,13 +24,35 @@ Plot the numbered files that it lists, and lay them out as `table.svg` shows. Th
 | Option | Meaning | Default |
 |-|-|-|
 | `-p`, `--paper` | `a0` to `a6`, `letter`, `legal`, `tabloid`, or millimeters such as `300x450` | `a4` |
+| `-t`, `--table` | your tabletop in millimeters, such as `1800x900`, either way round | none |
+| `--plan` | with `--table`, only list each guest's place | |
 | `-n`, `--nib` | the felt-tip's width in millimeters | 2 |
 | `-s`, `--seed` | another number gives another dosa | 1 |
 | `-o`, `--out` | the folder to save in | `placemats` |
 
 Placemats from two runs don't join up, so it refuses a folder that has leftovers, names each one, and changes nothing. Remove them yourself, or choose another `--out`. A leftover is anything directly in the folder that's named like a placemat, and that this run wouldn't replace. Such a name is one or more digits, then optionally a hyphen and any number of a to z, digits and hyphens, then `.svg`. It goes by the name alone, so `2024-trip.svg` counts too. Files of the same name are replaced, so you can try another seed. Other files, and whatever is in subfolders, are left alone. It looks once, just before it saves, so give runs at the same time their own folders.
 
-It exits with 1 if a name or a fair dosa won't fit, with 2 for a wrong command line, and with 3 if the folder has leftovers, can't be listed or can't be saved in. A save that fails part way may leave sheets of two dosas. Six guests take a fifth of a second, 50 take a few seconds, and 200 can take a minute or more.
+It exits with 1 if the mats, a name or a fair dosa won't fit, with 2 for a wrong command line, and with 3 if the folder has leftovers, can't be listed or can't be saved in. A save that fails part way may leave sheets of two dosas. Six guests take a fifth of a second, 50 take a few seconds, and 200 can take a minute or more.
+
+## Seating everyone at your table
+
+Left to itself, the program picks a compact block of mats, which can box a guest in. With `--table`, it lays two facing rows, and puts any odd guest at the head, on the right. Add `--plan` to try a seating. That checks only the command line and the fit, makes no dosa, and leaves the folder alone.
+
+    tmp/main Amma Appa Meera Ravi Paati --table 1800x900 --plan
+
+    1-amma.svg   near row, 2 from the left
+    2-appa.svg   near row, 1 from the left
+    3-meera.svg  far row, 1 from the left
+    4-ravi.svg   far row, 2 from the left
+    5-paati.svg  head
+    table.svg    how to lay them out, 804 by 420 mm
+
+- The first guest is in the middle of the near row, or just right of it, and the others follow clockwise. A lone guest has one landscape mat.
+- Up to seven guests get landscape rows if those fit, and otherwise portrait ones. Eight or more always get portrait rows. The seed, the names and the nib never change the layout.
+- A layout fits if the rectangle around it fits the tabletop, either way round. If none does, it gives the size of each that the party may have, along the rows first.
+- `table.svg` shows the mats centered in the tabletop's outline, with the near row at the bottom.
+
+**Up to thirteen guests can expect a dosa** on A4, letter and A3, with the usual nib and names of up to eight letters. Beyond that, the rows get too long to share one fairly. Fifteen usually get one on A4 and sixteen on A3, but fourteen seldom do on letter. It tries before it refuses, which takes a few seconds for 50 guests, and over a minute for 900.
 
 ## Plotting it
 
@@ -41,7 +63,7 @@ It exits with 1 if a name or a fair dosa won't fit, with 2 for a wrong command l
 
 ## How it works
 
-The spiral is a radius on each of many spokes (`spiral`), which opens out to an oval that fits the table (`seating`, `outline`). Each bowl is put in the line's way (`bowls`) and pushes the turns aside, and each turn hands on a lower, wider bump (`ripples`). Guests far from the plate get fewer turns, so their share is topped up with the little rings of the lace (`pores`, `portions`). The `kitchen` tries one recipe after another until the dosa passes inspection (`dosa`, `clearance`, `steps`, `joins`, `winding`, `detours`, `holes`, `ink`), and then all else that will be drawn (`breakfast`, `rim`). `promises` says what follows from that.
+The spiral is a radius on each of many spokes (`spiral`), which opens out to an oval that fits the table (`seating`, `outline`). With `--table`, the mats are laid in `rows` that fit the `tabletop`, and the oval is stretched along them. Each bowl is put in the line's way (`bowls`) and pushes the turns aside, and each turn hands on a lower, wider bump (`ripples`). Guests far from the plate get fewer turns, so their share is topped up with the little rings of the lace (`pores`, `portions`). The `kitchen` tries one recipe after another until the dosa passes inspection (`dosa`, `clearance`, `steps`, `joins`, `winding`, `detours`, `holes`, `ink`), and then all else that will be drawn (`breakfast`, `rim`). `promises` says what follows from that.
 
 ## What's proved, and what's only tested
 
@@ -65,9 +87,17 @@ These are **proved** of the steps that follow the check:
 - The program saves nothing but the placemats and the picture of the table, and never removes anything.
 - It makes no folder and saves no file until it has found the folder missing, or listed it and seen no leftover. Once it has made the placemats, it only succeeds if it has saved every one.
 
+These are **proved** of `--table`:
+
+- The mats are laid just as the plan has them, which goes by the tabletop, the paper and the number of guests alone. Each is in the row and at the distance from the left that its place says, or at the head, and faces outward.
+- Every mat lies wholly on a table of the size that was read, and together they're centered on it. A table is called too small just when the rectangle around each allowed layout fits it neither way round.
+- No mat lies between a guest's own and their edge of the table.
+- With `--plan`, no dosa is made, and no folder or file is listed, made or saved.
+
 The rest is **only tested**:
 
-- That some recipe passes, since a program that refused every party would keep the rules above. It's tried for 1 to 13 guests and for 80, on several papers and nibs, and with made-up seeds and parties.
+- That some recipe passes, since a program that refused every party would keep the rules above. It's tried for 1 to 13 guests and for 80, on several papers and nibs, and with made-up seeds and parties. With `--table`, `slow/tables.py` tries every layout for 1 to 13 guests on A4, letter and A3, with 100 seeds each.
+- With `--table`, that each name and tumbler is upright on its page, which layouts are allowed and which is chosen, the order of the guests, which way the table runs, and the words of the plan.
 - That the check is given a nib as wide as the real one and the bowls that are drawn, and that its twelve hours are equal.
 - That the SVG text says what it was given, and has the paper's true size. Generated strokes are read back from it. The files' names and `table.svg` are only tested too.
 - Which names are a placemat's, that each file is saved under its own name in the folder that was listed, and what a refusal says.
@@ -77,4 +107,4 @@ The rest is **only tested**:
 - A name that's left to a font. The SVG sets its width, and the inspection only sees that the ends of its baseline are on the sheet. That nothing is drawn over it is tested for letters of ordinary height. A tall stack of accents can stick out.
 - That the line bends at a bowl, and that the ripples soften. So too the wobble, the frills and the colors.
 
-`test/measure.py` shares nothing with the program. For 23 parties, it lays out the saved files, reads each name from its strokes, and measures the joins, the turns, the shares, the plate, the bowls, the rings' holes and the bare paper. `slow/banquet.py` does the same for 300 more and for 93 and 200 guests, and isn't part of `stet test`. `test/long_paper.py` checks that the time grows in step with the paper's length.
+`test/measure.py` shares nothing with the program. For 36 parties, it lays out the saved files, reads each name from its strokes, and measures the joins, the turns, the shares, the plate, the bowls, the rings' holes and the bare paper. For the 13 that have a table, it also works out the seating for itself, and holds the plan and the files to it. `slow/banquet.py` does the same for 600 more and for 93 and 200 guests, and isn't part of `stet test`. `test/long_paper.py` checks that the time grows in step with the paper's length.
