@@ -97,12 +97,28 @@ pub fn Rows.seating(self) -> Seating {
   claim every sheet in result.sheets { lies_within(sheet.rect, @bounds()) }
   claim every seat, sheet in result.sheets { is_found_at(@place(seat), sheet, @bounds()) }
 
+  // The bounds are no larger than they have to be.
+  claim any sheet in result.sheets { sheet.rect.left == @bounds().left }
+  claim any sheet in result.sheets { sheet.rect.top == @bounds().top }
+  claim any sheet in result.sheets { sheet.rect.right == @bounds().right }
+  claim any sheet in result.sheets { sheet.rect.bottom == @bounds().bottom }
+
   // Everyone can sit.
   claim every sheet in result.sheets, other in result.sheets {
     sheet.is_outer and not is_in_the_way(other.rect, sheet)
   }
 
-  Seating { sheets: List.filled_by(@count, seat => @sheet_at(@place(seat))) }
+  sheets = List.filled_by(@count, seat => @sheet_at(@place(seat)))
+
+  // These are the mats that touch the bounds.
+  spec corner = @per_row() / 2
+  prove sheets[corner] == @sheet_at(:near(0))
+  prove if @count > 1 {
+    sheets[corner + @per_row()] == @sheet_at(:far(@per_row() - 1))
+  }
+
+  prove if @has_head() { sheets[corner + @per_row() + 1] == @sheet_at(:head) }
+  Seating { sheets }
 }
 
 // The rectangle around the mats. On very narrow paper, the head's is deeper than both rows.
