@@ -83,6 +83,10 @@ data Leftovers { names: List<Text> }
 data PartlySaved { cause: io.Error }
 
 fn save(folder: Path, files: [placemats.File]) {
+  claim if succeeds {
+    every file in files { io.save(_, file.contents.bytes) returned _ }
+  }
+
   found = io.list_names(folder) catch io.Error { reason: :missing, .. } { [] }
   names = placemats.leftovers(found, files)
   if not names.is_empty() { fail Leftovers { names } }
