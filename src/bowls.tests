@@ -14,6 +14,13 @@ test "a bowl stands inside the dosa, and its drawing inside the bowl" (seed: u8)
   }
 }
 
+test "a bowl closes, even if its center is midway between two dots" {
+  var rng = random.new(1)
+  bowl = Disc { center: geometry.vec(100.0, each(37.125, -37.125, 0.125, 3.375)), radius: 18.9 }
+  wall = draw(bowl, edit rng)[0]
+  expect wall.pen is :steel and wall.dots.first() == wall.dots.last()
+}
+
 test "a bowl is never put down on something else" {
   var rng = random.new(1)
   platter = Disc { center: far_corner.center(), radius: 160.0 }

@@ -419,3 +419,23 @@ test "twelve guests get portrait mats at a table, once the folder has no leftove
       == 12
   })
 }
+
+test "Meera's bowl closes, though its center is midway between two dots" with scenarios {
+  with_tool(() => {
+    expect run_command("Amma Appa Meera --table 1800x900 --seed 5") == CommandResult {
+      stdout: """
+        1-amma.svg   3.21 m of dosa, and the plate
+        2-appa.svg   3.03 m of dosa
+        3-meera.svg  3.04 m of dosa
+        table.svg    how to lay them out, 507 by 420 mm
+
+        """,
+    }
+
+    // The bowl is the last stroke of steel.
+    (earlier, _) = (read_file("placemats/3-meera.svg") else "").cut_text(`<g id="chutney"`)
+    path = earlier.lines().last_where(line => line.starts_with("<path ")) else panic("it's drawn")
+    dots = path.trim_prefix(`<path d="M`).cut('"').0.words().list()
+    expect dots.size == 97 and dots.first() == dots.last()
+  })
+}

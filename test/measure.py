@@ -154,17 +154,11 @@ def check_plate(line, host_strokes):
     assert span(line) >= 5 * span(rim), "the plate isn't small"
 
 
-def is_closed_dish(stroke):
-    """Where a bowl's center is midway between two hundredths, its ends can round opposite ways."""
-    return abs(stroke[0] - stroke[-1]) <= 1
-
-
 def check_bowl(line, strokes, nib):
     """Rule 7: the line passes close behind the bowl, and a later turn passes behind it too."""
     start = complex(*line[0])
     chutney = next(complex(*points[0]) for pen, points in strokes if pen == "chutney")
-    steel = [[complex(*point) for point in points] for pen, points in strokes if pen == "steel"]
-    rings = [stroke[1:] for stroke in steel if is_closed_dish(stroke)]
+    rings = [[complex(*p) for p in ps[1:]] for pen, ps in strokes if pen == "steel" and ps[0] == ps[-1]]
     bowl = min(rings, key=lambda ring: abs(ring[0] - chutney))
     center = sum(bowl) / len(bowl)
     radius = abs(bowl[0] - center)
@@ -204,7 +198,7 @@ def check_place(guest, strokes, typeset, must_be_upright):
 
     # The closed steel strokes are the bowl and the tumbler's mouth.
     chutney = [point for stroke in pens["chutney"] for point in stroke]
-    closed = [stroke for stroke in pens["steel"] if is_closed_dish(stroke)]
+    closed = [stroke for stroke in pens["steel"] if stroke[0] == stroke[-1]]
     bowl, mouth = sorted(closed, key=lambda stroke: abs(middle(stroke) - chutney[0]))
     center = middle(bowl)
     radius = min(abs(point - center) for point in bowl)
@@ -401,5 +395,7 @@ if __name__ == "__main__":
         check_any(seed)
     # On this paper, the head's mat sticks out past both rows.
     check(3, "150x400", [15000, 40000], 150, 10, ["Jo"], [55000, 40000])
+    # Meera's bowl is centered midway between two hundredths, and still has to close.
+    check(3, "a4", [21000, 29700], 200, 5, ["Amma", "Appa", "Meera"], [180000, 90000])
     for seed in range(600, 612):
         check_any_table(seed)
