@@ -7,6 +7,7 @@ import ./geometry { Rect, lies_within, to_mm }
 import ./kitchen
 import ./lettering
 import ./paper { Paper }
+import ./pens { Nib, Pens }
 import ./placemats
 import ./scale { Scale }
 import ./tabletop { Plan, Tabletop }
@@ -77,7 +78,6 @@ Options is cli.Cli {
 
 type Name = Text where lettering.is_visible(it), "can't be blank"
 type Guests = List<Name> where it.size > 0
-type Nib = F64 where 0.1 <= it <= 1000.0, "must be from 0.1 to 1000 millimeters"
 
 data Leftovers { names: List<Text> }
 data PartlySaved { cause: io.Error }
@@ -159,7 +159,7 @@ fn main() -> u8 {
     )
   }
 
-  files = placemats.files(options.guests, breakfast, scale, plan?.edge)
+  files = placemats.files(options.guests, breakfast, Pens { nib: options.nib }, plan?.edge)
   folder: Path = if options.out is some(out) { out.path() } else { "placemats" }
   save(folder, files) catch e {
     match e {

@@ -2,35 +2,35 @@
 import unicode
 import ./breakfast { Breakfast }
 import ./geometry { Rect, to_dots }
-import ./scale { Scale }
+import ./pens { Pens }
 import ./svg { Drawing }
 
 pub data File { name: Text, contents: Text }
 
 pub const picture_name = "table.svg"
 
-pub fn files(guests: [Text], breakfast: Breakfast, scale: Scale, tabletop: Rect?) -> List<File> {
+pub fn files(guests: [Text], breakfast: Breakfast, pens: Pens, tabletop: Rect?) -> List<File> {
   require guests.size == breakfast.seating.sheets.size
   claim result.size == guests.size + 1
   claim every seat, sheet in breakfast.seating.sheets {
     result[seat].contents
-      == svg.document(guests[seat], sheet.page(), scale.nib, page_for(seat, breakfast))
+      == svg.document(guests[seat], sheet.page(), pens, page_for(seat, breakfast))
   }
 
   var files = List<File>(), everything = Drawing {}
   for seat, sheet in breakfast.seating.sheets {
     files.push(File {
       name: file_name(seat, guests[seat]),
-      contents: svg.document(guests[seat], sheet.page(), scale.nib, page_for(seat, breakfast)),
+      contents: svg.document(guests[seat], sheet.page(), pens, page_for(seat, breakfast)),
     })
 
     everything.add(breakfast.drawing(seat))
   }
 
   // The margin leaves room for the stroke of the tabletop's outline.
-  view = tabletop?.padded(to_dots(scale.nib)) else breakfast.seating.bounds()
+  view = tabletop?.padded(to_dots(pens.nib)) else breakfast.seating.bounds()
   whole_table =
-    svg.document("One dosa", view, scale.nib, everything, breakfast.dosa.terms.sheets, tabletop)
+    svg.document("One dosa", view, pens, everything, breakfast.dosa.terms.sheets, tabletop)
   files.push(File { name: picture_name, contents: whole_table })
   files
 }

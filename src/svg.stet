@@ -2,15 +2,7 @@
 // software reads the number that begins a layer's name.
 import markup
 import ./geometry { Dot, Rect, Vec, bearing, to_mm }
-
-pub table Pen | color: Str {
-  cream       | "#efcb80"
-  golden      | "#dfa040"
-  crisp       | "#b56a26"
-  coffee      | "#4d2c17"
-  steel       | "#8495a3"
-  chutney     | "#62993f"
-}
+import ./pens { Pen, Pens }
 
 pub data Stroke { pen: Pen, dots: List<Dot> }
 
@@ -53,7 +45,7 @@ pub fn inked(pen: Pen, sketch: [List<Vec>]) -> List<Stroke> {
 pub fn document(
   title: Str,
   page: Rect,
-  nib: F64,
+  pens: Pens,
   drawing: Drawing,
   sheets: [Rect] = [],
   tabletop: Rect? = none,
@@ -62,9 +54,9 @@ pub fn document(
   height = to_mm(page.bottom - page.top)
   layers = Pen.all
     .filter(pen => drawing.strokes.any(stroke => stroke.pen == pen))
-    .map(pen => layer(pen, nib, drawing))
-  var guides = sheets.map(sheet => guide(sheet, "#cfc5b4", nib / 4.0))
-  if tabletop is some(edge) { guides.push(guide(edge, "#7a6a55", nib)) }
+    .map(pen => layer(pen, pens.width(pen), drawing))
+  var guides = sheets.map(sheet => guide(sheet, "#cfc5b4", pens.nib / 4.0))
+  if tabletop is some(edge) { guides.push(guide(edge, "#7a6a55", pens.nib)) }
   picture: Html = """
     <svg xmlns="http://www.w3.org/2000/svg" xmlns:inkscape="http://www.inkscape.org/namespaces/inkscape" width="{width}mm" height="{height}mm" viewBox="{to_mm(page.left)} {to_mm(page.top)} {width} {height}" style="background:#fffdf7">
     <title>{title}</title>

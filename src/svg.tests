@@ -1,7 +1,9 @@
+import ./pens { Entry, Nib }
+
 test "a drawing has its true size, exact numbers and an escaped title" {
   page = Rect { left: 0, top: 0, right: 21_590, bottom: 27_940 }
   stroke = Stroke { pen: :golden, dots: [Dot { x: 0, y: 7 }, Dot { x: 21_590, y: -1_001 }] }
-  text = document("<Ravi & Meera>", page, 2.5, Drawing { strokes: [stroke] })
+  text = document("<Ravi & Meera>", page, Pens { nib: 2.5 }, Drawing { strokes: [stroke] })
   expect text.contains(`width="215.9mm" height="279.4mm" viewBox="0 0 215.9 279.4"`)
   expect text.contains(`stroke-width="2.5"`)
   expect text.contains(`<path d="M0,0.07 L215.9,-10.01"/>`)
@@ -28,7 +30,7 @@ test "any strokes read back exactly, in their own pens' layers" (
 
   page = Rect { left: 0, top: 0, right: 21_000, bottom: 29_700 }
   var found = List<Stroke>(), pen: Pen? = none
-  for line in document("Jo", page, 2.0, Drawing { strokes }).lines() {
+  for line in document("Jo", page, Pens { nib: 2.0 }, Drawing { strokes }).lines() {
     if line.strip_prefix(`<g id="`) is some(rest) { pen = Pen.from_name(rest.cut('"').0) }
     path = line.strip_prefix(`<path d="M`) else continue
     dots = path.cut('"').0.words().map(word => {
@@ -42,6 +44,22 @@ test "any strokes read back exactly, in their own pens' layers" (
   expect found == strokes.sorted_by(stroke => Int(stroke.pen))
 }
 
+test "each layer reads back with its own pen's width, or else the nib's" (
+  nib: Nib,
+  widths: Map<Pen, Nib>,
+) {
+  pens = Pens { nib, named: widths.map((pen, width) => Entry { pen, width }) }
+  strokes = Pen.all.map(pen => Stroke { pen, dots: [Dot { x: 0, y: 0 }, Dot { x: 1, y: 1 }] })
+  page = Rect { left: 0, top: 0, right: 21_000, bottom: 29_700 }
+  found = document("Jo", page, pens, Drawing { strokes }).lines().filter_map(line => {
+    rest = try line.strip_prefix(`<g id="`)
+    width = try rest.cut_text(` stroke-width="`).1
+    (try Pen.from_name(rest.cut('"').0), try width.cut('"').0.to_float())
+  })
+
+  expect found == Pen.all.map(pen => (pen, F64(widths.get(pen) else nib)))
+}
+
 test "a caption is centered between its ends, and runs along them" {
   name = Caption {
     text: "李明",
@@ -52,7 +70,7 @@ test "a caption is centered between its ends, and runs along them" {
 
   page = Rect { left: 0, top: 0, right: 21_000, bottom: 29_700 }
   coffee = Stroke { pen: :coffee, dots: [name.from, name.to] }
-  text = document("", page, 2.0, Drawing { strokes: [coffee], captions: [name] })
+  text = document("", page, Pens { nib: 2.0 }, Drawing { strokes: [coffee], captions: [name] })
   expect text.contains(`<text transform="translate(1 4) rotate(90)"`)
     and text.contains(`textLength="4" lengthAdjust="spacingAndGlyphs"`)
     and text.contains(">李明</text>")

@@ -5,8 +5,9 @@ import ./geometry { Dot, Vec, vec }
 import ./joins { Piece }
 import ./noise { Noise }
 import ./outline { Outline }
+import ./pens { Pen }
 import ./scale { Scale }
-import ./svg { Pen, Stroke }
+import ./svg { Stroke }
 
 // A pen is kept for at least this many steps, so that the plotter isn't asked for specks.
 const shortest_streak = 16
