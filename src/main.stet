@@ -7,7 +7,7 @@ import ./geometry { Rect, lies_within, to_mm }
 import ./kitchen
 import ./lettering
 import ./paper { Paper }
-import ./pens { Nib, Pens }
+import ./pens { Nib, Pens, Widths }
 import ./placemats
 import ./scale { Scale }
 import ./tabletop { Plan, Tabletop }
@@ -62,7 +62,10 @@ data Options {
   tabletop: Tabletop?,  // seat everyone in two rows at this table, in millimeters such as 1800x900
   is_plan_only: Bool,  // only list each guest's place at the table, and save nothing
   nib: Nib = 2.0,  // the width of the felt-tip, in millimeters
-  seed: Int = 1,  // another number gives another dosa
+  // each pen's own width, such as coffee=0.8,steel=1; the pens are cream, golden, crisp, coffee,
+  // steel and chutney; any left out go by --nib, and any wider than that thins the dosa
+  widths: PenWidths,
+  seed: Int = 1,   // another number gives another dosa
   out: cli.File?,  // the folder to save in (placemats by default)
 } where not is_plan_only or tabletop is not none, "--plan needs --table"
 
@@ -72,12 +75,14 @@ Options is cli.Cli {
   tabletop as "-t --table SIZE",
   is_plan_only as "--plan",
   nib as "-n --nib MM",
+  widths as "--pens LIST",
   seed as "-s --seed N",
   out as "-o --out FOLDER"
 }
 
 type Name = Text where lettering.is_visible(it), "can't be blank"
 type Guests = List<Name> where it.size > 0
+type PenWidths = List<Widths> where pens.names_each_once(pens.entries_of(it)), "names a pen twice"
 
 data Leftovers { names: List<Text> }
 data PartlySaved { cause: io.Error }
@@ -140,11 +145,13 @@ fn main() -> u8 {
     return 0
   }
 
-  scale = Scale(options.paper, options.nib)
+  kit = Pens { nib: options.nib, named: pens.entries_of(options.widths) }
+  scale = Scale(options.paper, kit.widest())
+  finer_nib = if kit.widest() > kit.nib { "a finer nib in --pens" } else { "a finer nib" }
   names = options.guests.map(guest => lettering.letter(guest, scale)) catch e {
     return io.report(
       1,
-      "dosa: the name {e.name} is too long; try a nickname, larger paper or a finer nib",
+      "dosa: the name {e.name} is too long; try a nickname, larger paper or {system.unquoted_line(finer_nib)}",
     )
   }
 
@@ -155,11 +162,11 @@ fn main() -> u8 {
   } catch _ {
     return io.report(
       1,
-      "dosa: no fair dosa fits between the dishes; try larger paper or a finer nib",
+      "dosa: no fair dosa fits between the dishes; try larger paper or {system.unquoted_line(finer_nib)}",
     )
   }
 
-  files = placemats.files(options.guests, breakfast, Pens { nib: options.nib }, plan?.edge)
+  files = placemats.files(options.guests, breakfast, kit, plan?.edge)
   folder: Path = if options.out is some(out) { out.path() } else { "placemats" }
   save(folder, files) catch e {
     match e {

@@ -19,3 +19,43 @@ pub data Pens { nib: Nib, named: List<Entry> = [] }
 pub fn Pens.width(self, pen: Pen) -> Nib {
   @named.first_where(entry => entry.pen == pen)?.width else @nib
 }
+
+// The width that everything is spaced for. It's never finer than `nib`, even if every pen is, so
+// that finer pens can finish mats that were begun without them.
+pub fn Pens.widest(self) -> Nib {
+  var widest = @nib
+  for entry in @named {
+    if entry.width > widest { widest = entry.width }
+  }
+
+  widest
+}
+
+// What one `--pens` says, such as coffee=0.8,steel=1.
+pub data Widths { entries: List<Entry> }
+
+pub Widths is Shown {
+  fn text(self) -> Text {
+    @entries.map(entry => "{entry.pen.name}={entry.width}").join(",")
+  }
+}
+
+pub Widths is FromText {
+  misfit = "must be pens and widths from 0.1 to 1000 millimeters, such as coffee=0.8,steel=1"
+
+  fn read(text: Str) -> Widths? {
+    var entries = List<Entry>()
+    for part in text.split(',') {
+      (name, some(number)) = part.cut('=') else return none
+      entries.push(Entry { pen: try Pen.from_name(name), width: try Nib.of(try number.to_float()) })
+    }
+
+    Widths { entries }
+  }
+}
+
+pub fn entries_of(lists: [Widths]) -> List<Entry> { lists.flat_map(list => list.entries) }
+
+pub fn names_each_once(entries: [Entry]) -> Bool {
+  Pen.all.all(pen => entries.count(entry => entry.pen == pen) <= 1)
+}
