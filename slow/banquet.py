@@ -22,6 +22,7 @@ if __name__ == "__main__":
             jobs += [pool.submit(measure.check, 93, "a4", [21000, 29700], 300, 3, ["Jo"])]
             jobs += [pool.submit(measure.check_any, seed) for seed in range(200, 500)]
             jobs += [pool.submit(measure.check_any_table, seed) for seed in range(700, 1000)]
+            jobs += [pool.submit(measure.check_any_pens, seed) for seed in range(1200, 1400)]
         for job in jobs:
             job.result()
     print("All of them keep the rules.")

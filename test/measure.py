@@ -20,6 +20,7 @@ import reader
 
 SVG = "{http://www.w3.org/2000/svg}"
 BATTER = ("cream", "golden", "crisp")
+PENS = (*BATTER, "coffee", "steel", "chutney")
 NAMES = ["Amma", "Appa", "Meera Krishnan", "Jo", "Zoë", "Thatha", "Ravi & Co."]
 ALPHABET = ["Abcdefghi", "Jklmnopqr Stuvwxyz", "123456789", "Venkatanarasimharaju", "José Müller-Iyer"]
 SCRIPTS = ["அம்மா", "வெங்கடசுப்பிரமணியன்", "Nguyễn Thị Minh Khai", "李明", "فاطمة", "🥞" * 9, "‱" * 30]
@@ -31,11 +32,11 @@ def units(text):
     return round(float(text.removesuffix("mm")) * 100)
 
 
-def read_strokes(root, nib):
-    """Returns (pen, points) for each path."""
+def read_strokes(root, widths):
+    """Returns (pen, points) for each path. Rule 14: each layer has its pen's width."""
     strokes = []
     for layer in root.iter(SVG + "g"):
-        assert units(layer.get("stroke-width")) == nib
+        assert units(layer.get("stroke-width")) == widths[layer.get("id")]
         for path in layer.iter(SVG + "path"):
             words = path.get("d").split()
             points = tuple(tuple(map(units, word.lstrip("ML").split(","))) for word in words)
@@ -294,19 +295,23 @@ def span(points):
     return max(max(axis) - min(axis) for axis in zip(*points))
 
 
-def check(count, paper, size, nib, seed, names=NAMES, tabletop=None):
+def check(count, paper, size, nib, seed, names=NAMES, tabletop=None, pens={}):
     guests = [names[i % len(names)] for i in range(count)]
     folder = f"{count}-{paper}-{seed}"
     options = ["--paper", paper, "--nib", str(nib / 100), "--seed", str(seed), "--out", folder]
     if tabletop:
         options += ["--table", "x".join(str(edge / 100) for edge in tabletop)]
+    if pens:
+        options += ["--pens", ",".join(f"{pen}={width / 100}" for pen, width in pens.items())]
+    widths = dict.fromkeys(PENS, nib) | pens
+    nib = max([nib, *pens.values()])  # The rules are about the widest.
     print("dosa", *map(repr, guests), *options)
     report = subprocess.check_output([os.environ["PROGRAM"], *guests, *options], text=True)
     rows = [row.split() for row in report.splitlines()]
     assert sorted(os.listdir(folder)) == sorted(row[0] for row in rows) and len(rows) == count + 1
 
     table = xml.parse(f"{folder}/table.svg").getroot()
-    pictured = set(read_strokes(table, nib))
+    pictured = set(read_strokes(table, widths))
     rects = [read_rect(rect) for rect in table.findall(SVG + "rect")]
     edge = rects.pop() if tabletop else None
     mats, seated = [], []
@@ -316,7 +321,7 @@ def check(count, paper, size, nib, seed, names=NAMES, tabletop=None):
         page = units(root.get("width")), units(root.get("height"))
         assert sorted(page) == size and tuple(map(units, root.get("viewBox").split())) == (0, 0, *page)
         assert root.findtext(SVG + "title") == guest
-        strokes = read_strokes(root, nib)
+        strokes = read_strokes(root, widths)
         assert {pen for pen, _ in strokes} >= {"coffee", "steel", "chutney"}
         assert all(0 <= x <= page[0] and 0 <= y <= page[1] for _, points in strokes for x, y in points)
         texts = list(root.iter(SVG + "text"))
@@ -376,6 +381,15 @@ def check_any_table(seed):
     check(count, paper, size, 200, seed, rng.choices(SHORT_NAMES, k=count), tabletop)
 
 
+def check_any_pens(seed):
+    """Makes up a party with odd pens, which may be far finer or far wider than the nib."""
+    rng = random.Random(seed)
+    paper, size = rng.choice(list(PAPERS.items()))
+    widest = size[0] // 80
+    pens = {pen: rng.randint(10, widest) for pen in rng.sample(PENS, rng.randint(1, 6))}
+    check(rng.randint(1, 6), paper, size, rng.randint(size[0] // 150, widest), seed, pens=pens)
+
+
 if not __debug__:
     sys.exit("this script needs its assertions")
 if __name__ == "__main__":
@@ -399,3 +413,9 @@ if __name__ == "__main__":
     check(3, "a4", [21000, 29700], 200, 5, ["Amma", "Appa", "Meera"], [180000, 90000])
     for seed in range(600, 612):
         check_any_table(seed)
+    check(2, "a4", [21000, 29700], 200, 11, SCRIPTS, pens={"coffee": 80})
+    # Spaced for the nib, these would run the turns together, blot the lace or reach the batter.
+    check(2, "a4", [21000, 29700], 100, 12, pens={"crisp": 300, "coffee": 30})
+    check(3, "a4", [21000, 29700], 10, 13, ["Jo"], [180000, 90000], pens={"steel": 350, "cream": 100})
+    for seed in range(1100, 1103):
+        check_any_pens(seed)
