@@ -7,7 +7,7 @@ import ./geometry { Rect, lies_within, to_mm }
 import ./kitchen
 import ./lettering
 import ./paper { Paper }
-import ./pens { Nib, Pens, Widths }
+import ./pens { Nib, Pen, Pens, Widths }
 import ./placemats
 import ./scale { Scale }
 import ./tabletop { Plan, Tabletop }
@@ -49,6 +49,38 @@ claim before placemats.files(_, breakfast, _, pictured) {
           and pictured == plan.edge
           and every sheet in breakfast.seating.sheets { lies_within(sheet.rect, plan.edge) }
       }
+    }
+  }
+}
+
+// Each pen has the width that it was given, or else the nib's.
+claim before placemats.files(_, _, kit, _) {
+  any cli.read<Options> returned options {
+    every pen: Pen { has_its_width(pen, kit, options) }
+  }
+}
+
+spec fn has_its_width(pen: Pen, kit: Pens, options: Options) -> Bool {
+  (every list in options.widths, entry in list.entries {
+    if entry.pen == pen { kit.width(pen) == entry.width }
+  })
+    and if every list in options.widths, entry in list.entries { entry.pen != pen } {
+      kit.width(pen) == options.nib
+    }
+}
+
+// No pen is wider than the nib that the breakfast was inspected for.
+claim before placemats.files(_, breakfast, kit, _) {
+  any Scale.new(_, nib) returned scale {
+    breakfast.dosa.terms.nib == scale.inspected_nib() and every pen: Pen { kit.width(pen) <= nib }
+  }
+}
+
+// Unless a pen is wider than the nib, everything is sized just as it is without --pens.
+claim before Scale.new(_, nib) {
+  any cli.read<Options> returned options {
+    if every list in options.widths, entry in list.entries { entry.width <= options.nib } {
+      identical(nib, options.nib)
     }
   }
 }

@@ -17,12 +17,23 @@ pub data Entry { pen: Pen, width: Nib }
 pub data Pens { nib: Nib, named: List<Entry> = [] }
 
 pub fn Pens.width(self, pen: Pen) -> Nib {
+  claim if names_each_once(@named) {
+    every entry in @named {
+      if entry.pen == pen { result == entry.width }
+    }
+  }
+
+  claim if every entry in @named { entry.pen != pen } { result == @nib }
+
   @named.first_where(entry => entry.pen == pen)?.width else @nib
 }
 
 // The width that everything is spaced for. It's never finer than `nib`, even if every pen is, so
 // that finer pens can finish mats that were begun without them.
 pub fn Pens.widest(self) -> Nib {
+  claim every pen: Pen { @width(pen) <= result }
+  claim if @named.all(entry => entry.width <= @nib) { identical(result, @nib) }
+
   var widest = @nib
   for entry in @named {
     if entry.width > widest { widest = entry.width }
@@ -54,7 +65,14 @@ pub Widths is FromText {
   }
 }
 
-pub fn entries_of(lists: [Widths]) -> List<Entry> { lists.flat_map(list => list.entries) }
+pub fn entries_of(lists: [Widths]) -> List<Entry> {
+  claim every list in lists, entry in list.entries { result.has(entry) }
+  claim every entry in result {
+    any list in lists { list.entries.has(entry) }
+  }
+
+  lists.flat_map(list => list.entries)
+}
 
 pub fn names_each_once(entries: [Entry]) -> Bool {
   Pen.all.all(pen => entries.count(entry => entry.pen == pen) <= 1)

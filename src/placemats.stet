@@ -17,6 +17,11 @@ pub fn files(guests: [Text], breakfast: Breakfast, pens: Pens, tabletop: Rect?) 
       == svg.document(guests[seat], sheet.page(), pens, page_for(seat, breakfast))
   }
 
+  // Every file, the picture too, is written with these pens.
+  claim every file in result {
+    any svg.document(_, _, used) returned text { identical(used, pens) and text == file.contents }
+  }
+
   var files = List<File>(), everything = Drawing {}
   for seat, sheet in breakfast.seating.sheets {
     files.push(File {
