@@ -27,6 +27,7 @@ Plot the numbered files that it lists, and lay them out as `table.svg` shows. Th
 | `-t`, `--table` | your tabletop in millimeters, such as `1800x900`, either way round | none |
 | `--plan` | with `--table`, only list each guest's place | |
 | `-n`, `--nib` | the felt-tip's width in millimeters | 2 |
+| `--pens` | each pen's own width in millimeters, such as `coffee=0.8,steel=1` | that of `--nib` |
 | `-s`, `--seed` | another number gives another dosa | 1 |
 | `-o`, `--out` | the folder to save in | `placemats` |
 
@@ -48,11 +49,22 @@ Left to itself, the program picks a compact block of mats, which can box a guest
     table.svg    how to lay them out, 804 by 420 mm
 
 - The first guest is in the middle of the near row, or just right of it, and the others follow clockwise. A lone guest has one landscape mat.
-- Up to seven guests get landscape rows if those fit, and otherwise portrait ones. Eight or more always get portrait rows. The seed, the names and the nib never change the layout.
+- Up to seven guests get landscape rows if those fit, and otherwise portrait ones. Eight or more always get portrait rows. The seed, the names, the nib and the pens never change the layout.
 - A layout fits if the rectangle around it fits the tabletop, either way round. If none does, it gives the size of each that the party may have, along the rows first.
 - `table.svg` shows the mats centered in the tabletop's outline, with the near row at the bottom.
 
 **Up to thirteen guests can expect a dosa** on A4, letter and A3, with the usual nib and names of up to eight letters. Beyond that, the rows get too long to share one fairly. Fifteen usually get one on A4 and sixteen on A3, but fourteen seldom do on letter. It tries before it refuses, which takes a few seconds for 50 guests, and over a minute for 900.
+
+## Giving each pen its own width
+
+    tmp/main Amma Appa Meera Ravi Paati Thatha --pens coffee=0.8,steel=1
+
+That saves the names for a fineliner. `--pens` takes one or more entries in any order, with commas between them and no spaces. The pens are `cream`, `golden`, `crisp`, `coffee`, `steel` and `chutney`, and a width is from 0.1 to 1000 mm, as for `--nib`. Anything else exits with 2, and so does a pen that's named twice.
+
+- Each pen's layer has its width in every file, `table.svg` too. A pen that isn't named has the width of `--nib`.
+- **Pens as fine as `--nib`, or finer, change only their layers' widths,** so you can finish mats that you've begun. Keep the rest of the command the same.
+- **A pen that's wider than `--nib` makes another dosa,** which won't join up with those mats. Everything is drawn as if `--nib` were that wide, whichever pen it is, so that the turns stay apart, the lace stays open and the batter keeps off the dishes. If that won't fit, it exits with 1. Elsewhere on this page, "the nib" is then that widest pen.
+- A share is still a length of line, and `--plan` lists the same places.
 
 ## Plotting it
 
@@ -87,6 +99,8 @@ These are **proved** of the steps that follow the check:
 - The program saves nothing but the placemats and the picture of the table, and never removes anything.
 - It makes no folder and saves no file until it has found the folder missing, or listed it and seen no leftover. Once it has made the placemats, it only succeeds if it has saved every one.
 
+It's also **proved** that a bowl's outline is drawn to end on the very point where it began.
+
 These are **proved** of `--table`:
 
 - The mats are laid just as the plan has them, which goes by the tabletop, the paper and the number of guests alone. Each is in the row and at the distance from the left that its place says, or at the head, and faces outward.
@@ -94,11 +108,17 @@ These are **proved** of `--table`:
 - No mat lies between a guest's own and their edge of the table.
 - With `--plan`, no dosa is made, and no folder or file is listed, made or saved.
 
+These are **proved** of `--pens`:
+
+- Every file, `table.svg` too, is written with one set of pens. In it, each pen has the width that was read for it, or else that of `--nib`.
+- The nib that the inspection is worked out from is at least as wide as every pen. Unless a pen is wider than `--nib`, it's `--nib` itself.
+
 The rest is **only tested**:
 
+- How the text of `--pens` is read, that each layer's SVG has its pen's width, and that finer pens leave every other byte as it was.
 - That some recipe passes, since a program that refused every party would keep the rules above. It's tried for 1 to 13 guests and for 80, on several papers and nibs, and with made-up seeds and parties. With `--table`, `slow/tables.py` tries every layout for 1 to 13 guests on A4, letter and A3, with 100 seeds each.
 - With `--table`, that each name and tumbler is upright on its page, which layouts are allowed and which is chosen, the order of the guests, which way the table runs, and the words of the plan.
-- That the check is given a nib as wide as the real one and the bowls that are drawn, and that its twelve hours are equal.
+- That the nib isn't rounded down for the check, that the check is given the bowls that are drawn, and that its twelve hours are equal.
 - That the SVG text says what it was given, and has the paper's true size. Generated strokes are read back from it. The files' names and `table.svg` are only tested too.
 - Which names are a placemat's, that each file is saved under its own name in the folder that was listed, and what a refusal says.
 - Which guests' names are blank. That's tried for every character below the planes for private use.
@@ -107,4 +127,4 @@ The rest is **only tested**:
 - A name that's left to a font. The SVG sets its width, and the inspection only sees that the ends of its baseline are on the sheet. That nothing is drawn over it is tested for letters of ordinary height. A tall stack of accents can stick out.
 - That the line bends at a bowl, and that the ripples soften. So too the wobble, the frills and the colors.
 
-`test/measure.py` shares nothing with the program. For 36 parties, it lays out the saved files, reads each name from its strokes, and measures the joins, the turns, the shares, the plate, the bowls, the rings' holes and the bare paper. For the 13 that have a table, it also works out the seating for itself, and holds the plan and the files to it. `slow/banquet.py` does the same for 600 more and for 93 and 200 guests, and isn't part of `stet test`. `test/long_paper.py` checks that the time grows in step with the paper's length.
+`test/measure.py` shares nothing with the program. For 43 parties, it lays out the saved files, reads each name from its strokes, and measures the joins, the turns, the shares, the plate, the bowls, the rings' holes, the bare paper and each layer's width. For the 15 that have a table, it also works out the seating for itself, and holds the plan and the files to it. `slow/banquet.py` does the same for 800 more and for 93 and 200 guests, and isn't part of `stet test`. `test/long_paper.py` checks that the time grows in step with the paper's length.
