@@ -79,7 +79,9 @@ The spiral is a radius on each of many spokes (`spiral`), which opens out to an 
 
 ## What's proved, and what's only tested
 
-These rules are **checked on every run**, in whole hundredths of a millimeter, and nothing is saved unless they hold. What's **proved** is that the check can't pass a breakfast that breaks one. The line is a chain of straight steps, each at most 0.55 of a nib long.
+These rules are **checked on every run**, in whole hundredths of a millimeter, and nothing is saved unless they hold. What's **proved** is that the check can't pass a breakfast that breaks one.
+
+In these rules, "the nib" is the width that the check uses. That's the widest of `--nib` and your pens, but never less than about 1/200 of the paper's short edge, which is 1.05 mm on A4. Picking the widest is proved, and turning it into the check's width is only tested. The line is a chain of straight steps, each at most 0.55 of that nib long.
 
 - **It's a spiral.** The line starts within half a radius of the plate's center, and goes clockwise around it through twelve quarters or more, which is about three turns. It never slips back by more than one quarter, and it enters each farther out than it did a turn before.
 - **It meets itself across every join.** It's cut into pieces that leave none of it out. Each lies on one sheet, and begins on the very point where the one before ended.
@@ -88,7 +90,7 @@ These rules are **checked on every run**, in whole hundredths of a millimeter, a
 - **The lace is open.** Once it's inked, every ring has a round spot inside it, a quarter of a nib across, that none of that ring's ink reaches. The rest of the batter keeps half a nib from the ring, as above.
 - **It reaches everyone, fairly.** Everyone gets some dosa, at least a tenth of it is the line itself, and nobody gets over a tenth more than anybody else. A share is the length of its steps, each rounded down to 0.0001 mm. Every step of the line counts for exactly one guest.
 - **The plate shows, and it's small.** Its rim is drawn on the first sheet, with a step of it in at least ten of the twelve hours of a clock face, and with its points a nib from those of the batter. The line spans at least five times that plate's width.
-- **The batter keeps off the names and dishes.** It leaves half a nib of bare paper, less 0.02 mm, to every stroke of them.
+- **The batter keeps off the names and dishes.** It leaves half a nib of bare paper, less 0.02 mm, to every stroke of them. A name that's left to a font has no strokes, so keeping off it is only tested.
 - **The line goes around each bowl.** Seen from the plate, it passes behind the bowl on two turns or more, and comes within half a radius and one and a half nibs of its far side. The short formulas for "behind" and "within" are shared by the claim and the check, so they're only tested.
 - **Each guest has a whole sheet,** which overlaps no other. Every point of their dosa, name and dishes is on it. That's the pen's middle, so the line's ink runs over a join.
 
@@ -110,15 +112,15 @@ These are **proved** of `--table`:
 
 These are **proved** of `--pens`:
 
-- Every file, `table.svg` too, is written with one set of pens. In it, each pen has the width that was read for it, or else that of `--nib`.
-- The nib that the inspection is worked out from is at least as wide as every pen. Unless a pen is wider than `--nib`, it's `--nib` itself.
+- The code that writes each file, `table.svg` too, is handed the right width for every pen: the one read from `--pens`, or else that of `--nib`. That it puts this width on the pen's layer is only tested.
+- The drawing is sized for a width that no pen exceeds. If no pen is wider than `--nib`, that width is `--nib`. That finer pens then change nothing but their layers' widths is only tested.
 
 The rest is **only tested**:
 
-- How the text of `--pens` is read, that each layer's SVG has its pen's width, and that finer pens leave every other byte as it was.
-- That some recipe passes, since a program that refused every party would keep the rules above. It's tried for 1 to 13 guests and for 80, on several papers and nibs, and with made-up seeds and parties. With `--table`, `slow/tables.py` tries every layout for 1 to 13 guests on A4, letter and A3, with 100 seeds each.
+- How the command line is read, including the text of `--pens`, and the lengths and sizes that the listing prints.
+- That a party gets a dosa at all, since a program that refused every party would keep the rules above. It's tried for 1 to 13 guests and for 80, on several papers and nibs, and with made-up seeds and parties. With `--table`, `slow/tables.py` tries every layout for 1 to 13 guests on A4, letter and A3, with 100 seeds each.
 - With `--table`, that each name and tumbler is upright on its page, which layouts are allowed and which is chosen, the order of the guests, which way the table runs, and the words of the plan.
-- That the nib isn't rounded down for the check, that the check is given the bowls that are drawn, and that its twelve hours are equal.
+- That the check is given the bowls that are drawn, and that the twelve hours on the plate's rim are equal.
 - That the SVG text says what it was given, and has the paper's true size. Generated strokes are read back from it. The files' names and `table.svg` are only tested too.
 - Which names are a placemat's, that each file is saved under its own name in the folder that was listed, and what a refusal says.
 - Which guests' names are blank. That's tried for every character below the planes for private use.
