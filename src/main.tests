@@ -215,6 +215,26 @@ test "warns of a name that's left to a font, and escapes it" with scenarios {
   })
 }
 
+// Without a direction, a browser puts the last apostrophe, the period and the added hyphen first.
+test "George, Sarah K. and a hyphenated Arabic name read from right to left" with scenarios {
+  with_tool(() => {
+    result = run_command(`"ג'ורג'" "שרה כ." عبدالرحمنبنعبدالعزيز`)
+    expect result.exit_code == 0 and result.stderr.contains("font")
+    expect result.stdout == """
+      1.svg      3.48 m of dosa, and the plate
+      2.svg      3.26 m of dosa
+      3.svg      3.27 m of dosa
+      table.svg  how to lay them out, 420 by 507 mm
+
+      """
+
+    for (file, lines) in [("1.svg", 1), ("2.svg", 1), ("3.svg", 2), ("table.svg", 4)] {
+      contents = read_file("placemats/{file}") else ""
+      expect (contents.count("<text "), contents.count(` direction="rtl"`)) == (lines, lines)
+    }
+  })
+}
+
 // In a common font, these are 1.25 and 1.74 times as wide as the font's size.
 test "a name of wide characters is held to the 141 mm that a name may have on A4" with scenarios {
   with_tool(() => {
