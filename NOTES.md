@@ -22,6 +22,7 @@ In these, the nib is the widest of `--nib` and the pens in `--pens`.
 14. In every saved file, each pen's layer has the width that `--pens` gives that pen, or else that of `--nib`.
 15. Naming pens that are as fine as `--nib`, or finer, changes only those layers' widths, even if all six are named.
 16. Every bowl's outline ends exactly where it began.
+17. Every name reads in its own direction, which is that of its first letter, with all its letters and marks in order. That goes for each of its lines, in the guest's file and in `table.svg`.
 
 ## Other rules
 - Without `--table`, the program chooses the layout: rows of sheets, as near to a compact rectangle as it can. It falls back on another shape if no fair dosa fits, so it may change with the seed, the names or the nib.

@@ -1,6 +1,9 @@
+import unicode
 import ./breakfast
+import ./fixtures
 import ./geometry { Circle }
 import ./paper
+import ./pens { Pens }
 import ./plate
 import ./seating
 
@@ -44,4 +47,48 @@ test "at the table's edge, the name reads from left to right for its guest" {
   from = sheet.to_page(card.drawing.captions[0].from)
   to = sheet.to_page(card.drawing.captions[0].to)
   expect from.x < to.x and from.y == to.y and from.y > sheet.page().bottom * 3 / 4
+}
+
+table Filler  | text: Str {
+  space       | " "
+  period      | "."
+  apostrophe  | "'"
+  hyphen      | "-"
+  bracket     | "("
+  digit       | "7"
+  arabic_one  | "\u{661}"
+  hebrew_mark | "\u{5F3}"
+}
+
+table Word | text: Str {
+  latin    | " Smith Jr."
+  hebrew   | " שרה כ."
+  arabic   | "عبدالرحمنبنعبد"
+  han      | "李明"
+}
+
+fn written_lines(name: Lettering) -> List<Text> {
+  sheet = seating.options(1, paper.a4)[0].sheets[0]
+  card = place(name, sheet, sheet.rect.center(), fixtures.on_a4) else panic("it fits")
+  document = svg.document("", sheet.page(), Pens { nib: 2.0 }, card.drawing)
+  document.lines().filter_map(line => "{try line.strip_prefix("<text ")}")
+}
+
+test "every line of a name is written in the direction of its first letter's script" (
+  lead: [Filler; 2],
+  rest: (Word, Word, Filler),
+  pick: u16,
+) {
+  for script in unicode.Script.all {
+    ranges = unicode.property_ranges("sc={script.label}") else continue
+    range = ranges.chunks(2).get(pick % max(ranges.size / 2, 1)) else continue
+    first = Char.of(u32(range[0] + pick % (range[1] - range[0] + 1))) else continue
+    if script is :common or not unicode.is_letter(first) { continue }
+
+    name = "{lead[0].text}{lead[1].text}{first}{rest.0.text}{rest.1.text}{rest.2.text}"
+    is_right_to_left = fixtures.right_to_left_scripts.has(script)
+    for line in written_lines(lettering.letter(name, fixtures.on_a4) catch _ { continue }) {
+      expect (name, line.contains(` direction="rtl"`)) == (name, is_right_to_left)
+    }
+  }
 }

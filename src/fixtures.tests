@@ -1,4 +1,5 @@
 // What several modules' tests start from.
+import unicode { Script }
 import ./geometry { Dot }
 import ./outline { Outline }
 import ./paper
@@ -11,6 +12,47 @@ pub const on_a4 = Scale(paper.a4, 2.0)
 
 // The closest that the dots of two strokes may be with that nib, in millimeters.
 pub const least_gap = 3.1
+
+// As of Unicode 17.
+pub const right_to_left_scripts: List<Script> = [
+  :adlam,
+  :arabic,
+  :avestan,
+  :chorasmian,
+  :cypriot,
+  :elymaic,
+  :garay,
+  :hanifi_rohingya,
+  :hatran,
+  :hebrew,
+  :imperial_aramaic,
+  :inscriptional_pahlavi,
+  :inscriptional_parthian,
+  :kharoshthi,
+  :lydian,
+  :mandaic,
+  :manichaean,
+  :mende_kikakui,
+  :meroitic_cursive,
+  :meroitic_hieroglyphs,
+  :nabataean,
+  :nko,
+  :old_hungarian,
+  :old_north_arabian,
+  :old_sogdian,
+  :old_south_arabian,
+  :old_turkic,
+  :old_uyghur,
+  :palmyrene,
+  :phoenician,
+  :psalter_pahlavi,
+  :samaritan,
+  :sidetic,
+  :sogdian,
+  :syriac,
+  :thaana,
+  :yezidi,
+]
 
 pub fn bare_outline(count: seating.GuestCount) -> Outline {
   layout = seating.options(count, paper.a4)[0]

@@ -24,6 +24,7 @@ PENS = (*BATTER, "coffee", "steel", "chutney")
 NAMES = ["Amma", "Appa", "Meera Krishnan", "Jo", "Zoë", "Thatha", "Ravi & Co."]
 ALPHABET = ["Abcdefghi", "Jklmnopqr Stuvwxyz", "123456789", "Venkatanarasimharaju", "José Müller-Iyer"]
 SCRIPTS = ["அம்மா", "வெங்கடசுப்பிரமணியன்", "Nguyễn Thị Minh Khai", "李明", "فاطمة", "🥞" * 9, "‱" * 30]
+DIRECTIONS = ["ג'ורג'", "(2) שרה כ.", "عبدالرحمنبنعبدالعزيز", "שרה Montgomery Smith Jr.", "Sarah Smith שרה לוי כ.", "ދިވެހި!"]
 SHORT_NAMES = ["Amma", "Jo", "Zoë", "Lakshmi", "Mohammed", "WWWWWWWW", "அம்மா", "李明李明李明李明"]
 PAPERS = {"a4": [21000, 29700], "letter": [21590, 27940], "a3": [29700, 42000]}
 
@@ -188,6 +189,16 @@ def check_typeset(text, strokes, page, nib):
         assert max(abs(at.real) - half, top - at.imag, at.imag - bottom) > nib / 2, "a name is drawn over"
 
 
+def direction_of(guest):
+    """Rule 17: a name reads the way that its first letter does."""
+    first = next((char for char in guest if char.isalpha()), "A")
+    return "rtl" if unicodedata.bidirectional(first) in ("R", "AL") else "ltr"
+
+
+def read_lines(root):
+    return [(text.text, text.get("direction", "ltr")) for text in root.iter(SVG + "text")]
+
+
 def check_place(guest, strokes, typeset, must_be_upright):
     """Rules 6 and 12: there's a bowl of chutney and a tumbler of coffee, and the letters spell the name."""
     pens = collections.defaultdict(list)
@@ -314,7 +325,7 @@ def check(count, paper, size, nib, seed, names=NAMES, tabletop=None, pens={}):
     pictured = set(read_strokes(table, widths))
     rects = [read_rect(rect) for rect in table.findall(SVG + "rect")]
     edge = rects.pop() if tabletop else None
-    mats, seated = [], []
+    mats, seated, lines = [], [], []
     for guest, row, rect in zip(guests, rows[:-1], rects, strict=True):
         # Rule 6.
         root = xml.parse(f"{folder}/{row[0]}").getroot()
@@ -329,9 +340,12 @@ def check(count, paper, size, nib, seed, names=NAMES, tabletop=None, pens={}):
         for text in texts:
             check_typeset(text, strokes, page, nib)
             assert not tabletop or re.search(r"rotate\(-?0\)", text.get("transform")), "a name isn't upright"
+        assert all(direction == direction_of(guest) for _, direction in read_lines(root)), "a name reads backward"
+        lines += read_lines(root)
         mat, facing = lay_on_table(strokes, page, rect, pictured)
         mats.append(mat)
         seated.append((rect, facing))
+    assert read_lines(table) == lines, "a name reads differently in the picture of the table"
 
     if tabletop:
         plan = subprocess.check_output([os.environ["PROGRAM"], *guests, *options, "--plan"], text=True)
@@ -402,6 +416,7 @@ if __name__ == "__main__":
     check(5, "a4", [21000, 29700], 200, 7, ALPHABET)
     check(7, "a4", [21000, 29700], 200, 8, SCRIPTS)
     check(16, "a3", [29700, 42000], 300, 9, SCRIPTS)
+    check(6, "a4", [21000, 29700], 200, 14, DIRECTIONS)
     # These dosas are thin enough for a bowl to fit between two turns.
     check(10, "a4", [21000, 29700], 200, 505, ["Jo"])
     check(3, "a4", [21000, 29700], 400, 100, ["Jo"])
