@@ -55,6 +55,7 @@ test "a name, a dish or the plate has to stay on its own sheet" {
     from: Dot { x: 20_000, y: 9 },
     to: Dot { x: 21_001, y: 9 },
     size: 1.0,
+    direction: :left_to_right,
   }
 
   expect meal.changed((edit spread) => spread.dishes[1].captions.push(name)) fails :off_the_page

@@ -114,6 +114,7 @@ fn draw(name: Lettering, pose: Pose, scale: Scale) -> Drawing {
       from: Dot.nearest(pose.to_table(corner + line.from)),
       to: Dot.nearest(pose.to_table(corner + line.to)),
       size: line.size,
+      direction: name.direction,
     }),
   }
 }

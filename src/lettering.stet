@@ -4,13 +4,14 @@ import ./alphabet
 import ./geometry { Vec, vec }
 import ./scale { Scale }
 import ./sketch { Sketch }
+import ./svg { Direction }
 
 // A line of text that the alphabet can't draw, which is left to a font. It's made to fill the
 // baseline between two points.
 pub data Typeset { text: Text, from: Vec, to: Vec, size: F64 }
 
-// Everything lies between (0, 0) and `size`.
-pub data Lettering { strokes: Sketch, typeset: List<Typeset>, size: Vec }
+// Everything lies between (0, 0) and `size`. All the lines read in the one direction.
+pub data Lettering { strokes: Sketch, typeset: List<Typeset>, size: Vec, direction: Direction }
 
 pub data NameTooLong { name: Text }
 
@@ -64,7 +65,19 @@ pub fn letter(name: Str, scale: Scale) -> Lettering {
     }
   }
 
-  Lettering { strokes, typeset, size: vec(width, line_height * F64(lines.size)) * unit }
+  size = vec(width, line_height * F64(lines.size)) * unit
+  Lettering { strokes, typeset, size, direction: direction_of(name) }
+}
+
+// A name goes by its first letter. These are the blocks that Unicode keeps for right-to-left
+// scripts.
+fn direction_of(name: Str) -> Direction {
+  first = name.char_list().first_where(char => unicode.is_letter(char)) else return :left_to_right
+  match Int(first) {
+    0x590..=0x8FF | 0xFB1D..=0xFDFF | 0xFE70..=0xFEFF => :right_to_left
+    0x10800..=0x10FFF | 0x1E800..=0x1EFFF => :right_to_left
+    else => :left_to_right
+  }
 }
 
 // Two accents on one letter would be drawn on top of each other, so they're left to a font too.

@@ -1,3 +1,4 @@
+import ./fixtures
 import ./paper
 
 const on_a4 = Scale(paper.a4, 2.0)
@@ -66,6 +67,16 @@ test "of all Unicode's characters, just the blank ones are no name" {
   for code in 0..0xF0000 {
     char = Char.of(u32(code)) else continue
     expect (char, is_visible("{char}")) == (char, not blanks.has(char))
+  }
+}
+
+test "of all Unicode's letters, just those of right-to-left scripts turn a name around" {
+  tatweel = '\u{640}'  // It has no script of its own, since Arabic shares it with several others.
+  for code in 0..0xF0000 {
+    char = Char.of(u32(code)) else continue
+    expected = char == tatweel
+      or (unicode.is_letter(char) and fixtures.right_to_left_scripts.has(unicode.script(char)))
+    expect (char, direction_of("{char}") is :right_to_left) == (char, expected)
   }
 }
 

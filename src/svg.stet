@@ -6,8 +6,10 @@ import ./pens { Pen, Pens }
 
 pub data Stroke { pen: Pen, dots: List<Dot> }
 
+pub type Direction = left_to_right | right_to_left
+
 // Text in the coffee pen, which fills the baseline between two dots. `size` is in millimeters.
-pub data Caption { text: Text, from: Dot, to: Dot, size: F64 }
+pub data Caption { text: Text, from: Dot, to: Dot, size: F64, direction: Direction }
 
 pub data Drawing { strokes: List<Stroke> = [], captions: List<Caption> = [] }
 
@@ -95,8 +97,12 @@ fn text_element(caption: Caption) -> Html {
   middle = Dot.nearest(caption.from.vec().mix(caption.to.vec(), 0.5)).vec()
   baseline = caption.to.vec() - caption.from.vec()
   degrees = bearing(baseline).to_degrees().round_to(1)
+
+  // A browser doesn't go by the letters, so it would put a right-to-left line's last mark first.
+  // The attribute is left out if it's none.
+  direction: Literal? = if caption.direction is :right_to_left { "rtl" } else { none }
   """
-    <text transform="translate({middle.x} {middle.y}) rotate({degrees})" font-family="sans-serif" font-size="{caption.size.round_to(2)}" text-anchor="middle" textLength="{baseline.length().round_to(2)}" lengthAdjust="spacingAndGlyphs" fill="{Pen.coffee.color}" stroke="none">{caption.text}</text>
+    <text transform="translate({middle.x} {middle.y}) rotate({degrees})" font-family="sans-serif" font-size="{caption.size.round_to(2)}" text-anchor="middle" textLength="{baseline.length().round_to(2)}" lengthAdjust="spacingAndGlyphs" fill="{Pen.coffee.color}" stroke="none" direction="{direction}">{caption.text}</text>
 
     """
 }

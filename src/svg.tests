@@ -66,6 +66,7 @@ test "a caption is centered between its ends, and runs along them" {
     from: Dot { x: 100, y: 200 },
     to: Dot { x: 100, y: 600 },
     size: 9.0,
+    direction: :left_to_right,
   }
 
   page = Rect { left: 0, top: 0, right: 21_000, bottom: 29_700 }
