@@ -32,6 +32,15 @@ test "a long name shrinks, then wraps, and then is hyphenated" {
   expect letter("Ravi ".repeat(20), on_a4) fails NameTooLong { .. }
 }
 
+test "a name breaks at its own hyphen, just as it does with a space there" {
+  expect lines_of("CHRISTOPHER-ALEXANDER") == ["CHRISTOPHER-", "ALEXANDER"]
+
+  on_a5 = Scale(paper.Paper { short: 14_800, long: 21_000 }, 2.0)
+  (name, scale) =
+    each(("Christopher-Alexander", on_a4), ("Jean-Christophe", on_a5), ("Римский-Корсаков", on_a4))
+  expect letter(name, scale) == letter(name.replace("-", "- "), scale)
+}
+
 test "a name in another script is left to a font, as it was written" {
   name = each("அம்மா", "Nguyễn", "李明")
   lettering = letter(name, on_a4)
