@@ -41,6 +41,59 @@ test "a name breaks at its own hyphen, just as it does with a space there" {
   expect letter(name, scale) == letter(name.replace("-", "- "), scale)
 }
 
+// Whether the lines are the name, with nothing changed but a break at a space, after a hyphen, or
+// with a hyphen added.
+fn spells(lines: [Text], name: Str) -> Bool {
+  var rest = name
+  for line in lines {
+    if rest.strip_prefix(line) is some(after) {
+      if not (after.is_empty() or after.starts_with(" ") or line.ends_with("-")) { return false }
+      rest = after.trim_prefix(" ")
+    } else {
+      rest = rest.strip_prefix(line.strip_suffix("-") else return false) else return false
+    }
+  }
+
+  rest.is_empty()
+}
+
+type PartLength = Int where 1 <= it <= 28
+type PartCount = Int where 1 <= it <= 5
+
+test "no part of a name is cut if it fits a line, and its hyphens would do" (
+  shapes: [(PartLength, Bool); 5],
+  count: PartCount,
+  is_drawn: Bool,
+) {
+  // Each part has a letter of its own, and all but the last end in a hyphen or a space.
+  parts: List<Text> = List.filled_by(count, i => {
+    (length, has_hyphen) = shapes[i]
+    ending = if i == count - 1 { "" } else if has_hyphen { "-" } else { " " }
+    ["A", "I", "W", "E", "M"][i].repeat(length) + ending
+  })
+
+  name = parts.join("")
+  words = unicode.words(name)
+  room = 0.67 * on_a4.page / 1.1  // This is at the smallest size.
+  needs_cut = words.any(word => width_of(word, is_drawn) > room)
+  would_do = fit(parts.map(part => part.trim()), is_drawn, on_a4) is not none
+  (lines, unit) = fit(words, is_drawn, on_a4) else {
+    expect not (needs_cut and would_do)
+    return
+  }
+
+  expect lines.size <= 3 and lines.all(line => width_of(line, is_drawn) * unit <= 141.0)
+  expect lines.join("").replace("-", "").replace(" ", "") == name.replace("-", "").replace(" ", "")
+  if not needs_cut {
+    expect lines.join(" ") == name
+  } else if would_do {
+    expect spells(lines, name)
+    for part in parts {
+      expect width_of(part.trim(), is_drawn) > room or lines.any(line => line.contains(part.trim()))
+    }
+  }
+}
+
 test "a name in another script is left to a font, as it was written" {
   name = each("அம்மா", "Nguyễn", "李明")
   lettering = letter(name, on_a4)
