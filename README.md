@@ -71,6 +71,7 @@ That saves the names for a fineliner. `--pens` takes one or more entries in any 
 - The files are at their true size, and the line runs to the paper's very edge. Don't scale them or add margins, and put scrap paper underneath. Some are landscape and some portrait.
 - There's a layer for each pen: cream, golden and crisp for the dosa, then coffee, steel and chutney. One pen for all of them works too.
 - It looks best when the paper's short edge is at least 70 nibs wide. With a fatter nib the dosa has few turns, and below about 50 there may be no fair one. That can happen at 75 for a lone guest with a long name, and on square paper at 80, or 90 with long names.
+- A long name shrinks, and then wraps at its spaces. If a word is still too wide, the name may break after its own hyphens (`-`) too, as in `CHRISTOPHER-` and `ALEXANDER`, and only a part that's too wide by itself is cut. If that takes over three lines, its words are cut wherever the lines end.
 - Names in the letters A to Z, with at most one common accent on each, are drawn in single strokes. Any other name, such as அம்மா, Nguyễn or Þór, is saved as SVG text, with a warning, and has to be converted to paths.
 - A name whose first letter is of a right-to-left script, such as Hebrew or Arabic, reads from right to left on every line. A name that mixes directions goes by its first letter too. So in `שרה Smith Jr.` the period stands at the left end, and not after the r.
 
@@ -128,7 +129,8 @@ The rest is **only tested**:
 - That a ring with a hole isn't taken for a blot. The check searches for the hole, and could miss one that's barely large enough.
 - That a sheet has a tumbler, a bowl, and letters that spell its own guest's name. Accents are tested for being there, and not for their shapes.
 - A name that's left to a font. The SVG sets its width, and the inspection only sees that the ends of its baseline are on the sheet. That nothing is drawn over it is tested for letters of ordinary height. A tall stack of accents can stick out.
+- Where a long name breaks.
 - That a name is marked with its own direction. Every letter is tried, but no test runs a browser.
 - That the line bends at a bowl, and that the ripples soften. So too the wobble, the frills and the colors.
 
-`test/measure.py` shares nothing with the program. For 44 parties, it lays out the saved files, reads each name from its strokes, and measures the joins, the turns, the shares, the plate, the bowls, the rings' holes, the bare paper and each layer's width. For the 15 that have a table, it also works out the seating for itself, and holds the plan and the files to it. `slow/banquet.py` does the same for 800 more and for 93 and 200 guests, and isn't part of `stet test`. `test/long_paper.py` checks that the time grows in step with the paper's length.
+`test/measure.py` shares nothing with the program. For 45 parties, it lays out the saved files, reads each name from its strokes, and measures the joins, the turns, the shares, the plate, the bowls, the rings' holes, the bare paper and each layer's width. For the 15 that have a table, it also works out the seating for itself, and holds the plan and the files to it. `slow/banquet.py` does the same for 800 more and for 93 and 200 guests, and isn't part of `stet test`. `test/long_paper.py` checks that the time grows in step with the paper's length.

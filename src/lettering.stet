@@ -91,38 +91,87 @@ fn can_draw(capitals: Str) -> Bool {
   }))
 }
 
+// A stretch of a name that stays on one line. It has a space before it only if it begins a word.
+data Part { text: Text, begins_word: Bool }
+
 // Returns the lines, and the size of the alphabet's unit in millimeters. It prefers one line, then
-// smaller letters, and splits a word only as a last resort.
+// smaller letters, then the name's own hyphens, and cuts a word only as a last resort.
 fn fit(words: [Str], is_drawn: Bool, scale: Scale) -> (List<Text>, F64)? {
-  room = 0.67 * scale.page
-  smallest = max(0.55 * scale.nib, 0.003 * scale.page)
+  whole = words.map(word => Part { text: word, begins_word: true })
+  if fit_uncut(whole, is_drawn, scale) is some(fitted) { return fitted }
+
+  unit = smallest_unit(scale)
+  room = longest_line(scale) / unit
+  if words.any(word => width_of(word, is_drawn) > room) {
+    parts = words.flat_map(word => break_at_hyphens(word))
+    if fit_uncut(parts, is_drawn, scale) is some(fitted) { return fitted }
+
+    lines = wrap(parts.flat_map(part => part.cut(room, is_drawn)), room, is_drawn)
+    if lines.size <= max_lines { return (lines, unit) }
+  }
+
+  // Cutting whole words fills the lines, so it may take fewer.
+  pieces = words.flat_map(word => split(word, room, is_drawn))
+  lines = wrap(pieces.map(text => Part { text, begins_word: true }), room, is_drawn)
+  if lines.size <= max_lines { (lines, unit) } else { none }
+}
+
+fn longest_line(scale: Scale) -> F64 { 0.67 * scale.page }
+
+fn smallest_unit(scale: Scale) -> F64 { max(0.55 * scale.nib, 0.003 * scale.page) }
+
+fn fit_uncut(parts: [Part], is_drawn: Bool, scale: Scale) -> (List<Text>, F64)? {
+  room = longest_line(scale)
+  smallest = smallest_unit(scale)
   largest = max(0.0075 * scale.page, smallest)
   for line_count in 1..=max_lines {
     for shrink in 0..=8 {
       unit = largest + (smallest - largest) * F64(shrink) / 8.0
-      lines = wrap(words, room / unit, is_drawn)
+      lines = wrap(parts, room / unit, is_drawn)
       if lines.size <= line_count and lines.all(line => width_of(line, is_drawn) * unit <= room) {
         return (lines, unit)
       }
     }
   }
 
-  parts = words.flat_map(word => split(word, room / smallest, is_drawn))
-  lines = wrap(parts.map(part => part[..]), room / smallest, is_drawn)
-  if lines.size <= max_lines { (lines, smallest) } else { none }
+  none
 }
 
-fn wrap(words: [Str], room: F64, is_drawn: Bool) -> List<Text> {
+fn wrap(parts: [Part], room: F64, is_drawn: Bool) -> List<Text> {
   var lines = List<Text>()
-  for word in words {
-    if lines.last() is some(line) and width_of("{line} {word}", is_drawn) <= room {
-      lines[lines.size - 1].add(" {word}")
+  for part in parts {
+    addition = if part.begins_word { " {part.text}" } else { part.text }
+    if lines.last() is some(line) and width_of("{line}{addition}", is_drawn) <= room {
+      lines[lines.size - 1].add(addition)
     } else {
-      lines.push(word)
+      lines.push(part.text)
     }
   }
 
   lines
+}
+
+// Each hyphen ends a part, and keeps any accent that's on it.
+fn break_at_hyphens(word: Str) -> List<Part> {
+  var parts = List<Part>(), text = ""
+  for grapheme in unicode.graphemes(word) {
+    text.add(grapheme)
+    if grapheme.contains("-") {
+      parts.push(Part { text, begins_word: parts.is_empty() })
+      text.clear()
+    }
+  }
+
+  if not text.is_empty() { parts.push(Part { text, begins_word: parts.is_empty() }) }
+  parts
+}
+
+fn Part.cut(self, room: F64, is_drawn: Bool) -> List<Part> {
+  var pieces = split(@text, room, is_drawn)
+
+  // If only the part's own hyphen is left over, the one that was added stands for it.
+  if pieces.size > 1 and pieces.last() == "-" { _ = pieces.pop() }
+  List.filled_by(pieces.size, i => Part { text: pieces[i], begins_word: @begins_word and i == 0 })
 }
 
 // Cuts a word that's too wide into parts that fit, with a hyphen after each but the last.

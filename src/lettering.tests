@@ -41,6 +41,37 @@ test "a name breaks at its own hyphen, just as it does with a space there" {
   expect letter(name, scale) == letter(name.replace("-", "- "), scale)
 }
 
+fn font_lines_of(name: Str) -> List<Text> { letter(name, on_a4).typeset.map(line => line.text) }
+
+test "a name that needs no cut doesn't break at its hyphens" {
+  expect lines_of("SARAH PARKER-BOWLES") == ["SARAH", "PARKER-BOWLES"]
+
+  // This would take three lines if it did.
+  expect letter("Мария Анна-Мария Анна-Мария Анна-Ия", on_a4) fails NameTooLong { .. }
+}
+
+// On A4, a line that's left to a font holds 14 characters.
+test "once a word needs a cut, the name may break at any of its hyphens" {
+  expect font_lines_of("Анна-Мария-Луиза") == ["Анна-Мария-", "Луиза"]
+  expect font_lines_of("Ева-Ия Римская-Корсакова") == ["Ева-Ия", "Римская-", "Корсакова"]
+  expect font_lines_of("Елизавета Ева-Ия Римская-Корсакова")
+    == ["Елизавета Ева-", "Ия Римская-", "Корсакова"]
+  expect font_lines_of("Римская-\u{301}Корсакова") == ["Римская-\u{301}", "Корсакова"]
+}
+
+test "only a part that's still too wide is cut" {
+  expect lines_of("SRI-VENKATANARASIMHARAJU-IYER") == ["SRI-", "VENKATANARASIMHA-", "RAJU-IYER"]
+
+  // The part's own hyphen just fits the second line, and isn't doubled on the third.
+  thirteen = "я".repeat(13)
+  expect font_lines_of("{thirteen}{thirteen}-Ия") == ["{thirteen}-", "{thirteen}-", "Ия"]
+}
+
+test "whole words are cut if the hyphens would take a fourth line" {
+  expect font_lines_of("Ааааааааа-Ббббббббб-Ввввввввв-Ггггггггг")
+    == ["Ааааааааа-Ббб-", "бббббб-Вввввв-", "ввв-Ггггггггг"]
+}
+
 // Whether the lines are the name, with nothing changed but a break at a space, after a hyphen, or
 // with a hyphen added.
 fn spells(lines: [Text], name: Str) -> Bool {

@@ -235,6 +235,28 @@ test "George, Sarah K. and a hyphenated Arabic name read from right to left" wit
   })
 }
 
+test "names with hyphens keep their files' names" with scenarios {
+  with_tool(() => {
+    expect run_command("Christopher-Alexander 'Sarah Parker-Bowles'") == CommandResult {
+      stdout: """
+        1-christopheralexander.svg  4.75 m of dosa, and the plate
+        2-sarah-parkerbowles.svg    4.47 m of dosa
+        table.svg                   how to lay them out, 420 by 297 mm
+
+        """,
+    }
+
+    expect run_command("Jean-Christophe Amma --paper a5 --out small") == CommandResult {
+      stdout: """
+        1-jeanchristophe.svg  2.07 m of dosa, and the plate
+        2-amma.svg            1.96 m of dosa
+        table.svg             how to lay them out, 296 by 210 mm
+
+        """,
+    }
+  })
+}
+
 // In a common font, these are 1.25 and 1.74 times as wide as the font's size.
 test "a name of wide characters is held to the 141 mm that a name may have on A4" with scenarios {
   with_tool(() => {

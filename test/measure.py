@@ -25,6 +25,7 @@ NAMES = ["Amma", "Appa", "Meera Krishnan", "Jo", "Zoë", "Thatha", "Ravi & Co."]
 ALPHABET = ["Abcdefghi", "Jklmnopqr Stuvwxyz", "123456789", "Venkatanarasimharaju", "José Müller-Iyer"]
 SCRIPTS = ["அம்மா", "வெங்கடசுப்பிரமணியன்", "Nguyễn Thị Minh Khai", "李明", "فاطمة", "🥞" * 9, "‱" * 30]
 DIRECTIONS = ["ג'ורג'", "(2) שרה כ.", "عبدالرحمنبنعبدالعزيز", "שרה Montgomery Smith Jr.", "Sarah Smith שרה לוי כ.", "ދިވެހި!"]
+HYPHENS = ["Christopher-Alexander", "Sarah Parker-Bowles", "Sri-Venkatanarasimharaju-Iyer", "Анна-Мария-Луиза"]
 SHORT_NAMES = ["Amma", "Jo", "Zoë", "Lakshmi", "Mohammed", "WWWWWWWW", "அம்மா", "李明李明李明李明"]
 PAPERS = {"a4": [21000, 29700], "letter": [21590, 27940], "a3": [29700, 42000]}
 
@@ -199,6 +200,12 @@ def read_lines(root):
     return [(text.text, text.get("direction", "ltr")) for text in root.iter(SVG + "text")]
 
 
+def spells(lines, name):
+    """A line ends at a space, or with a hyphen that's either added or the name's own."""
+    earlier = [re.escape(line) + ("?" if line.endswith("-") else " ") for line in lines[:-1]]
+    return re.fullmatch("".join(earlier) + re.escape(lines[-1]), name)
+
+
 def check_place(guest, strokes, typeset, must_be_upright):
     """Rules 6 and 12: there's a bowl of chutney and a tumbler of coffee, and the letters spell the name."""
     pens = collections.defaultdict(list)
@@ -230,12 +237,12 @@ def check_place(guest, strokes, typeset, must_be_upright):
     name = [stroke for stroke in upright if abs(stroke[0].real) > abs(rightward) / 2]
     assert len(name) < len(upright), "the tumbler is empty"
     if typeset:
-        assert not name and "\n".join(typeset).replace("-\n", "").replace("\n", " ") == guest
+        assert not name and spells(typeset, guest)
         return
     spelled = unicodedata.normalize("NFD", guest.upper())
     expected = "".join("^" if unicodedata.combining(char) else char for char in spelled)
     lines = reader.read(name)
-    assert "\n".join(lines).replace("-\n", "").replace("\n", " ") == expected, (guest, lines)
+    assert spells(lines, expected), (guest, lines)
 
 
 def layouts_for(count, size):
@@ -417,6 +424,7 @@ if __name__ == "__main__":
     check(7, "a4", [21000, 29700], 200, 8, SCRIPTS)
     check(16, "a3", [29700, 42000], 300, 9, SCRIPTS)
     check(6, "a4", [21000, 29700], 200, 14, DIRECTIONS)
+    check(4, "a4", [21000, 29700], 200, 15, HYPHENS)
     # These dosas are thin enough for a bowl to fit between two turns.
     check(10, "a4", [21000, 29700], 200, 505, ["Jo"])
     check(3, "a4", [21000, 29700], 400, 100, ["Jo"])
