@@ -1,7 +1,7 @@
 // These tests run the real main on a simulated machine.
 import file_details
 import server/scenarios { CommandResult, main_host, read_file, run_command, write_file }
-import ./pens { Pen }
+import ./pens { Entry, Pen }
 
 fn with_tool(scene: fn()) { scenarios.run(main, autostart: false, scene) }
 
@@ -664,6 +664,34 @@ test "a guest's name may only resemble a pen's entry" with scenarios {
         table.svg     how to lay them out, 507 by 420 mm
 
         """,
+    }
+  })
+}
+
+type Seat = Int where 0 <= it <= 2
+
+fn plan_with(guest: Str, seat: Seat, options: Str) -> CommandResult {
+  var guests: List<Text> = ["Amma", "Appa"]
+  guests.insert(seat, "'{guest}'")
+  run_command("-t 1800x900 --plan {options} {guests.join(" ")}")
+}
+
+test "nothing that was meant for --pens is taken for a guest, and all other names are" (
+  first: Entry,
+  rest: List<Entry>,
+  seat: Seat,
+) with scenarios {
+  with_tool(() => {
+    options = each("", "--pens coffee=1")
+    pen = first.pen.name
+    list = "{Widths { entries: [first] + rest }}"
+    for stray in [list, "{list},", "{pen}=", "{pen}= 1", "{pen}=fine"] {
+      result = plan_with(stray, seat, options)
+      expect result.exit_code == 2 and result.stdout == "" and result.stderr.contains("--pens")
+    }
+
+    for guest in [list.upper_ascii(), "Mr {list}", "ice{list}", "{pen}", "{pen}y=1", "{pen} =1"] {
+      expect plan_with(guest, seat, options).exit_code == 0
     }
   })
 }
