@@ -59,7 +59,7 @@ Left to itself, the program picks a compact block of mats, which can box a guest
 
     tmp/main Amma Appa Meera Ravi Paati Thatha --pens coffee=0.8,steel=1
 
-That saves the names for a fineliner. `--pens` takes one or more entries in any order, with commas between them and no spaces. The pens are `cream`, `golden`, `crisp`, `coffee`, `steel` and `chutney`, and a width is from 0.1 to 1000 mm, as for `--nib`. Anything else exits with 2, and so does a pen that's named twice.
+That saves the names for a fineliner. `--pens` takes one or more entries in any order, with commas between them and no spaces. The pens are `cream`, `golden`, `crisp`, `coffee`, `steel` and `chutney`, and a width is from 0.1 to 1000 mm, as for `--nib`. Anything else exits with 2, and so does a pen that's named twice. So that a space in place of a comma can't seat `steel=1`, a guest whose name begins with a pen's name, in lower case, and then `=` exits with 2 as well, with or without `--pens`.
 
 - Each pen's layer has its width in every file, `table.svg` too. A pen that isn't named has the width of `--nib`.
 - **Pens as fine as `--nib`, or finer, change only their layers' widths,** so you can finish mats that you've begun. Keep the rest of the command the same.

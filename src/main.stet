@@ -112,7 +112,11 @@ Options is cli.Cli {
   out as "-o --out FOLDER"
 }
 
-type Name = Text where lettering.is_visible(it), "can't be blank"
+type Name = Text
+  where lettering.is_visible(it), "can't be blank",
+    not pens.looks_like_entry(it),
+    "can't be a pen's width; give those to --pens, with commas and no spaces"
+
 type Guests = List<Name> where it.size > 0
 type PenWidths = List<Widths> where pens.names_each_once(pens.entries_of(it)), "names a pen twice"
 

@@ -647,7 +647,7 @@ test "a space for the comma in --pens seats nobody, and leaves the mats alone" w
     expect run_command("Amma").exit_code == 0
     begun = all_files()
     result = run_command(
-      each("Amma --pens coffee=1 steel=1", "Amma chutney=fine --table 1800x900 --plan", "cream=")
+      each("Amma --pens coffee=1 steel=1", "Amma chutney=fine --table 1800x900 --plan", "-- cream=")
     )
     expect result.exit_code == 2 and result.stdout == "" and result.stderr.contains("--pens")
     expect all_files() == begun
@@ -656,7 +656,7 @@ test "a space for the comma in --pens seats nobody, and leaves the mats alone" w
 
 test "a guest's name may only resemble a pen's entry" with scenarios {
   with_tool(() => {
-    expect run_command("Steel=1 steel E=mc2 --table 1800x900 --plan") == CommandResult {
+    expect run_command("--table 1800x900 --plan Steel=1 steel E=mc2") == CommandResult {
       stdout: """
         1-steel1.svg  near row, 1 from the left
         2-steel.svg   far row, 1 from the left

@@ -65,6 +65,9 @@ pub Widths is FromText {
   }
 }
 
+// A space in place of a comma leaves such a word on the command line.
+pub fn looks_like_entry(text: Str) -> Bool { Pen.all.any(pen => text.starts_with("{pen.name}=")) }
+
 pub fn entries_of(lists: [Widths]) -> List<Entry> {
   claim every list in lists, entry in list.entries { result.has(entry) }
   claim every entry in result {
