@@ -695,3 +695,20 @@ test "nothing that was meant for --pens is taken for a guest, and all other name
     }
   })
 }
+
+test "a wide pen that replaces the mats says that they may not join" with scenarios {
+  with_tool(() => {
+    expect run_command("Amma Appa").stderr == ""
+    result = run_command("Amma Appa --pens steel=2.5")
+    expect result.exit_code == 0
+    expect result.stdout == """
+      1-amma.svg  4.50 m of dosa, and the plate
+      2-appa.svg  4.41 m of dosa
+      table.svg   how to lay them out, 420 by 297 mm
+
+      """
+
+    expect result.stderr.lines().size == 1
+    expect result.stderr.contains("--pens") and result.stderr.contains("may not join")
+  })
+}
