@@ -712,3 +712,45 @@ test "a wide pen that replaces the mats says that they may not join" with scenar
     expect result.stderr.contains("--pens") and result.stderr.contains("may not join")
   })
 }
+
+fn saved_paths() -> List<Text> {
+  lines = (read_file("placemats/table.svg") else "").lines()
+  lines.filter_map(line => "{try line.strip_prefix("<path ")}")
+}
+
+test "no pen changes the dosa without a warning, and only a wide one gets it" with scenarios {
+  set_time_limit(120s)
+  with_tool(() => {
+    (nib, width) = each((2.0, 1.99), (2.0, 2.0), (2.0, 2.01), (3.0, 2.5), (0.5, 0.6))
+    expect run_command("Jo --nib {nib}").stderr == ""
+    begun = saved_paths()
+    for pen in Pen.all {
+      other = if pen is :cream { "steel" } else { "cream" }
+      result = run_command("Jo --nib {nib} --pens {other}=0.1 --pens {pen.name}={width}")
+      warnings = result.stderr.count("may not join")
+      expect result.exit_code == 0 and (saved_paths() == begun or warnings > 0)
+      expect warnings == if width > nib { 1 } else { 0 }
+    }
+  })
+}
+
+test "two wide pens get one warning, and a run that doesn't save its mats gets none"
+    with scenarios {
+  with_tool(() => {
+    write_file("stale/10.svg", "old\n")
+    write_file("locked/table.svg", "old\n")
+    main_host().edit_disk(disk => disk.denied.push("locked/table.svg"))
+    (command, exit_code, warnings) = each(
+      ("李 -t 900x900", 0, 1),
+      ("Jo -t 900x900 --plan", 0, 0),
+      ("Jo -t 100x100", 1, 0),
+      ("Ravi".repeat(20), 1, 0),
+      ("A B -p 60x60", 1, 0),
+      ("Jo --ghee", 2, 0),
+      ("Jo --out stale", 3, 0),
+      ("Jo --out locked", 3, 0),
+    )
+    result = run_command("{command} --pens steel=2.5,crisp=2.2")
+    expect (result.exit_code, result.stderr.count("may not join")) == (exit_code, warnings)
+  })
+}
