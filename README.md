@@ -63,7 +63,7 @@ That saves the names for a fineliner. `--pens` takes one or more entries in any 
 
 - Each pen's layer has its width in every file, `table.svg` too. A pen that isn't named has the width of `--nib`.
 - **Pens as fine as `--nib`, or finer, change only their layers' widths,** so you can finish mats that you've begun. Keep the rest of the command the same.
-- **A pen that's wider than `--nib` makes another dosa,** which won't join up with those mats. Everything is drawn as if `--nib` were that wide, whichever pen it is, so that the turns stay apart, the lace stays open and the batter keeps off the dishes. If that won't fit, it exits with 1. Elsewhere on this page, "the nib" is then that widest pen.
+- **A pen that's wider than `--nib` makes another dosa,** which won't join up with those mats. A run that saves it warns you so, on standard error. Everything is drawn as if `--nib` were that wide, whichever pen it is, so that the turns stay apart, the lace stays open and the batter keeps off the dishes. If that won't fit, it exits with 1. Elsewhere on this page, "the nib" is then that widest pen.
 - A share is still a length of line, and `--plan` lists the same places.
 
 ## Plotting it

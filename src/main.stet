@@ -152,6 +152,12 @@ fn share_of(seat: Int, breakfast: Breakfast) -> Text {
   "{breakfast.dosa.meters_on(seat).to_fixed(2)} m of dosa{if seat == 0 { ", and the plate" } else { "" }}"
 }
 
+fn warn_of_wide_pen() {
+  Log.line(
+    "dosa: a pen in --pens is wider than --nib, so these mats may not join those made without that pen"
+  )
+}
+
 fn main() -> u8 {
   // No old placemat outlasts a run that succeeds because its replacement was skipped, or failed.
   claim if result == 0 {
@@ -183,7 +189,7 @@ fn main() -> u8 {
 
   kit = Pens { nib: options.nib, named: pens.entries_of(options.widths) }
   scale = Scale(options.paper, kit.widest())
-  finer_nib = if kit.widest() > kit.nib { "a finer nib in --pens" } else { "a finer nib" }
+  finer_nib = if kit.has_wide_pen() { "a finer nib in --pens" } else { "a finer nib" }
   names = options.guests.map(guest => lettering.letter(guest, scale)) catch e {
     return io.report(
       1,
@@ -219,6 +225,7 @@ fn main() -> u8 {
     return 3
   }
 
+  if kit.has_wide_pen() { warn_of_wide_pen() }
   for seat, name in names {
     if name.typeset.is_empty() { continue }
     Log.line(

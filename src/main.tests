@@ -558,7 +558,12 @@ test "any pen that's wider than the nib gets the mats of a nib that wide" with s
     fat = run_command("Amma Appa --nib 3")
     expected =
       with_widths(all_files(), "3", Pen.all.filter(pen => pen != wide).map(pen => (pen, "2")))
-    expect run_command("Amma Appa --pens {wide.name}=3") == fat
+    expect fat.stderr == ""
+    expect run_command("Amma Appa --pens {wide.name}=3") == CommandResult {
+      ..fat,
+      stderr: "dosa: a pen in --pens is wider than --nib, so these mats may not join those made without that pen\n",
+    }
+
     for path in ["placemats/1-amma.svg", "placemats/2-appa.svg"] {
       expect all_files().get(path) == expected.get(path)
     }

@@ -42,6 +42,8 @@ pub fn Pens.widest(self) -> Nib {
   widest
 }
 
+pub fn Pens.has_wide_pen(self) -> Bool { @widest() > @nib }
+
 // What one `--pens` says, such as coffee=0.8,steel=1.
 pub data Widths { entries: List<Entry> }
 
