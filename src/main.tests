@@ -759,3 +759,21 @@ test "two wide pens get one warning, and a run that doesn't save its mats gets n
     expect (result.exit_code, result.stderr.count("may not join")) == (exit_code, warnings)
   })
 }
+
+test "twenty guests at a table are told that two rows are the trouble" with scenarios {
+  set_time_limit(120s)
+  with_tool(() => {
+    party = "{six} Jo Uma Hari Lakshmi Karthik Devi Mani Sita Arun Priya Vijay Anu Gopal Radha"
+    result = run_command("{party} --table 2400x900")
+    expect result.exit_code == 1 and result.stdout == "" and all_files().is_empty()
+    expect result.stderr.contains("thirteen") and result.stderr.contains("--table")
+    expect not result.stderr.contains("larger paper")
+
+    // The advice works.
+    expect run_command(party).exit_code == 0
+  })
+}
+
+test "the help gives the limit of two rows" with scenarios {
+  with_tool(() => { expect run_command("--help").stdout.contains("thirteen") })
+}
