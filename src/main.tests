@@ -777,3 +777,31 @@ test "twenty guests at a table are told that two rows are the trouble" with scen
 test "the help gives the limit of two rows" with scenarios {
   with_tool(() => { expect run_command("--help").stdout.contains("thirteen") })
 }
+
+// With this nib, no party gets a dosa on A6.
+test "a refused party of any size is advised on the rows just if they're too long" with scenarios {
+  with_tool(() => {
+    count = each(1..=30)
+    is_at_table = each(false, true)
+    (nib, finer) = each(("--nib 6", "a finer nib"), ("--pens golden=6", "a finer nib in --pens"))
+    advice = if is_at_table and count >= 14 {
+      "two rows can't be relied on beyond thirteen guests, so try fewer guests or leave out --table"
+    } else {
+      "try larger paper or {finer}"
+    }
+
+    top = if is_at_table { "--table 2400x900" } else { "" }
+    expect run_command("{"A ".repeat(count)} -p a6 {nib} {top}") == CommandResult {
+      exit_code: 1,
+      stderr: "dosa: no fair dosa fits between the dishes; {advice}\n",
+    }
+  })
+}
+
+test "fourteen guests at a table still get a dosa if one fits" with scenarios {
+  set_time_limit(120s)
+  with_tool(() => {
+    expect run_command("{"Jo ".repeat(14)} --table 2400x900")
+      is CommandResult { exit_code: 0, stderr: "", .. }
+  })
+}
