@@ -43,7 +43,7 @@ In these, the nib is the widest of `--nib` and the pens in `--pens`.
 - The out folder is only looked at once there's a dosa to save, so a wrong command line or a party that won't fit is reported ahead of any leftovers.
 - Paper and the tabletop are rounded to a tenth of a millimeter, and each edge is from 1 mm to 100 m. Very long, narrow paper is refused only once it has been tried, which takes minutes if it's a million nibs long, and several times as long with `--table`. A nib is from 0.1 to 1000 mm.
 - `--pens` may be given more than once, and its lists add up. A pen that's in two of them is named twice.
-- If a pen is wider than `--nib`, a name or a party that won't fit is told to try a finer nib in `--pens`.
+- If a pen is wider than `--nib`, a name or a party that won't fit is told to try a finer nib in `--pens`. But fourteen or more guests with `--table` who get no dosa are only told of the limit of two rows, even if the nib is at fault.
 - The warning that the mats may not join comes once they're all saved, whatever the folder held before. It comes even if the wide pen is too fine to change the spacing.
 - The outlines of the sheets and the tabletop in `table.svg` belong to no pen, so their widths go by `--nib` alone.
 - A nib finer than about 1/200 of the paper's short edge is spaced as if it were that wide.

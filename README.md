@@ -53,7 +53,7 @@ Left to itself, the program picks a compact block of mats, which can box a guest
 - A layout fits if the rectangle around it fits the tabletop, either way round. If none does, it gives the size of each that the party may have, along the rows first.
 - `table.svg` shows the mats centered in the tabletop's outline, with the near row at the bottom.
 
-**Up to thirteen guests can expect a dosa** on A4, letter and A3, with the usual nib and names of up to eight letters. Beyond that, the rows get too long to share one fairly. Fifteen usually get one on A4 and sixteen on A3, but fourteen seldom do on letter. It tries before it refuses, which takes a few seconds for 50 guests, and over a minute for 900.
+**Up to thirteen guests can expect a dosa** on A4, letter and A3, with the usual nib and names of up to eight letters. Beyond that, the rows get too long to share one fairly. Fifteen usually get one on A4 and sixteen on A3, but fourteen seldom do on letter. It tries before it refuses, which takes a few seconds for 50 guests, and over a minute for 900. A refused party of fourteen or more is advised to try fewer guests, or to leave out `--table`.
 
 ## Giving each pen its own width
 

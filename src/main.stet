@@ -89,11 +89,13 @@ claim never uses files except [io.list_names, io.make_folders, io.save]
 
 // Draws one enormous dosa across a placemat for each guest.
 data Options {
-  guests: Guests,  // who is coming to breakfast; the first gets the plate
+  guests: Guests,           // who is coming to breakfast; the first gets the plate
   paper: Paper = paper.a4,  // a0 to a6, letter, legal, tabloid, or millimeters such as 300x450
-  tabletop: Tabletop?,  // seat everyone in two rows at this table, in millimeters such as 1800x900
+  // seat everyone in two rows at this table, in millimeters such as 1800x900; two rows can't be
+  // relied on beyond thirteen guests
+  tabletop: Tabletop?,
   is_plan_only: Bool,  // only list each guest's place at the table, and save nothing
-  nib: Nib = 2.0,  // the width of the felt-tip, in millimeters
+  nib: Nib = 2.0,      // the width of the felt-tip, in millimeters
   // each pen's own width, such as coffee=0.8,steel=1; the pens are cream, golden, crisp, coffee,
   // steel and chutney; any left out go by --nib, and any wider than that thins the dosa
   widths: PenWidths,
@@ -119,6 +121,9 @@ type Name = Text
 
 type Guests = List<Name> where it.size > 0
 type PenWidths = List<Widths> where pens.names_each_once(pens.entries_of(it)), "names a pen twice"
+
+// Longer rows may have no fair dosa on any paper. The help and the advice give this in words.
+const most_guests_for_rows = 13
 
 data Leftovers { names: List<Text> }
 data PartlySaved { cause: io.Error }
@@ -202,9 +207,15 @@ fn main() -> u8 {
       kitchen.serve_at(planned.rows.seating(), names, options.paper, scale, options.seed)
     none => kitchen.serve(names, options.paper, scale, options.seed)
   } catch _ {
+    advice = if plan is not none and options.guests.size > most_guests_for_rows {
+      "two rows can't be relied on beyond thirteen guests, so try fewer guests or leave out --table"
+    } else {
+      "try larger paper or {finer_nib}"
+    }
+
     return io.report(
       1,
-      "dosa: no fair dosa fits between the dishes; try larger paper or {system.unquoted_line(finer_nib)}",
+      "dosa: no fair dosa fits between the dishes; {system.unquoted_line(advice)}",
     )
   }
 
