@@ -116,10 +116,11 @@ These are **proved** of `--pens`:
 
 - The code that writes each file, `table.svg` too, is handed the right width for every pen: the one read from `--pens`, or else that of `--nib`. That it puts this width on the pen's layer is only tested.
 - The drawing is sized for a width that no pen exceeds. If no pen is wider than `--nib`, that width is `--nib`. That finer pens then change nothing but their layers' widths is only tested.
+- A run warns of a wide pen just when it saves all its mats and a pen in `--pens` is wider than `--nib`, and then only once. The warning's words are only tested.
 
 The rest is **only tested**:
 
-- How the command line is read, including the text of `--pens`, and the lengths and sizes that the listing prints.
+- How the command line is read, including the text of `--pens` and which guests look like a part of it, and the lengths and sizes that the listing prints.
 - That a party gets a dosa at all, since a program that refused every party would keep the rules above. It's tried for 1 to 13 guests and for 80, on several papers and nibs, and with made-up seeds and parties. With `--table`, `slow/tables.py` tries every layout for 1 to 13 guests on A4, letter and A3, with 100 seeds each.
 - With `--table`, that each name and tumbler is upright on its page, which layouts are allowed and which is chosen, the order of the guests, which way the table runs, and the words of the plan.
 - That the check is given the bowls that are drawn, and that the twelve hours on the plate's rim are equal.

@@ -171,6 +171,14 @@ fn main() -> u8 {
     }
   }
 
+  // A run warns of a wide pen just if it has one and saves its mats, and then only once.
+  claim warn_of_wide_pen.calls.size <= 1
+  claim warn_of_wide_pen called
+    == (result == 0 and any cli.read<Options> returned options {
+      not options.is_plan_only
+        and any list in options.widths, entry in list.entries { entry.width > options.nib }
+    })
+
   // A plan makes no dosa, and neither looks at nor changes the folder.
   claim if any cli.read<Options> returned options { options.is_plan_only } {
     kitchen.serve never called

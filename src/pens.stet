@@ -32,6 +32,7 @@ pub fn Pens.width(self, pen: Pen) -> Nib {
 // that finer pens can finish mats that were begun without them.
 pub fn Pens.widest(self) -> Nib {
   claim every pen: Pen { @width(pen) <= result }
+  claim every entry in @named { entry.width <= result }
   claim if @named.all(entry => entry.width <= @nib) { identical(result, @nib) }
 
   var widest = @nib
@@ -42,7 +43,11 @@ pub fn Pens.widest(self) -> Nib {
   widest
 }
 
-pub fn Pens.has_wide_pen(self) -> Bool { @widest() > @nib }
+pub fn Pens.has_wide_pen(self) -> Bool {
+  claim result == @named.any(entry => entry.width > @nib)
+
+  @widest() > @nib
+}
 
 // What one `--pens` says, such as coffee=0.8,steel=1.
 pub data Widths { entries: List<Entry> }
