@@ -33,10 +33,11 @@ In these, the nib is the widest of `--nib` and the pens in `--pens`.
 - The two sides of one sharp bend may touch. With a very fat nib, that can happen near the tip of a frill or a bump.
 - Only the pen's middle counts at a join. So where the line skims one, it loses up to half its width.
 - A lone guest gets the whole dosa on one sheet.
-- Without `--table`, from about nine guests, some sheets have no free edge. Their names and tumblers stand tilted inside the dosa, and the line goes around them.
+- Without `--table`, a guest may be boxed in, with no free edge to their sheet. That's usual from about nine guests, and can happen even among seven. Their name and tumbler stand tilted inside the dosa, and the line goes around them.
 - Names are drawn in capitals. A long one shrinks, then wraps, and then is hyphenated as README.md says. One that needs more than three lines is refused, and so is one that has only spaces, invisible characters, blank Braille cells (U+2800) and combining marks.
 - A name only breaks at its own hyphens if one of its words is too wide for a line. So a name of many short words is refused even if its hyphens would bring it within three lines.
-- A name that's left to a font is stretched or squeezed to a width that's usual for its script, so that it keeps to its place in any font.
+- A name that's left to a font is stretched or squeezed to a width that's usual for its script, so that it keeps to its place in any font. It's filled text, so it doesn't show the pen's width.
+- Digits and marks ahead of a name's first letter don't count toward its direction. A name with no letter reads from left to right.
 - Two guests may have the same name. A file's name keeps only the ASCII letters and digits of theirs.
 - The same command always gives the same files.
 - A folder has one run at a time, with no lock.

@@ -71,6 +71,7 @@ That saves the names for a fineliner. `--pens` takes one or more entries in any 
 - The files are at their true size, and the line runs to the paper's very edge. Don't scale them or add margins, and put scrap paper underneath. Some are landscape and some portrait.
 - There's a layer for each pen: cream, golden and crisp for the dosa, then coffee, steel and chutney. One pen for all of them works too.
 - It looks best when the paper's short edge is at least 70 nibs wide. With a fatter nib the dosa has few turns, and below about 50 there may be no fair one. That can happen at 75 for a lone guest with a long name, and on square paper at 80, or 90 with long names.
+- A lone guest with a very long name, such as Dr. Avul Pakir Jainulabdeen Abdul Kalam, may be refused even on A4 with the usual nib. Try `--nib 1.5`, or A3.
 - A long name shrinks, and then wraps at its spaces. If a word is still too wide, the name may break after its own hyphens (`-`) too, as in `CHRISTOPHER-` and `ALEXANDER`, and only a part that's too wide by itself is cut. If that takes over three lines, its words are cut wherever the lines end.
 - Names in the letters A to Z, with at most one common accent on each, are drawn in single strokes. Any other name, such as அம்மா, Nguyễn or Þór, is saved as SVG text, with a warning, and has to be converted to paths.
 - A name whose first letter is of a right-to-left script, such as Hebrew or Arabic, reads from right to left on every line. A name that mixes directions goes by its first letter too. So in `שרה Smith Jr.` the period stands at the left end, and not after the r.
