@@ -1,11 +1,25 @@
 // These tests run the real main on a simulated machine.
+import codec
 import file_details
+import sha256
 import server/scenarios { CommandResult, main_host, read_file, run_command, write_file }
 import ./pens { Entry, Pen }
 
 fn with_tool(scene: fn()) { scenarios.run(main, autostart: false, scene) }
 
 fn all_files() -> Map<Text, List<u8>> { main_host().edit_disk(disk => copy disk.files) }
+
+// Stands for every byte of every file. A guest may finish mats that an earlier build began, so this
+// should only change if the drawing is meant to.
+fn digest_of_files() -> Text {
+  var hash = sha256.Sha256.new()
+  for entry in all_files().entry_list().sorted_by(entry => entry.key[..]) {
+    hash.add("{entry.key}\n")
+    hash.add(entry.value)
+  }
+
+  codec.hex(hash.digest()[..16])
+}
 
 test "saves a placemat for each guest, and the whole table" with scenarios {
   with_tool(() => {
@@ -335,8 +349,11 @@ test "refuses a table that isn't given in millimeters" with scenarios {
 
 test "saves nothing if the mats fit the table, but no dosa fits the mats" with scenarios {
   with_tool(() => {
-    result = run_command("A B -p a6 -n 6 -t 1800x900")
-    expect result.exit_code == 1 and result.stderr.contains("no fair dosa fits")
+    expect run_command("A B -p a6 -n 6 -t 1800x900") == CommandResult {
+      exit_code: 1,
+      stderr: "dosa: no fair dosa fits between the dishes; try larger paper or a finer nib\n",
+    }
+
     expect all_files().is_empty()
   })
 }
@@ -803,5 +820,122 @@ test "fourteen guests at a table still get a dosa if one fits" with scenarios {
   with_tool(() => {
     expect run_command("{"Jo ".repeat(14)} --table 2400x900")
       is CommandResult { exit_code: 0, stderr: "", .. }
+  })
+}
+
+test "another paper, nib, seed and folder always give the same files" with scenarios {
+  set_time_limit(120s)
+  with_tool(() => {
+    expect run_command("'Meera K.' Zoë Jo --paper 300x450 --nib 3 --seed 7 --out brunch")
+      == CommandResult {
+        stdout: """
+          1-meera-k.svg  5.41 m of dosa, and the plate
+          2-zoe.svg      5.13 m of dosa
+          3-jo.svg       5.08 m of dosa
+          table.svg      how to lay them out, 600 by 750 mm
+
+          """,
+      }
+
+    expect digest_of_files() == "35cdec8eec2fa5128a12bf7bdf79327a"
+  })
+}
+
+test "names that break in each way always give the same files" with scenarios {
+  set_time_limit(120s)
+  with_tool(() => {
+    drawn = "Sri-Venkatanarasimharaju-Iyer 'Meenakshi Sundaram Iyer'"
+    typeset = "Ааааааааа-Ббббббббб-Ввввввввв-Ггггггггг Анна-Мария-Луиза"
+    expect run_command("{drawn} {typeset}") == CommandResult {
+      stdout: """
+        1-srivenkatanarasimharajuiyer.svg  3.09 m of dosa, and the plate
+        2-meenakshi-sundaram-iyer.svg      2.93 m of dosa
+        3.svg                              2.90 m of dosa
+        4.svg                              2.92 m of dosa
+        table.svg                          how to lay them out, 594 by 420 mm
+
+        """,
+      stderr: """
+        dosa: the name in 3.svg is set in a font; convert it to paths before you plot
+        dosa: the name in 4.svg is set in a font; convert it to paths before you plot
+
+        """,
+    }
+
+    expect digest_of_files() == "3ae8400724eb994eb0c7846a69f39004"
+  })
+}
+
+test "ten guests on squarish paper always get the same files" with scenarios {
+  set_time_limit(120s)
+  with_tool(() => {
+    five = "Amma Jo 'Meenakshi Sundaram' Ravi Thatha"
+    expect run_command("{five} {five} --paper 261.9x267.6 --nib 2.61") == CommandResult {
+      stdout: """
+        1-amma.svg                4.52 m of dosa, and the plate
+        2-jo.svg                  4.28 m of dosa
+        3-meenakshi-sundaram.svg  4.26 m of dosa
+        4-ravi.svg                4.25 m of dosa
+        5-thatha.svg              4.26 m of dosa
+        6-amma.svg                4.29 m of dosa
+        7-jo.svg                  4.25 m of dosa
+        8-meenakshi-sundaram.svg  4.26 m of dosa
+        9-ravi.svg                4.26 m of dosa
+        10-thatha.svg             4.25 m of dosa
+        table.svg                 how to lay them out, 1047.6 by 791.4 mm
+
+        """,
+    }
+
+    expect digest_of_files() == "601b29739371090a4f6415e3bd748453"
+  })
+}
+
+test "thirteen guests at a table always get the same files" with scenarios {
+  set_time_limit(120s)
+  with_tool(() => {
+    expect run_command("{six} Jo Uma Hari Lakshmi Karthik Devi Mani --table 1800x900")
+      == CommandResult {
+        stdout: """
+          1-amma.svg      4.09 m of dosa, and the plate
+          2-appa.svg      3.85 m of dosa
+          3-meera.svg     3.84 m of dosa
+          4-ravi.svg      3.80 m of dosa
+          5-paati.svg     3.76 m of dosa
+          6-thatha.svg    3.84 m of dosa
+          7-jo.svg        3.86 m of dosa
+          8-uma.svg       3.87 m of dosa
+          9-hari.svg      3.84 m of dosa
+          10-lakshmi.svg  3.85 m of dosa
+          11-karthik.svg  3.85 m of dosa
+          12-devi.svg     3.85 m of dosa
+          13-mani.svg     3.87 m of dosa
+          table.svg       how to lay them out, 1470 by 594 mm
+
+          """,
+      }
+
+    expect digest_of_files() == "5204e5e672b2d075e0188035e38ee594"
+  })
+}
+
+test "a name that's too long for a wide pen is named, with advice on --pens" with scenarios {
+  with_tool(() => {
+    expect run_command("Amma --pens coffee=1000") == CommandResult {
+      exit_code: 1,
+      stderr: "dosa: the name Amma is too long; try a nickname, larger paper or a finer nib in --pens\n",
+    }
+  })
+}
+
+test "a folder in the picture's place fails the save, once the mats are saved" with scenarios {
+  with_tool(() => {
+    write_file("placemats/table.svg/notes", "old\n")
+    expect run_command("Amma Appa") == CommandResult {
+      exit_code: 3,
+      stderr: "dosa: \"placemats/table.svg\": it's a folder; the folder may now hold sheets of two dosas\n",
+    }
+
+    expect digest_of_files() == "03742a7368f09e2fe4951d9644ed3104"
   })
 }
