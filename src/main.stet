@@ -11,6 +11,7 @@ import ./pens { Nib, Pen, Pens, Widths }
 import ./placemats
 import ./scale { Scale }
 import ./tabletop { Plan, Tabletop }
+import ./saving
 
 // Nothing is saved but the files made from a breakfast, which has passed inspection.
 claim before io.save(_, bytes) {
@@ -125,24 +126,6 @@ type PenWidths = List<Widths> where pens.names_each_once(pens.entries_of(it)), "
 // Longer rows may have no fair dosa on any paper. The help and the advice give this in words.
 const most_guests_for_rows = 13
 
-data Leftovers { names: List<Text> }
-data PartlySaved { cause: io.Error }
-
-fn save(folder: Path, files: [placemats.File]) {
-  claim if succeeds {
-    every file in files { io.save(_, file.contents.bytes) returned _ }
-  }
-
-  found = io.list_names(folder) catch io.Error { reason: :missing, .. } { [] }
-  names = placemats.leftovers(found, files)
-  if not names.is_empty() { fail Leftovers { names } }
-
-  io.make_folders(folder)
-  for file in files {
-    io.save("{folder}/{file.name}", file.contents) catch cause { fail PartlySaved { cause } }
-  }
-}
-
 fn size_of(mats: Rect) -> Text { "{to_mm(mats.width())} by {to_mm(mats.height())} mm" }
 
 // Lists the files, with a remark on each guest's.
@@ -229,13 +212,13 @@ fn main() -> u8 {
 
   files = placemats.files(options.guests, breakfast, kit, plan?.edge)
   folder: Path = if options.out is some(out) { out.path() } else { "placemats" }
-  save(folder, files) catch e {
+  saving.save(folder, files) catch e {
     match e {
       io.Error(cause) => Log.line("dosa: {cause}")
-      PartlySaved(partly) => {
+      saving.PartlySaved(partly) => {
         Log.line("dosa: {partly.cause}; the folder may now hold sheets of two dosas")
       }
-      Leftovers(leftovers) => {
+      saving.Leftovers(leftovers) => {
         for name in leftovers.names { Log.line("dosa: {name} isn't part of this dosa") }
         Log.line("dosa: there are leftovers in {folder}; remove them or choose another --out")
       }
