@@ -20,7 +20,8 @@ import ./spiral { Spiral }
 import ./svg { Drawing }
 import ./toast
 
-pub data NoRoom {}
+// The likely reason that no recipe gave a fair dosa.
+pub type NoRoom = cramped | rows_too_long
 
 // The table before the batter is poured. `standing` covers every name and dish, and `path` is the
 // way that the ladle will take around them.
@@ -34,6 +35,9 @@ data Setting {
 
 // See `Spiral.new` for `openness`, and `Outline.new` for `spill` and `stretch`.
 data Recipe { seating: Seating, openness: F64, spill: F64, stretch: F64 = 1.0 }
+
+// Longer rows may have no fair dosa on any paper. The help and the advice give this in words.
+const most_guests_for_rows = 13
 
 const seatings_to_try = 5
 const other_shapes_to_try = 2
@@ -50,7 +54,7 @@ pub fn serve(names: [Lettering], paper: Paper, scale: Scale, seed: Int) -> Break
 
   claim if succeeds { result.dosa.terms.nib == scale.inspected_nib() }
 
-  cook(recipes(names.size, paper), names, paper, scale, seed)
+  cook(recipes(names.size, paper), names, paper, scale, seed) else fail NoRoom.cramped
 }
 
 // Makes the dosa suit this seating, and never tries another.
@@ -65,17 +69,18 @@ pub fn serve_at(
   claim if succeeds { result.dosa.terms.nib == scale.inspected_nib() }
 
   cook(recipes_for_rows(names.size, layout), names, paper, scale, seed)
+    else fail if names.size > most_guests_for_rows { NoRoom.rows_too_long } else { NoRoom.cramped }
 }
 
 // Tries one recipe after another, and serves the first breakfast that passes inspection.
-fn cook(menu: [Recipe], names: [Lettering], paper: Paper, scale: Scale, seed: Int) -> Breakfast {
-  claim if succeeds {
-    result.paper == paper and result.seating.sheets.size == names.size
+fn cook(menu: [Recipe], names: [Lettering], paper: Paper, scale: Scale, seed: Int) -> Breakfast? {
+  claim if result is some(served) {
+    served.paper == paper and served.seating.sheets.size == names.size
   }
 
-  claim if succeeds { result.dosa.terms.nib == scale.inspected_nib() }
-  claim if succeeds {
-    any recipe in menu { result.seating == recipe.seating }
+  claim if result is some(served) { served.dosa.terms.nib == scale.inspected_nib() }
+  claim if result is some(served) {
+    any recipe in menu { served.seating == recipe.seating }
   }
 
   var rng = random.new(seed)
@@ -98,7 +103,7 @@ fn cook(menu: [Recipe], names: [Lettering], paper: Paper, scale: Scale, seed: In
     }
   }
 
-  fail NoRoom {}
+  none
 }
 
 // On squarish paper, the best seatings can all be one shape with different rows turned. So if none

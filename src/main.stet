@@ -1,17 +1,15 @@
 import cli
 import io
-import system
-import unicode
-import ./breakfast { Breakfast }
-import ./geometry { Rect, lies_within, to_mm }
-import ./kitchen
-import ./lettering
+import ./geometry { lies_within }
+import ./kitchen { NoRoom }
+import ./lettering { NameTooLong }
 import ./paper { Paper }
 import ./pens { Nib, Pen, Pens, Widths }
 import ./placemats
+import ./report
+import ./saving { Leftovers, PartlySaved }
 import ./scale { Scale }
-import ./tabletop { Plan, Tabletop }
-import ./saving
+import ./tabletop { Tabletop, TooSmall }
 
 // Nothing is saved but the files made from a breakfast, which has passed inspection.
 claim before io.save(_, bytes) {
@@ -123,27 +121,10 @@ type Name = Text
 type Guests = List<Name> where it.size > 0
 type PenWidths = List<Widths> where pens.names_each_once(pens.entries_of(it)), "names a pen twice"
 
-// Longer rows may have no fair dosa on any paper. The help and the advice give this in words.
-const most_guests_for_rows = 13
+fn Options.kit(self) -> Pens { Pens { nib: @nib, named: pens.entries_of(@widths) } }
 
-fn size_of(mats: Rect) -> Text { "{to_mm(mats.width())} by {to_mm(mats.height())} mm" }
-
-// Lists the files, with a remark on each guest's.
-fn listing(guests: [Text], mats: Rect, remark: fn(Int) -> Text) -> Text {
-  var lines: List<List<Text>> =
-    List.filled_by(guests.size, seat => [placemats.file_name(seat, guests[seat]), remark(seat)])
-  lines.push([placemats.picture_name, "how to lay them out, {size_of(mats)}"])
-  unicode.format_table(lines, [:left, :left]).trim_end()
-}
-
-fn share_of(seat: Int, breakfast: Breakfast) -> Text {
-  "{breakfast.dosa.meters_on(seat).to_fixed(2)} m of dosa{if seat == 0 { ", and the plate" } else { "" }}"
-}
-
-fn warn_of_wide_pen() {
-  Log.line(
-    "dosa: a pen in --pens is wider than --nib, so these mats may not join those made without that pen"
-  )
+fn Options.folder(self) -> Path {
+  if @out is some(out) { out.path() } else { "placemats" }
 }
 
 fn main() -> u8 {
@@ -155,8 +136,8 @@ fn main() -> u8 {
   }
 
   // A run warns of a wide pen just if it has one and saves its mats, and then only once.
-  claim warn_of_wide_pen.calls.size <= 1
-  claim warn_of_wide_pen called
+  claim report.warn_of_wide_pen.calls.size <= 1
+  claim report.warn_of_wide_pen called
     == (result == 0 and any cli.read<Options> returned options {
       not options.is_plan_only
         and any list in options.widths, entry in list.entries { entry.width > options.nib }
@@ -172,71 +153,45 @@ fn main() -> u8 {
   }
 
   options = cli.read<Options>("dosa") catch e { return cli.report(e) }
-  plan = options.tabletop.map(top => top.plan(options.guests.size, options.paper)) catch e {
-    sizes = system.unquoted_line(e.needed.map(mats => size_of(mats)).join(", or "))
-    return io.report(1, "dosa: the table is too small; the mats need {sizes}")
+  run(options) catch e {
+    return match e {
+      TooSmall(refusal) => report.table_too_small(refusal.needed)
+      NameTooLong(refusal) => report.name_too_long(refusal.name, options.kit())
+      NoRoom(cause) => report.no_fair_dosa(cause, options.kit())
+      Leftovers(refusal) => report.leftovers(refusal.names, options.folder())
+      PartlySaved(failure) => report.partly_saved(failure.cause)
+      io.Error(cause) => report.unusable_folder(cause)
+    }
   }
 
-  if options.is_plan_only {
-    rows = plan?.rows else panic("--plan needs --table")
-    Console.print(listing(options.guests, rows.bounds(), seat => "{rows.place(seat)}"))
-    return 0
+  0
+}
+
+// Plans, letters, cooks, saves and lists. With --plan, which needs a table, it only plans and
+// lists.
+fn run(options: Options) {
+  plan = options.tabletop.map(top => top.plan(options.guests.size, options.paper))
+  if options.is_plan_only and plan is some(planned) {
+    report.list_places(options.guests, planned.rows)
+    return
   }
 
-  kit = Pens { nib: options.nib, named: pens.entries_of(options.widths) }
+  kit = options.kit()
   scale = Scale(options.paper, kit.widest())
-  finer_nib = if kit.has_wide_pen() { "a finer nib in --pens" } else { "a finer nib" }
-  names = options.guests.map(guest => lettering.letter(guest, scale)) catch e {
-    return io.report(
-      1,
-      "dosa: the name {e.name} is too long; try a nickname, larger paper or {system.unquoted_line(finer_nib)}",
-    )
-  }
-
+  names = options.guests.map(guest => lettering.letter(guest, scale))
   breakfast = match plan {
     some(planned) =>
       kitchen.serve_at(planned.rows.seating(), names, options.paper, scale, options.seed)
     none => kitchen.serve(names, options.paper, scale, options.seed)
-  } catch _ {
-    advice = if plan is not none and options.guests.size > most_guests_for_rows {
-      "two rows can't be relied on beyond thirteen guests, so try fewer guests or leave out --table"
-    } else {
-      "try larger paper or {finer_nib}"
-    }
-
-    return io.report(
-      1,
-      "dosa: no fair dosa fits between the dishes; {system.unquoted_line(advice)}",
-    )
   }
 
   files = placemats.files(options.guests, breakfast, kit, plan?.edge)
-  folder: Path = if options.out is some(out) { out.path() } else { "placemats" }
-  saving.save(folder, files) catch e {
-    match e {
-      io.Error(cause) => Log.line("dosa: {cause}")
-      saving.PartlySaved(partly) => {
-        Log.line("dosa: {partly.cause}; the folder may now hold sheets of two dosas")
-      }
-      saving.Leftovers(leftovers) => {
-        for name in leftovers.names { Log.line("dosa: {name} isn't part of this dosa") }
-        Log.line("dosa: there are leftovers in {folder}; remove them or choose another --out")
-      }
-    }
+  saving.save(options.folder(), files)
 
-    return 3
-  }
-
-  if kit.has_wide_pen() { warn_of_wide_pen() }
+  if kit.has_wide_pen() { report.warn_of_wide_pen() }
   for seat, name in names {
-    if name.typeset.is_empty() { continue }
-    Log.line(
-      "dosa: the name in {files[seat].name} is set in a font; convert it to paths before you plot"
-    )
+    if not name.typeset.is_empty() { report.warn_of_font(files[seat].name) }
   }
 
-  Console.print(
-    listing(options.guests, breakfast.seating.bounds(), seat => share_of(seat, breakfast))
-  )
-  0
+  report.list_shares(options.guests, breakfast)
 }

@@ -75,6 +75,14 @@ expect file_name(2, "அம்மா") == "3.svg"
 
 // The placemats among a folder's names that saving `files` there wouldn't replace.
 pub fn leftovers(names: [Text], files: [File]) -> List<Text> {
+  claim if result.is_empty() {
+    every name in names {
+      if is_placemat(name) {
+        any file in files { file.name == name }
+      }
+    }
+  }
+
   names.filter(name => is_placemat(name) and not files.any(file => file.name == name))
 }
 
