@@ -9,6 +9,8 @@ fn with_tool(scene: fn()) { scenarios.run(main, autostart: false, scene) }
 
 fn all_files() -> Map<Text, List<u8>> { main_host().edit_disk(disk => copy disk.files) }
 
+fn saved_text(path: Str) -> Text { read_file(path) else panic("{path} wasn't saved") }
+
 // Stands for every byte of every file. A guest may finish mats that an earlier build began, so this
 // should only change if the drawing is meant to.
 fn digest_of_files() -> Text {
@@ -29,10 +31,10 @@ test "saves a placemat for each guest, and the whole table" with scenarios {
     expect host.starts_with("1-amma.svg ") and host.ends_with(" m of dosa, and the plate")
     expect guest.starts_with("2-amma.svg ") and guest.ends_with(" m of dosa")
     expect whole == "table.svg   how to lay them out, 594 by 420 mm"
-    expect (read_file("mats/2-amma.svg") else "").contains(`width="420mm" height="297mm"`)
-    expect (read_file("mats/table.svg") else "").contains(`width="594mm" height="420mm"`)
-    expect (read_file("mats/table.svg") else "").count("<rect ") == 2
-    expect not (read_file("mats/1-amma.svg") else "<rect ").contains("<rect ")
+    expect saved_text("mats/2-amma.svg").contains(`width="420mm" height="297mm"`)
+    expect saved_text("mats/table.svg").contains(`width="594mm" height="420mm"`)
+    expect saved_text("mats/table.svg").count("<rect ") == 2
+    expect not saved_text("mats/1-amma.svg").contains("<rect ")
   })
 }
 
@@ -131,9 +133,7 @@ test "files of the same name are replaced, and others are left alone" with scena
         """,
     }
 
-    for name in replaced {
-      expect (read_file("placemats/{name}") else "").contains("<svg ")
-    }
+    for name in replaced { expect saved_text("placemats/{name}").contains("<svg ") }
 
     for name in others { expect read_file("placemats/{name}") == "old\n" }
   })
@@ -185,16 +185,19 @@ test "refuses a wrong command line" with scenarios {
   })
 }
 
+// These are invisible characters, blank Braille cells, and accents with no letter.
 test "refuses a name that would leave no mark" with scenarios {
   with_tool(() => {
-    result = run_command("Amma '{each("\u{200B}", "\u{3164}", "\u{FEFF} \u{AD}", "\u{1}")}'")
-    expect result.exit_code == 2 and result.stderr.contains("can't be blank")
-  })
-}
-
-test "refuses a name of blank Braille cells, or of accents with no letter" with scenarios {
-  with_tool(() => {
-    result = run_command("Amma '{each("\u{2800}", "\u{301}", "\u{2800} \u{301}")}'")
+    name = each(
+      "\u{200B}",
+      "\u{3164}",
+      "\u{FEFF} \u{AD}",
+      "\u{1}",
+      "\u{2800}",
+      "\u{301}",
+      "\u{2800} \u{301}",
+    )
+    result = run_command("Amma '{name}'")
     expect result.exit_code == 2 and result.stdout == "" and all_files().is_empty()
     expect result.stderr.contains("can't be blank")
   })
@@ -225,7 +228,7 @@ test "warns of a name that's left to a font, and escapes it" with scenarios {
   with_tool(() => {
     result = run_command("Amma 李<明")
     expect result.exit_code == 0 and result.stderr.contains("2.svg is set in a font")
-    expect (read_file("placemats/2.svg") else "").contains(">李&lt;明</text>")
+    expect saved_text("placemats/2.svg").contains(">李&lt;明</text>")
   })
 }
 
@@ -243,7 +246,7 @@ test "George, Sarah K. and a hyphenated Arabic name read from right to left" wit
       """
 
     for (file, lines) in [("1.svg", 1), ("2.svg", 1), ("3.svg", 2), ("table.svg", 4)] {
-      contents = read_file("placemats/{file}") else ""
+      contents = saved_text("placemats/{file}")
       expect (contents.count("<text "), contents.count(` direction="rtl"`)) == (lines, lines)
     }
   })
@@ -275,17 +278,9 @@ test "names with hyphens keep their files' names" with scenarios {
 test "a name of wide characters is held to the 141 mm that a name may have on A4" with scenarios {
   with_tool(() => {
     expect run_command("Amma {each("🥞", "‱").repeat(9)}").exit_code == 0
-    (_, some(rest)) = (read_file("placemats/2.svg") else "").cut_text(` textLength="`)
-      else panic("the name's width is set")
+    (_, some(rest)) =
+      saved_text("placemats/2.svg").cut_text(` textLength="`) else panic("the name's width is set")
     expect rest.cut('"').0.to_float() is some(width) and 0.0 < width <= 141.0
-  })
-}
-
-test "saves nothing if no dosa fits" with scenarios {
-  with_tool(() => {
-    result = run_command("A B -p a6 -n 6")
-    expect result.exit_code == 1 and result.stderr.contains("no fair dosa fits")
-    expect read_file("placemats/table.svg") is none
   })
 }
 
@@ -304,7 +299,7 @@ test "at a table, six guests get landscape rows if they fit, and otherwise portr
     expect result.stdout.lines()[0].ends_with(" m of dosa, and the plate")
     expect result.stdout.lines()[6] == "table.svg     how to lay them out, {mats}"
     for line in result.stdout.lines()[..6] {
-      expect (read_file("placemats/{line.cut(' ').0}") else "").contains(page)
+      expect saved_text("placemats/{line.cut(' ').0}").contains(page)
     }
   })
 }
@@ -317,10 +312,10 @@ test "the picture shows the whole tabletop, around the mats" with scenarios {
       ("420x297", `x="0" y="-210" width="297" height="420"`, "-2 -212 301 424"),
     )
     expect run_command("Amma Appa -t {top}").exit_code == 0
-    picture = read_file("placemats/table.svg") else ""
+    picture = saved_text("placemats/table.svg")
     expect picture.contains("<rect {edge}") and picture.contains("viewBox=\"{view}\"")
     expect picture.count("<rect ") == 3
-    expect not (read_file("placemats/1-amma.svg") else "<rect ").contains("<rect ")
+    expect not saved_text("placemats/1-amma.svg").contains("<rect ")
   })
 }
 
@@ -344,17 +339,6 @@ test "refuses a table that isn't given in millimeters" with scenarios {
   with_tool(() => {
     result = run_command("Amma --table {each("a0", "1800", "0x900", "1800x100001")}")
     expect result.exit_code == 2 and result.stderr.contains("must be millimeters such as 1800x900")
-  })
-}
-
-test "saves nothing if the mats fit the table, but no dosa fits the mats" with scenarios {
-  with_tool(() => {
-    expect run_command("A B -p a6 -n 6 -t 1800x900") == CommandResult {
-      exit_code: 1,
-      stderr: "dosa: no fair dosa fits between the dishes; try larger paper or a finer nib\n",
-    }
-
-    expect all_files().is_empty()
   })
 }
 
@@ -493,7 +477,7 @@ test "Meera's bowl closes, though its center is midway between two dots" with sc
     }
 
     // The bowl is the last stroke of steel.
-    (earlier, _) = (read_file("placemats/3-meera.svg") else "").cut_text(`<g id="chutney"`)
+    (earlier, _) = saved_text("placemats/3-meera.svg").cut_text(`<g id="chutney"`)
     path = earlier.lines().last_where(line => line.starts_with("<path ")) else panic("it's drawn")
     dots = path.trim_prefix(`<path d="M`).cut('"').0.words().list()
     expect dots.size == 97 and dots.first() == dots.last()
@@ -736,7 +720,7 @@ test "a wide pen that replaces the mats says that they may not join" with scenar
 }
 
 fn saved_paths() -> List<Text> {
-  lines = (read_file("placemats/table.svg") else "").lines()
+  lines = saved_text("placemats/table.svg").lines()
   lines.filter_map(line => "{try line.strip_prefix("<path ")}")
 }
 
@@ -795,23 +779,29 @@ test "the help gives the limit of two rows" with scenarios {
   with_tool(() => { expect run_command("--help").stdout.contains("thirteen") })
 }
 
-// With this nib, no party gets a dosa on A6.
-test "a refused party of any size is advised on the rows just if they're too long" with scenarios {
+// With this nib, no party gets a dosa on A6, though each fits both tables.
+test "if no dosa fits, nothing is saved, and the advice is on the rows just if they're too long"
+    with scenarios {
   with_tool(() => {
-    count = each(1..=30)
-    is_at_table = each(false, true)
-    (nib, finer) = each(("--nib 6", "a finer nib"), ("--pens golden=6", "a finer nib in --pens"))
-    advice = if is_at_table and count >= 14 {
+    guests = each(["A B"] + List.filled_by(30, i => "A ".repeat(i + 1)))
+    top = each("", "-t 1800x900", "--table 2400x900")
+    (nib, finer) = each(
+      ("-n 6", "a finer nib"),
+      ("--nib 6", "a finer nib"),
+      ("--pens golden=6", "a finer nib in --pens"),
+    )
+    advice = if top != "" and guests.words().count() >= 14 {
       "two rows can't be relied on beyond thirteen guests, so try fewer guests or leave out --table"
     } else {
       "try larger paper or {finer}"
     }
 
-    top = if is_at_table { "--table 2400x900" } else { "" }
-    expect run_command("{"A ".repeat(count)} -p a6 {nib} {top}") == CommandResult {
+    expect run_command("{guests} -p a6 {nib} {top}") == CommandResult {
       exit_code: 1,
       stderr: "dosa: no fair dosa fits between the dishes; {advice}\n",
     }
+
+    expect all_files().is_empty()
   })
 }
 
