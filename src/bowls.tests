@@ -1,6 +1,4 @@
-import ./fixtures { bare_outline, on_a4, plain_spiral }
-
-const far_corner = Rect { left: -31_500, top: 0, right: -10_500, bottom: 29_700 }
+import ./fixtures { bare_outline, far_corner, on_a4, plain_spiral }
 
 test "a bowl stands inside the dosa, and its drawing inside the bowl" (seed: u8) {
   outline = bare_outline(6)

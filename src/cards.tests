@@ -1,6 +1,6 @@
 import unicode
 import ./breakfast
-import ./fixtures
+import ./fixtures { on_a4 }
 import ./geometry { Circle }
 import ./paper
 import ./pens { Pens }
@@ -8,7 +8,6 @@ import ./plate
 import ./seating
 
 test "a card is on its own sheet, and under its discs" {
-  on_a4 = Scale(paper.a4, 2.0)
   layout = seating.options(each(1, 6, 12), paper.a4)[0]
   name = lettering.letter(each("I", "Zoë", "Sri Venkatanarasimharaju Varipeta", "அம்மா"), on_a4)
   for sheet in layout.sheets {
@@ -41,7 +40,6 @@ test "each step of any letter is inside one disc, wherever it falls in the name"
 }
 
 test "at the table's edge, the name reads from left to right for its guest" {
-  on_a4 = Scale(paper.a4, 2.0)
   sheet = seating.options(6, paper.a4)[0].sheets[each(0..6)]
   card = place(lettering.letter("李明", on_a4), sheet, vec(0.0, 297.0), on_a4) else panic("it fits")
   from = sheet.to_page(card.drawing.captions[0].from)
@@ -69,7 +67,7 @@ table Word | text: Str {
 
 fn written_lines(name: Lettering) -> List<Text> {
   sheet = seating.options(1, paper.a4)[0].sheets[0]
-  card = place(name, sheet, sheet.rect.center(), fixtures.on_a4) else panic("it fits")
+  card = place(name, sheet, sheet.rect.center(), on_a4) else panic("it fits")
   document = svg.document("", sheet.page(), Pens { nib: 2.0 }, card.drawing)
   document.lines().filter_map(line => "{try line.strip_prefix("<text ")}")
 }
@@ -87,7 +85,7 @@ test "every line of a name is written in the direction of its first letter's scr
 
     name = "{lead[0].text}{lead[1].text}{first}{rest.0.text}{rest.1.text}{rest.2.text}"
     is_right_to_left = fixtures.right_to_left_scripts.has(script)
-    for line in written_lines(lettering.letter(name, fixtures.on_a4) catch _ { continue }) {
+    for line in written_lines(lettering.letter(name, on_a4) catch _ { continue }) {
       expect (name, line.contains(` direction="rtl"`)) == (name, is_right_to_left)
     }
   }

@@ -1,4 +1,4 @@
-fn dots(pairs: [(Int, Int)]) -> List<Dot> { pairs.map(((x, y)) => Dot { x, y }) }
+import ./fixtures { dots }
 
 // Goes out in steps of 10, and comes back `width` away.
 fn hairpin(width: Int) -> List<Dot> {

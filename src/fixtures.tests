@@ -1,6 +1,6 @@
 // What several modules' tests start from.
 import unicode { Script }
-import ./geometry { Dot }
+import ./geometry { Dot, Rect }
 import ./outline { Outline }
 import ./paper
 import ./plate
@@ -12,6 +12,11 @@ pub const on_a4 = Scale(paper.a4, 2.0)
 
 // The closest that the dots of two strokes may be with that nib, in millimeters.
 pub const least_gap = 3.1
+
+// The sheet at the far left when six are seated on A4.
+pub const far_corner = Rect { left: -31_500, top: 0, right: -10_500, bottom: 29_700 }
+
+pub type SmallCount = Int where 1 <= it <= 40
 
 // As of Unicode 17.
 pub const right_to_left_scripts: List<Script> = [
@@ -63,10 +68,12 @@ pub fn plain_spiral(outline: Outline) -> Spiral {
   Spiral(outline, on_a4, 3.0) else panic("there is room on A4")
 }
 
+pub fn dots(pairs: [(Int, Int)]) -> List<Dot> { pairs.map(((x, y)) => Dot { x, y }) }
+
 // Joins the corners by level and upright steps of up to 5 dots, which are short for a nib of 10.
 pub fn walk(corners: [(Int, Int)]) -> List<Dot> {
   var at = Dot { x: corners[0].0, y: corners[0].1 }
-  var dots: List<Dot> = [at]
+  var trail: List<Dot> = [at]
   for (x, y) in corners {
     while at != Dot { x, y } {
       at = if at.x != x {
@@ -75,11 +82,11 @@ pub fn walk(corners: [(Int, Int)]) -> List<Dot> {
         Dot { x, y: at.y + (y - at.y).clamp(-5, 5) }
       }
 
-      dots.push(at)
+      trail.push(at)
     }
   }
 
-  dots
+  trail
 }
 
 // A square spiral that goes clockwise around (0, 0), with its turns 20 dots apart. It starts at

@@ -1,11 +1,11 @@
+import ./fixtures { dots }
+
 // Two sheets side by side, and a third below them, offset by half a sheet.
 const sheets = [
   Rect { left: -100, top: 0, right: 0, bottom: 60 },
   Rect { left: 0, top: 0, right: 100, bottom: 60 },
   Rect { left: -50, top: 60, right: 50, bottom: 120 },
 ]
-
-fn dots(pairs: [(Int, Int)]) -> List<Dot> { pairs.map(((x, y)) => Dot { x, y }) }
 
 test "a step over two joins is cut at both" {
   line = mark(dots([(-10, 40), (10, 70)]), sheets)

@@ -1,7 +1,5 @@
-import ./fixtures
+import ./fixtures { on_a4 }
 import ./paper
-
-const on_a4 = Scale(paper.a4, 2.0)
 
 fn lines_of(name: Str) -> List<Text> {
   (fit(unicode.words(name), true, on_a4) else panic("it fits")).0

@@ -1,10 +1,10 @@
+import ./fixtures { on_a4 }
 import ./paper
 import ./plate
 import ./seating
 
 test "the outline stays on the table, and reaches every sheet" {
   layout = seating.options(each(1..=12), paper.a4)[0]
-  on_a4 = Scale(paper.a4, 2.0)
   outline =
     Outline(layout, plate.place(layout, on_a4), [], [], 1.0, on_a4) else panic("there is room")
   dots = List.filled_by(outline.spokes.size, i => {
@@ -17,7 +17,6 @@ test "the outline stays on the table, and reaches every sheet" {
 
 test "the outline has no dent, even beside a name" {
   layout = seating.options(6, paper.a4)[0]
-  on_a4 = Scale(paper.a4, 2.0)
   name = Disc { center: vec(80.0, 550.0), radius: 18.0 }
   outline =
     Outline(layout, plate.place(layout, on_a4), [name], [], 1.0, on_a4) else panic("there is room")

@@ -1,8 +1,6 @@
-import ./fixtures { bare_outline, least_gap, on_a4, plain_spiral }
+import ./fixtures { bare_outline, far_corner, least_gap, on_a4, plain_spiral }
 import ./geometry { Dot }
 import ./holes
-
-const far_corner = Rect { left: -31_500, top: 0, right: -10_500, bottom: 29_700 }
 
 fn pores_for(wanted: F64, standing: [Disc]) -> (List<List<Vec>>, List<Vec>) {
   outline = bare_outline(6)

@@ -1,8 +1,7 @@
 import math { tau }
+import ./fixtures { SmallCount }
 import ./geometry { bearing }
 import ./paper
-
-type SmallCount = Int where 1 <= it <= 40
 
 fn places_for(count: GuestCount) -> List<Place> {
   List.filled_by(count, seat => allowed(count, paper.a4)[0].place(seat))

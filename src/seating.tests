@@ -1,6 +1,5 @@
+import ./fixtures { SmallCount }
 import ./paper
-
-type SmallCount = Int where 1 <= it <= 40
 
 test "six guests make a table that's nearly square, with an edge for each" {
   seating = options(6, paper.a4)[0]
