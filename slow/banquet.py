@@ -12,17 +12,23 @@ import tempfile
 sys.dont_write_bytecode = True
 sys.path.insert(0, str(pathlib.Path(__file__).resolve().parent.parent / "test"))
 import measure
+import parties
+from parties import Party
+
+PARTIES = [
+    Party(200, seed=1),
+    # Here many ripples pile up on the way out to the last bowls.
+    Party(93, seed=3, nib=300, names=["Jo"]),
+    *map(parties.on_any_paper, range(200, 500)),
+    *map(parties.at_any_table, range(700, 1000)),
+    *map(parties.with_any_pens, range(1200, 1400)),
+]
 
 if __name__ == "__main__":
     with tempfile.TemporaryDirectory() as folder:
         os.chdir(folder)
         with concurrent.futures.ProcessPoolExecutor() as pool:
-            jobs = [pool.submit(measure.check, 200, "a4", [21000, 29700], 200, 1)]
-            # Here many ripples pile up on the way out to the last bowls.
-            jobs += [pool.submit(measure.check, 93, "a4", [21000, 29700], 300, 3, ["Jo"])]
-            jobs += [pool.submit(measure.check_any, seed) for seed in range(200, 500)]
-            jobs += [pool.submit(measure.check_any_table, seed) for seed in range(700, 1000)]
-            jobs += [pool.submit(measure.check_any_pens, seed) for seed in range(1200, 1400)]
+            jobs = [pool.submit(measure.check, party) for party in PARTIES]
         for job in jobs:
             job.result()
     print("All of them keep the rules.")

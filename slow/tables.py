@@ -13,10 +13,11 @@ import tempfile
 
 sys.dont_write_bytecode = True
 sys.path.insert(0, str(pathlib.Path(__file__).resolve().parent.parent / "test"))
-import measure
+import layouts
+import parties
 
 # The last has eight letters but sixteen characters, and so takes two lines.
-NAMES = measure.SHORT_NAMES + ["I", "கா" * 8]
+NAMES = parties.SHORT_NAMES + ["I", "கா" * 8]
 
 
 def run(*arguments):
@@ -28,7 +29,7 @@ def try_party(count, paper, tabletop, seed):
     """The guests have one name between them, or a mixture of two, or of many."""
     rng = random.Random(seed)
     guests = rng.choices(rng.sample(NAMES, rng.choice([1, 2, len(NAMES)])), k=count)
-    return run(*guests, "--paper", paper, "--table", "x".join(str(edge / 100) for edge in tabletop), "--seed", str(seed))
+    return run(*guests, "--paper", paper, "--table", parties.in_millimeters(tabletop), "--seed", str(seed))
 
 
 if not __debug__:
@@ -37,10 +38,10 @@ with concurrent.futures.ThreadPoolExecutor(os.cpu_count()) as pool:
     # No table seats more than this on A4. They get no dosa, but they have to be told so.
     crowd = pool.submit(run, *["Jo"] * 952, "--table", "100000x1000")
     jobs = [
-        pool.submit(try_party, count, paper, measure.size_of(layout), seed)
-        for paper, size in measure.PAPERS.items()
+        pool.submit(try_party, count, paper, layouts.size_of(layout), seed)
+        for paper in parties.USUAL_PAPERS
         for count in range(1, 14)
-        for layout in measure.layouts_for(count, size)
+        for layout in layouts.layouts_for(count, parties.PAPERS[paper])
         for seed in range(1000, 1100)
     ]
 refused = [" ".join(job.result().args) for job in jobs if job.result().returncode != 0]

@@ -8,30 +8,23 @@ import cmath
 import collections
 import math
 import os
-import random
 import re
-import subprocess
 import sys
 import unicodedata
 import xml.etree.ElementTree as xml
 
 sys.dont_write_bytecode = True
+import parties
 import reader
+from layouts import bounds, layouts_for, seats_for, size_of
+from parties import PENS, Party, units
 
 SVG = "{http://www.w3.org/2000/svg}"
 BATTER = ("cream", "golden", "crisp")
-PENS = (*BATTER, "coffee", "steel", "chutney")
-NAMES = ["Amma", "Appa", "Meera Krishnan", "Jo", "Zoë", "Thatha", "Ravi & Co."]
 ALPHABET = ["Abcdefghi", "Jklmnopqr Stuvwxyz", "123456789", "Venkatanarasimharaju", "José Müller-Iyer"]
 SCRIPTS = ["அம்மா", "வெங்கடசுப்பிரமணியன்", "Nguyễn Thị Minh Khai", "李明", "فاطمة", "🥞" * 9, "‱" * 30]
 DIRECTIONS = ["ג'ורג'", "(2) שרה כ.", "عبدالرحمنبنعبدالعزيز", "שרה Montgomery Smith Jr.", "Sarah Smith שרה לוי כ.", "ދިވެހި!"]
 HYPHENS = ["Christopher-Alexander", "Sarah Parker-Bowles", "Sri-Venkatanarasimharaju-Iyer", "Анна-Мария-Луиза"]
-SHORT_NAMES = ["Amma", "Jo", "Zoë", "Lakshmi", "Mohammed", "WWWWWWWW", "அம்மா", "李明李明李明李明"]
-PAPERS = {"a4": [21000, 29700], "letter": [21590, 27940], "a3": [29700, 42000]}
-
-
-def units(text):
-    return round(float(text.removesuffix("mm")) * 100)
 
 
 def read_strokes(root, widths):
@@ -245,42 +238,6 @@ def check_place(guest, strokes, typeset, must_be_upright):
     assert spells(lines, expected), (guest, lines)
 
 
-def layouts_for(count, size):
-    """The ticket's layouts, best first. Each gives the rectangle and the facing of every place."""
-    short, long = size
-    if count == 1:
-        return [{"near row, 1 from the left": ((0, 0, long, short), "down")}]
-    layouts = []
-    for width, depth in [(long, short)] * (count <= 7) + [(short, long)]:
-        places = {}
-        for i in range(count // 2):
-            places[f"near row, {i + 1} from the left"] = (i * width, 0, width, depth), "down"
-            places[f"far row, {i + 1} from the left"] = (i * width, -depth, width, depth), "up"
-        if count % 2:
-            places["head"] = (count // 2 * width, -long // 2, short, long), "right"
-        layouts.append(places)
-    return layouts
-
-
-def seats_for(count):
-    """The guests' places, clockwise from the first's."""
-    numbers = range(1, max(count // 2, 1) + 1)
-    around = [f"near row, {i} from the left" for i in reversed(numbers)]
-    if count > 1:
-        around += [f"far row, {i} from the left" for i in numbers] + ["head"] * (count % 2)
-    first = (len(numbers) - 1) // 2
-    return around[first:] + around[:first]
-
-
-def bounds(rects):
-    left, top = min(x for x, _, _, _ in rects), min(y for _, y, _, _ in rects)
-    return left, top, max(x + w for x, _, w, _ in rects) - left, max(y + h for _, y, _, h in rects) - top
-
-
-def size_of(layout):
-    return bounds([rect for rect, _ in layout.values()])[2:]
-
-
 def check_seating(plan, seated, edge, view, size, tabletop):
     """Rules 11 and 12. `seated` has each mat's rectangle and facing, and `edge` is the table's outline."""
     short, long = sorted(tabletop)
@@ -313,20 +270,13 @@ def span(points):
     return max(max(axis) - min(axis) for axis in zip(*points))
 
 
-def check(count, paper, size, nib, seed, names=NAMES, tabletop=None, pens={}):
-    guests = [names[i % len(names)] for i in range(count)]
-    folder = f"{count}-{paper}-{seed}"
-    options = ["--paper", paper, "--nib", str(nib / 100), "--seed", str(seed), "--out", folder]
-    if tabletop:
-        options += ["--table", "x".join(str(edge / 100) for edge in tabletop)]
-    if pens:
-        options += ["--pens", ",".join(f"{pen}={width / 100}" for pen, width in pens.items())]
-    widths = dict.fromkeys(PENS, nib) | pens
-    nib = max([nib, *pens.values()])  # The rules are about the widest.
-    print("dosa", *map(repr, guests), *options)
-    report = subprocess.check_output([os.environ["PROGRAM"], *guests, *options], text=True)
-    rows = [row.split() for row in report.splitlines()]
-    assert sorted(os.listdir(folder)) == sorted(row[0] for row in rows) and len(rows) == count + 1
+def check(party):
+    guests, folder, size, tabletop, nib = party.guests, party.folder, party.paper_size, party.tabletop, party.widest_pen
+    widths = dict.fromkeys(PENS, party.nib) | party.pens
+    print("dosa", *map(repr, guests), *party.options)
+    listing = party.run()
+    rows = [row.split() for row in listing]
+    assert sorted(os.listdir(folder)) == sorted(row[0] for row in rows) and len(rows) == party.count + 1
 
     table = xml.parse(f"{folder}/table.svg").getroot()
     pictured = set(read_strokes(table, widths))
@@ -337,7 +287,7 @@ def check(count, paper, size, nib, seed, names=NAMES, tabletop=None, pens={}):
         # Rule 6.
         root = xml.parse(f"{folder}/{row[0]}").getroot()
         page = units(root.get("width")), units(root.get("height"))
-        assert sorted(page) == size and tuple(map(units, root.get("viewBox").split())) == (0, 0, *page)
+        assert tuple(sorted(page)) == size and tuple(map(units, root.get("viewBox").split())) == (0, 0, *page)
         assert root.findtext(SVG + "title") == guest
         strokes = read_strokes(root, widths)
         assert {pen for pen, _ in strokes} >= {"coffee", "steel", "chutney"}
@@ -355,9 +305,9 @@ def check(count, paper, size, nib, seed, names=NAMES, tabletop=None, pens={}):
     assert read_lines(table) == lines, "a name reads differently in the picture of the table"
 
     if tabletop:
-        plan = subprocess.check_output([os.environ["PROGRAM"], *guests, *options, "--plan"], text=True)
-        files, places = zip(*(row.split(maxsplit=1) for row in plan.splitlines()))
-        assert list(files) == [row[0] for row in rows] and plan.splitlines()[-1] == report.splitlines()[-1]
+        plan = party.run("--plan")
+        files, places = zip(*(row.split(maxsplit=1) for row in plan))
+        assert list(files) == [row[0] for row in rows] and plan[-1] == listing[-1]
         view = tuple(map(units, table.get("viewBox").split()))
         check_seating(list(places[:-1]), seated, edge, view, size, tabletop)
 
@@ -382,63 +332,36 @@ def check(count, paper, size, nib, seed, names=NAMES, tabletop=None, pens={}):
         check_bowl(line, mat, nib)
 
 
-def check_any(seed):
-    """Makes up a party, with a nib as fine as README.md advises or finer."""
-    rng = random.Random(seed)
-    short = 10 * rng.randint(1000, 8000)
-    long = 10 * int(short / 10 * rng.uniform(1, 2))
-    nib = rng.randint(short // 150, short // 80)
-    names = rng.sample(NAMES, len(NAMES))
-    check(rng.randint(1, 12), f"{short / 100}x{long / 100}", [short, long], nib, seed, names)
-
-
-def check_any_table(seed):
-    """Makes up a party that has to get a dosa, at a table that one of its layouts fits or just fits."""
-    rng = random.Random(seed)
-    count = 1 + seed % 12
-    paper, size = rng.choice(list(PAPERS.items()))
-    needed = size_of(rng.choice(layouts_for(count, size)))
-    tabletop = [edge + 10 * rng.choice([0, rng.randint(1, 5000)]) for edge in rng.sample(needed, 2)]
-    check(count, paper, size, 200, seed, rng.choices(SHORT_NAMES, k=count), tabletop)
-
-
-def check_any_pens(seed):
-    """Makes up a party with odd pens, which may be far finer or far wider than the nib."""
-    rng = random.Random(seed)
-    paper, size = rng.choice(list(PAPERS.items()))
-    widest = size[0] // 80
-    pens = {pen: rng.randint(10, widest) for pen in rng.sample(PENS, rng.randint(1, 6))}
-    check(rng.randint(1, 6), paper, size, rng.randint(size[0] // 150, widest), seed, pens=pens)
-
+PARTIES = [
+    Party(6, seed=1),
+    Party(1, seed=2),
+    Party(2, seed=3, paper="a5", nib=150),
+    Party(5, seed=4, paper="letter", nib=300),
+    Party(7, seed=5, paper="450x300", nib=400),
+    Party(13, seed=6, nib=250),
+    Party(5, seed=7, names=ALPHABET),
+    Party(7, seed=8, names=SCRIPTS),
+    Party(16, seed=9, paper="a3", nib=300, names=SCRIPTS),
+    Party(6, seed=14, names=DIRECTIONS),
+    Party(4, seed=15, names=HYPHENS),
+    # These dosas are thin enough for a bowl to fit between two turns.
+    Party(10, seed=505, names=["Jo"]),
+    Party(3, seed=100, nib=400, names=["Jo"]),
+    *map(parties.on_any_paper, range(100, 112)),
+    # On this paper, the head's mat sticks out past both rows.
+    Party(3, seed=10, paper="150x400", nib=150, names=["Jo"], tabletop=[55000, 40000]),
+    # Meera's bowl is centered midway between two hundredths, and still has to close.
+    Party(3, seed=5, names=["Amma", "Appa", "Meera"], tabletop=[180000, 90000]),
+    *map(parties.at_any_table, range(600, 612)),
+    Party(2, seed=11, names=SCRIPTS, pens={"coffee": 80}),
+    # Spaced for the nib, these would run the turns together, blot the lace or reach the batter.
+    Party(2, seed=12, nib=100, pens={"crisp": 300, "coffee": 30}),
+    Party(3, seed=13, nib=10, names=["Jo"], tabletop=[180000, 90000], pens={"steel": 350, "cream": 100}),
+    *map(parties.with_any_pens, range(1100, 1103)),
+]
 
 if not __debug__:
     sys.exit("this script needs its assertions")
 if __name__ == "__main__":
-    check(6, "a4", [21000, 29700], 200, 1)
-    check(1, "a4", [21000, 29700], 200, 2)
-    check(2, "a5", [14800, 21000], 150, 3)
-    check(5, "letter", [21590, 27940], 300, 4)
-    check(7, "450x300", [30000, 45000], 400, 5)
-    check(13, "a4", [21000, 29700], 250, 6)
-    check(5, "a4", [21000, 29700], 200, 7, ALPHABET)
-    check(7, "a4", [21000, 29700], 200, 8, SCRIPTS)
-    check(16, "a3", [29700, 42000], 300, 9, SCRIPTS)
-    check(6, "a4", [21000, 29700], 200, 14, DIRECTIONS)
-    check(4, "a4", [21000, 29700], 200, 15, HYPHENS)
-    # These dosas are thin enough for a bowl to fit between two turns.
-    check(10, "a4", [21000, 29700], 200, 505, ["Jo"])
-    check(3, "a4", [21000, 29700], 400, 100, ["Jo"])
-    for seed in range(100, 112):
-        check_any(seed)
-    # On this paper, the head's mat sticks out past both rows.
-    check(3, "150x400", [15000, 40000], 150, 10, ["Jo"], [55000, 40000])
-    # Meera's bowl is centered midway between two hundredths, and still has to close.
-    check(3, "a4", [21000, 29700], 200, 5, ["Amma", "Appa", "Meera"], [180000, 90000])
-    for seed in range(600, 612):
-        check_any_table(seed)
-    check(2, "a4", [21000, 29700], 200, 11, SCRIPTS, pens={"coffee": 80})
-    # Spaced for the nib, these would run the turns together, blot the lace or reach the batter.
-    check(2, "a4", [21000, 29700], 100, 12, pens={"crisp": 300, "coffee": 30})
-    check(3, "a4", [21000, 29700], 10, 13, ["Jo"], [180000, 90000], pens={"steel": 350, "cream": 100})
-    for seed in range(1100, 1103):
-        check_any_pens(seed)
+    for party in PARTIES:
+        check(party)
