@@ -11,8 +11,8 @@ import tempfile
 
 sys.dont_write_bytecode = True
 sys.path.insert(0, str(pathlib.Path(__file__).resolve().parent.parent / "test"))
-import measure
 import parties
+import rules
 from parties import Party
 
 PARTIES = [
@@ -24,11 +24,13 @@ PARTIES = [
     *map(parties.with_any_pens, range(1200, 1400)),
 ]
 
+if not __debug__:
+    sys.exit("this script needs its assertions")
 if __name__ == "__main__":
     with tempfile.TemporaryDirectory() as folder:
         os.chdir(folder)
         with concurrent.futures.ProcessPoolExecutor() as pool:
-            jobs = [pool.submit(measure.check, party) for party in PARTIES]
+            jobs = [pool.submit(rules.check, party) for party in PARTIES]
         for job in jobs:
             job.result()
     print("All of them keep the rules.")
