@@ -15,6 +15,9 @@ pub data Lettering { strokes: Sketch, typeset: List<Typeset>, size: Vec, directi
 
 pub data NameTooLong { name: Text }
 
+// A name is either drawn with the alphabet's strokes, or left to a font.
+type Style = drawn | typeset
+
 const max_lines = 3
 
 // These are in the alphabet's units. A line has room for accents above and below its capitals.
@@ -42,16 +45,16 @@ pub fn letter(name: Str, scale: Scale) -> Lettering {
   require not unicode.words(name).is_empty()
 
   capitals = unicode.nfd(unicode.upper(name))
-  is_drawn = can_draw(capitals)
-  words = unicode.words(if is_drawn { capitals[..] } else { name })
-  (lines, unit) = fit(words, is_drawn, scale) else fail NameTooLong { name }
+  style: Style = if can_draw(capitals) { :drawn } else { :typeset }
+  words = unicode.words(if style is :drawn { capitals[..] } else { name })
+  Fitted { lines, unit } = Frame(style, scale).fit(words) else fail NameTooLong { name }
 
-  width = lines.map(line => width_of(line, is_drawn)).max() else panic("a name isn't blank")
+  width = lines.map(line => style.width_of(line)).max() else panic("a name isn't blank")
   var strokes = Sketch(), typeset = List<Typeset>()
   for i, line in lines {
     top = headroom + line_height * F64(i)
-    if is_drawn {
-      left = (width - width_of(line, is_drawn)) / 2.0
+    if style is :drawn {
+      left = (width - style.width_of(line)) / 2.0
       strokes.append(sketch.placed(draw(line).0, unit, vec(left, top) * unit))
     } else {
       middle = vec(width / 2.0, top + alphabet.height - 1.0) * unit
@@ -91,45 +94,49 @@ fn can_draw(capitals: Str) -> Bool {
   }))
 }
 
+// The room for a name. Lengths are in millimeters, and a unit is the size of the alphabet's.
+data Frame { style: Style, width: F64, smallest_unit: F64, largest_unit: F64 }
+
+data Fitted { lines: List<Text>, unit: F64 }
+
 // A stretch of a name that stays on one line. It has a space before it only if it begins a word.
 data Part { text: Text, begins_word: Bool }
 
-// Returns the lines, and the size of the alphabet's unit in millimeters. It prefers one line, then
-// smaller letters, then the name's own hyphens, and cuts a word only as a last resort.
-fn fit(words: [Str], is_drawn: Bool, scale: Scale) -> (List<Text>, F64)? {
-  whole = words.map(word => Part { text: word, begins_word: true })
-  if fit_uncut(whole, is_drawn, scale) is some(fitted) { return fitted }
-
-  unit = smallest_unit(scale)
-  room = longest_line(scale) / unit
-  if words.any(word => width_of(word, is_drawn) > room) {
-    parts = words.flat_map(word => break_at_hyphens(word))
-    if fit_uncut(parts, is_drawn, scale) is some(fitted) { return fitted }
-
-    lines = wrap(parts.flat_map(part => part.cut(room, is_drawn)), room, is_drawn)
-    if lines.size <= max_lines { return (lines, unit) }
-  }
-
-  // Cutting whole words fills the lines, so it may take fewer.
-  pieces = words.flat_map(word => split(word, room, is_drawn))
-  lines = wrap(pieces.map(text => Part { text, begins_word: true }), room, is_drawn)
-  if lines.size <= max_lines { (lines, unit) } else { none }
+fn Frame.new(style: Style, scale: Scale) -> Frame {
+  smallest_unit = max(0.55 * scale.nib, 0.003 * scale.page)
+  largest_unit = max(0.0075 * scale.page, smallest_unit)
+  Frame { style, width: 0.67 * scale.page, smallest_unit, largest_unit }
 }
 
-fn longest_line(scale: Scale) -> F64 { 0.67 * scale.page }
+fn Frame.fit(self, words: [Str]) -> Fitted? {
+  @break_at_spaces(words) else @break_at_hyphens(words) else @break_anywhere(words)
+}
 
-fn smallest_unit(scale: Scale) -> F64 { max(0.55 * scale.nib, 0.003 * scale.page) }
+fn Frame.break_at_spaces(self, words: [Str]) -> Fitted? {
+  @shrink_and_wrap(words.map(word => Part { text: word, begins_word: true }))
+}
 
-fn fit_uncut(parts: [Part], is_drawn: Bool, scale: Scale) -> (List<Text>, F64)? {
-  room = longest_line(scale)
-  smallest = smallest_unit(scale)
-  largest = max(0.0075 * scale.page, smallest)
+// This is only for a name with a word that's too wide. A part that's still too wide is cut.
+fn Frame.break_at_hyphens(self, words: [Str]) -> Fitted? {
+  if not words.any(word => @is_too_wide(word)) { return none }
+  parts = words.flat_map(word => parts_of(word))
+  @shrink_and_wrap(parts) else @wrap_smallest(parts.flat_map(part => @cut_part(part)))
+}
+
+// Cutting whole words fills the lines, so it may take fewer.
+fn Frame.break_anywhere(self, words: [Str]) -> Fitted? {
+  pieces = words.flat_map(word => @cut(word))
+  @wrap_smallest(pieces.map(text => Part { text, begins_word: true }))
+}
+
+// Takes as few lines as it can, and then the largest letters that fit on those.
+fn Frame.shrink_and_wrap(self, parts: [Part]) -> Fitted? {
   for line_count in 1..=max_lines {
     for shrink in 0..=8 {
-      unit = largest + (smallest - largest) * F64(shrink) / 8.0
-      lines = wrap(parts, room / unit, is_drawn)
-      if lines.size <= line_count and lines.all(line => width_of(line, is_drawn) * unit <= room) {
-        return (lines, unit)
+      unit = @largest_unit + (@smallest_unit - @largest_unit) * F64(shrink) / 8.0
+      lines = @wrap(parts, unit)
+      if lines.size <= line_count and lines.all(line => @style.width_of(line) * unit <= @width) {
+        return Fitted { lines, unit }
       }
     }
   }
@@ -137,11 +144,16 @@ fn fit_uncut(parts: [Part], is_drawn: Bool, scale: Scale) -> (List<Text>, F64)? 
   none
 }
 
-fn wrap(parts: [Part], room: F64, is_drawn: Bool) -> List<Text> {
+fn Frame.wrap_smallest(self, parts: [Part]) -> Fitted? {
+  lines = @wrap(parts, @smallest_unit)
+  if lines.size <= max_lines { Fitted { lines, unit: @smallest_unit } } else { none }
+}
+
+fn Frame.wrap(self, parts: [Part], unit: F64) -> List<Text> {
   var lines = List<Text>()
   for part in parts {
     addition = if part.begins_word { " {part.text}" } else { part.text }
-    if lines.last() is some(line) and width_of("{line}{addition}", is_drawn) <= room {
+    if lines.last() is some(line) and @holds("{line}{addition}", unit) {
       lines[lines.size - 1].add(addition)
     } else {
       lines.push(part.text)
@@ -151,8 +163,12 @@ fn wrap(parts: [Part], room: F64, is_drawn: Bool) -> List<Text> {
   lines
 }
 
-// Each hyphen ends a part, and keeps any accent that's on it.
-fn break_at_hyphens(word: Str) -> List<Part> {
+fn Frame.holds(self, line: Str, unit: F64) -> Bool { @style.width_of(line) <= @width / unit }
+
+fn Frame.is_too_wide(self, text: Str) -> Bool { not @holds(text, @smallest_unit) }
+
+// Each of the word's own hyphens ends a part, and keeps any accent that's on it.
+fn parts_of(word: Str) -> List<Part> {
   var parts = List<Part>(), text = ""
   for grapheme in unicode.graphemes(word) {
     text.add(grapheme)
@@ -166,34 +182,40 @@ fn break_at_hyphens(word: Str) -> List<Part> {
   parts
 }
 
-fn Part.cut(self, room: F64, is_drawn: Bool) -> List<Part> {
-  var pieces = split(@text, room, is_drawn)
+// Cuts text that's too wide into pieces that fit, and adds a hyphen to each but the last.
+fn Frame.cut(self, text: Str) -> List<Text> {
+  if not @is_too_wide(text) { return [text] }
+  var pieces = List<Text>(), piece = ""
+  for grapheme in unicode.graphemes(text) {
+    if not piece.is_empty() and @is_too_wide("{piece}{grapheme}-") {
+      pieces.push("{piece.trim_suffix("-")}-")
+      piece.clear()
+    }
+
+    piece.add(grapheme)
+  }
+
+  pieces + [piece]
+}
+
+fn Frame.cut_part(self, part: Part) -> List<Part> {
+  var pieces = @cut(part.text)
 
   // If only the part's own hyphen is left over, the one that was added stands for it.
   if pieces.size > 1 and pieces.last() == "-" { _ = pieces.pop() }
-  List.filled_by(pieces.size, i => Part { text: pieces[i], begins_word: @begins_word and i == 0 })
+  List.filled_by(pieces.size, i => Part {
+    text: pieces[i],
+    begins_word: part.begins_word and i == 0,
+  })
 }
 
-// Cuts a word that's too wide into parts that fit, with a hyphen after each but the last.
-fn split(word: Str, room: F64, is_drawn: Bool) -> List<Text> {
-  if width_of(word, is_drawn) <= room { return [word] }
-  var parts = List<Text>(), part = ""
-  for grapheme in unicode.graphemes(word) {
-    if not part.is_empty() and width_of("{part}{grapheme}-", is_drawn) > room {
-      parts.push("{part.trim_suffix("-")}-")
-      part.clear()
-    }
-
-    part.add(grapheme)
+// In the alphabet's units. Text that's left to a font gets generous room, in case a program ignores
+// the width that it's given.
+fn Style.width_of(self, line: Str) -> F64 {
+  match self {
+    :drawn => draw(line).1
+    :typeset => font_size * F64(line.char_count())
   }
-
-  parts + [part]
-}
-
-// Text that's left to a font gets generous room, in case a program ignores the width that it's
-// given.
-fn width_of(line: Str, is_drawn: Bool) -> F64 {
-  if is_drawn { draw(line).1 } else { font_size * F64(line.char_count()) }
 }
 
 // The font isn't known, so text is stretched or squeezed to a width that's usual for its script.

@@ -2,7 +2,7 @@ import ./fixtures { on_a4 }
 import ./paper
 
 fn lines_of(name: Str) -> List<Text> {
-  (fit(unicode.words(name), true, on_a4) else panic("it fits")).0
+  (Frame(:drawn, on_a4).fit(unicode.words(name)) else panic("it fits")).lines
 }
 
 fn is_in_its_box(lettering: Lettering) -> Bool {
@@ -92,7 +92,7 @@ type PartCount = Int where 1 <= it <= 5
 test "no part of a name is cut if it fits a line, and its hyphens would do" (
   shapes: [(PartLength, Bool); 5],
   count: PartCount,
-  is_drawn: Bool,
+  style: Style,
 ) {
   // Each part has a letter of its own, and all but the last end in a hyphen or a space.
   parts: List<Text> = List.filled_by(count, i => {
@@ -103,22 +103,23 @@ test "no part of a name is cut if it fits a line, and its hyphens would do" (
 
   name = parts.join("")
   words = unicode.words(name)
+  frame = Frame(style, on_a4)
   room = 0.67 * on_a4.page / 1.1  // This is at the smallest size.
-  needs_cut = words.any(word => width_of(word, is_drawn) > room)
-  would_do = fit(parts.map(part => part.trim()), is_drawn, on_a4) is not none
-  (lines, unit) = fit(words, is_drawn, on_a4) else {
+  needs_cut = words.any(word => style.width_of(word) > room)
+  would_do = frame.fit(parts.map(part => part.trim())) is not none
+  Fitted { lines, unit } = frame.fit(words) else {
     expect not (needs_cut and would_do)
     return
   }
 
-  expect lines.size <= 3 and lines.all(line => width_of(line, is_drawn) * unit <= 141.0)
+  expect lines.size <= 3 and lines.all(line => style.width_of(line) * unit <= 141.0)
   expect lines.join("").replace("-", "").replace(" ", "") == name.replace("-", "").replace(" ", "")
   if not needs_cut {
     expect lines.join(" ") == name
   } else if would_do {
     expect spells(lines, name)
     for part in parts {
-      expect width_of(part.trim(), is_drawn) > room or lines.any(line => line.contains(part.trim()))
+      expect style.width_of(part.trim()) > room or lines.any(line => line.contains(part.trim()))
     }
   }
 }
