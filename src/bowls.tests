@@ -45,5 +45,5 @@ test "however thin the dosa, a bowl raises a bump that the next turn remembers" 
     }
   }
 
-  expect bumps.size >= 2 and bumps[0] > bowl.radius / 2.0 and bumps[0] > bumps[1] > on_a4.nib
+  expect bumps.size >= 2 and bumps[0] > bowl.radius / 2.0 and bumps[0] > bumps[1] > on_a4.widest_pen
 }

@@ -11,14 +11,14 @@ import ./winding
 // A ring of the lace, which stands alone between two turns of the line.
 pub data Pore { sheet: Size, dots: List<Dot> }
 
-// In dots, from a tenth of a millimeter.
-pub type Nib = Length where it >= 10
+// The width that a dosa is inspected for, from a tenth of a millimeter.
+pub type NibInDots = Length where it >= 10
 
 // What a dosa is judged against. Lengths are in dots. The circles of `keep_out` cover the names and
 // the dishes, and the batter keeps its distance from their edges. It has to go around `bowls`.
 pub data Terms {
   sheets: List<Rect>,
-  nib: Nib,
+  nib: NibInDots,
   keep_out: List<Circle>,
   bowls: List<Circle>,
   plate: Circle,

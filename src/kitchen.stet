@@ -165,7 +165,9 @@ fn openness_for(count: GuestCount, thinning: Int) -> F64 {
 
 fn set_table(names: [Lettering], recipe: Recipe, scale: Scale, edit rng: Rng) -> Setting? {
   dish = plate.place(recipe.seating, scale)
-  if recipe.seating.sheets[0].rect.depth(dish.center) < dish.radius + scale.nib { return none }
+  if recipe.seating.sheets[0].rect.depth(dish.center) < dish.radius + scale.widest_pen {
+    return none
+  }
 
   var dishes = List<Drawing>()
   var standing = List<Disc>()

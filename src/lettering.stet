@@ -103,7 +103,7 @@ data Fitted { lines: List<Text>, unit: F64 }
 data Part { text: Text, begins_word: Bool }
 
 fn Frame.new(style: Style, scale: Scale) -> Frame {
-  smallest_unit = max(0.55 * scale.nib, 0.003 * scale.page)
+  smallest_unit = max(0.55 * scale.widest_pen, 0.003 * scale.page)
   largest_unit = max(0.0075 * scale.page, smallest_unit)
   Frame { style, width: 0.67 * scale.page, smallest_unit, largest_unit }
 }

@@ -4,7 +4,7 @@ import ./geometry { lies_within }
 import ./kitchen { NoRoom }
 import ./lettering { NameTooLong }
 import ./paper { Paper }
-import ./pens { Nib, Pen, Pens, Widths }
+import ./pens { NibInMm, Pen, Pens, Widths }
 import ./placemats
 import ./report
 import ./saving { Leftovers, PartlySaved }
@@ -94,7 +94,7 @@ data Options {
   // relied on beyond thirteen guests
   tabletop: Tabletop?,
   is_plan_only: Bool,  // only list each guest's place at the table, and save nothing
-  nib: Nib = 2.0,      // the width of the felt-tip, in millimeters
+  nib: NibInMm = 2.0,  // the width of the felt-tip, in millimeters
   // each pen's own width, such as coffee=0.8,steel=1; the pens are cream, golden, crisp, coffee,
   // steel and chutney; any left out go by --nib, and any wider than that thins the dosa
   widths: PenWidths,

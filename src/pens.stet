@@ -9,14 +9,14 @@ pub table Pen | color: Str {
   chutney     | "#62993f"
 }
 
-pub type Nib = F64 where 0.1 <= it <= 1000.0, "must be from 0.1 to 1000 millimeters"
+pub type NibInMm = F64 where 0.1 <= it <= 1000.0, "must be from 0.1 to 1000 millimeters"
 
-pub data Entry { pen: Pen, width: Nib }
+pub data Entry { pen: Pen, width: NibInMm }
 
-// A pen that isn't named has the width of `nib`.
-pub data Pens { nib: Nib, named: List<Entry> = [] }
+// `nib` is --nib, the width of any pen that isn't named. A named one may be wider.
+pub data Pens { nib: NibInMm, named: List<Entry> = [] }
 
-pub fn Pens.width(self, pen: Pen) -> Nib {
+pub fn Pens.width(self, pen: Pen) -> NibInMm {
   claim if names_each_once(@named) {
     every entry in @named {
       if entry.pen == pen { result == entry.width }
@@ -30,7 +30,7 @@ pub fn Pens.width(self, pen: Pen) -> Nib {
 
 // The width that everything is spaced for. It's never finer than `nib`, even if every pen is, so
 // that finer pens can finish mats that were begun without them.
-pub fn Pens.widest(self) -> Nib {
+pub fn Pens.widest(self) -> NibInMm {
   claim every pen: Pen { @width(pen) <= result }
   claim every entry in @named { entry.width <= result }
   claim if @named.all(entry => entry.width <= @nib) { identical(result, @nib) }
@@ -65,7 +65,10 @@ pub Widths is FromText {
     var entries = List<Entry>()
     for part in text.split(',') {
       (name, some(number)) = part.cut('=') else return none
-      entries.push(Entry { pen: try Pen.from_name(name), width: try Nib.of(try number.to_float()) })
+      entries.push(Entry {
+        pen: try Pen.from_name(name),
+        width: try NibInMm.of(try number.to_float()),
+      })
     }
 
     Widths { entries }

@@ -1,16 +1,16 @@
-// The sizes of things, in millimeters. Dishes go by the paper, and the line goes by the nib.
+// The sizes of things, in millimeters. Dishes go by the paper, and the line goes by the pens.
 import ./geometry { to_dots, to_mm }
 import ./paper { Paper }
 
-// `page` is the paper's short edge, or a little less if it's squarer than A4. `grain` is the nib
-// that the line is spaced for. It's wider than `nib` only for a very fine pen, so that the work per
-// sheet is bounded.
-pub data Scale { nib: F64, grain: F64, page: F64 }
+// `widest_pen` is the widest of --nib and the pens in --pens. `grain` is the width that the line is
+// spaced for. It's more than `widest_pen` only if that's very fine, so that the work per sheet is
+// bounded. `page` is the paper's short edge, or a little less if it's squarer than A4.
+pub data Scale { widest_pen: F64, grain: F64, page: F64 }
 
-pub fn Scale.new(paper: Paper, nib: F64) -> Scale {
+pub fn Scale.new(paper: Paper, widest_pen: F64) -> Scale {
   short = to_mm(paper.short)
   page = min(short, (short * to_mm(paper.long) / 1.414).sqrt())
-  Scale { nib, grain: max(nib, page / 200.0), page }
+  Scale { widest_pen, grain: max(widest_pen, page / 200.0), page }
 }
 
 // The distance between two dots along the line.
@@ -19,10 +19,10 @@ pub fn Scale.step(self) -> F64 { 0.4 * @grain }
 // The closest that two lines are designed to come, from the middle of one to that of the other.
 pub fn Scale.spacing(self) -> F64 { 1.8 * @grain }
 
-// The nib that the line is inspected for, in dots. It's never finer than the real one.
+// The nib that the line is inspected for, in dots. It's never finer than the widest pen.
 pub fn Scale.inspected_nib(self) -> Int {
   rounded = to_dots(@grain)
-  if F64(rounded) >= 100.0 * @nib { rounded } else { rounded + 1 }
+  if F64(rounded) >= 100.0 * @widest_pen { rounded } else { rounded + 1 }
 }
 
 // The farthest that the lace swings to each side of a turn.

@@ -6,8 +6,8 @@ test "the turns are close at the center, and open outward as far as the outline"
   outline = bare_outline(each(2, 6, 7))
   spiral = plain_spiral(outline)
   count = spiral.spokes.size
-  expect spiral.gap(0) < 2.0 * on_a4.nib
-  expect spiral.gap(spiral.radii.size - 2 * count) > 4.0 * on_a4.nib
+  expect spiral.gap(0) < 2.0 * on_a4.widest_pen
+  expect spiral.gap(spiral.radii.size - 2 * count) > 4.0 * on_a4.widest_pen
   for i in spiral.plate_end + count..spiral.radii.size - 2 * count {
     expect spiral.gap(i) > spiral.gap(i - count)
   }
@@ -24,8 +24,8 @@ test "the end of the line is tucked in" {
 test "the line hides only a little of the plate's rim" {
   outline = bare_outline(each(1, 2, 6))
   spiral = plain_spiral(outline)
-  outer = outline.plate.radius + on_a4.nib
-  inner = outline.plate.radius - on_a4.rim_width() - on_a4.nib
+  outer = outline.plate.radius + on_a4.widest_pen
+  inner = outline.plate.radius - on_a4.rim_width() - on_a4.widest_pen
   expect 0 < spiral.radii.count(radius => inner < radius < outer) < spiral.spokes.size / 10
 }
 

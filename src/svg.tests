@@ -1,4 +1,4 @@
-import ./pens { Entry, Nib }
+import ./pens { Entry, NibInMm }
 
 test "a drawing has its true size, exact numbers and an escaped title" {
   page = Rect { left: 0, top: 0, right: 21_590, bottom: 27_940 }
@@ -45,8 +45,8 @@ test "any strokes read back exactly, in their own pens' layers" (
 }
 
 test "each layer reads back with its own pen's width, or else the nib's" (
-  nib: Nib,
-  widths: Map<Pen, Nib>,
+  nib: NibInMm,
+  widths: Map<Pen, NibInMm>,
 ) {
   pens = Pens { nib, named: widths.map((pen, width) => Entry { pen, width }) }
   strokes = Pen.all.map(pen => Stroke { pen, dots: [Dot { x: 0, y: 0 }, Dot { x: 1, y: 1 }] })
