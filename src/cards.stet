@@ -55,7 +55,7 @@ pub fn place(name: Lettering, sheet: Sheet, plate: Vec, scale: Scale) -> Card? {
   Card { drawing: draw(name, pose, scale), discs: discs(name, pose, scale) }
 }
 
-// At the table's edge, a card stands upright in one of the guest's two corners.
+// At the edge of the block of mats, a card stands upright in one of the guest's two corners.
 fn corner_poses(sheet: Sheet, scale: Scale) -> List<Pose> {
   page = sheet.page()
   inset = (tumbler_half_width + 9.0) * scale.page / a4_page
@@ -71,7 +71,7 @@ fn corner_poses(sheet: Sheet, scale: Scale) -> List<Pose> {
   poses
 }
 
-// In the middle of a large table, a card lies along the turns, so that few have to go around it.
+// In the middle of a large block, a card lies along the turns, so that few have to go around it.
 fn island_poses(sheet: Sheet, plate: Vec) -> List<Pose> {
   sheet.rect.grid(24).flat_map(foot => {
     angle = bearing(foot - plate) - pi / 2.0

@@ -39,7 +39,7 @@ test "each step of any letter is inside one disc, wherever it falls in the name"
   }
 }
 
-test "at the table's edge, the name reads from left to right for its guest" {
+test "at the block's edge, the name reads from left to right for its guest" {
   sheet = seating.options(6, paper.a4)[0].sheets[each(0..6)]
   card = place(lettering.letter("李明", on_a4), sheet, vec(0.0, 297.0), on_a4) else panic("it fits")
   from = sheet.to_page(card.drawing.captions[0].from)

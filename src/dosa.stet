@@ -54,7 +54,7 @@ pub type Dosa {
   claim every sheet, share in @inks { 10 * ink.in_pieces(sheet, @line, @pieces) >= share }
 
 pub type Flaw =
-  | off_the_table
+  | off_the_sheets
   | crowded
   | in_a_dish
   | too_modest
@@ -107,7 +107,7 @@ pub fn inspect(line: [Dot], pores: [Pore], terms: Terms) -> Dosa {
     result.line == line and result.pores == pores and result.terms == terms
   }
 
-  pieces = joins.cut(line, terms.sheets) else fail Flaw.off_the_table
+  pieces = joins.cut(line, terms.sheets) else fail Flaw.off_the_sheets
   inks = List.filled_by(terms.sheets.size, sheet => measure_share(sheet, line, pieces, pores))
   if not is_fair(inks) { fail Flaw.unfair }
   if not reaches_everyone(line, pieces, inks) { fail Flaw.all_lace }

@@ -24,7 +24,7 @@ fn with_bowl(x: Int, y: Int) -> Terms {
 
 test "a line passes inspection unless it has a flaw" {
   expect inspect(line, [], terms).pieces.size == 21
-  expect inspect(line_then([(10, -301)]), [], terms) fails :off_the_table
+  expect inspect(line_then([(10, -301)]), [], terms) fails :off_the_sheets
   expect inspect(line_then([(10, -205), (5, -215)]), [], terms) fails :crowded
   expect inspect(line, [], Terms {
     ..terms,

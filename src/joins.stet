@@ -1,4 +1,4 @@
-// Cuts a line that wanders over the table into the pieces that lie on each sheet.
+// Cuts a line that wanders over the block of mats into the pieces that lie on each sheet.
 import ./geometry { Dot, Rect }
 
 // The dots of the line from `first` to `last`, with both included.

@@ -23,7 +23,7 @@ test "a line that only touches a join stays in one piece" {
   expect cut(line, sheets) == [Piece { sheet: 0, first: 0, last: 3 }]
 }
 
-test "a line that leaves the table can't be cut" {
+test "a line that leaves the sheets can't be cut" {
   expect cut(mark(dots([(70, 50), (70, 70)]), sheets), sheets) is none
 }
 

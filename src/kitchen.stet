@@ -107,7 +107,7 @@ fn cook(menu: [Recipe], names: [Lettering], paper: Paper, scale: Scale, seed: In
 }
 
 // On squarish paper, the best seatings can all be one shape with different rows turned. So if none
-// of them will do, tables with other numbers of rows are tried.
+// of them will do, blocks with other numbers of rows are tried.
 fn recipes(count: GuestCount, paper: Paper) -> List<Recipe> {
   layouts = seating.options(count, paper)
   best = layouts.first_items(seatings_to_try)
@@ -144,7 +144,7 @@ fn recipes_for(count: GuestCount, layouts: [Seating]) -> List<Recipe> {
 
 // An oval that fits inside two rows hardly reaches their ends, or the head, so it's stretched along
 // them. Spilling it all around would jam the turns against the tumblers on the long sides, so a
-// long one is drawn in from those. The usual recipes come last, for a small and crowded table.
+// long one is drawn in from those. The usual recipes come last, for a small and crowded block.
 fn recipes_for_rows(count: GuestCount, layout: Seating) -> List<Recipe> {
   claim every recipe in result { recipe.seating == layout }
 
@@ -206,7 +206,7 @@ fn set_table(names: [Lettering], recipe: Recipe, scale: Scale, edit rng: Rng) ->
     }
   }
 
-  // Those ripples may have washed a turn against something else, or off the table.
+  // Those ripples may have washed a turn against something else, or off the sheets.
   ripples.ease_around(edit path, islands, oval, scale)
   Setting { outline: oval, path, dishes, bowls: chutneys, standing }
 }

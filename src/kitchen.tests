@@ -24,13 +24,13 @@ test "there's a dosa for six on other papers, and with other nibs" {
   expect breakfast_for(6, size, nib, 1).spread.dishes.size == 6
 }
 
-test "on squarish paper, a table of another shape is tried" {
+test "on squarish paper, a block of another shape is tried" {
   set_time_limit(120s)
   (count, size, nib) = each((10, "261.9x267.6", 2.61), (7, "179.9x195.8", 2.21))
   expect breakfast_for(count, size, nib, 1) succeeds
 }
 
-test "there's a dosa for a crowd, whose ripples pile up on the way to the table's edge" {
+test "there's a dosa for a crowd, whose ripples pile up on the way to the block's edge" {
   set_time_limit(120s)
   sizes = Scale(paper.a4, 2.5)
   guests = ["Amma", "Appa", "Meera Krishnan", "Jo", "Zoë", "Thatha", "Ravi & Co."]
@@ -38,7 +38,7 @@ test "there's a dosa for a crowd, whose ripples pile up on the way to the table'
   expect serve(names, paper.a4, sizes, 3) succeeds
 }
 
-test "six on A4 get the roundest table, and nearly equal shares" {
+test "six on A4 get the roundest block, and nearly equal shares" {
   set_time_limit(120s)
   breakfast = breakfast_for(6, "a4", 2.0, each(0..4))
   expect breakfast.seating == seating.options(6, paper.a4)[0]

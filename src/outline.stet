@@ -8,11 +8,11 @@ import ./seating { Seating }
 // how far the last turn may really go, which is less beside a tumbler and more in a corner.
 pub data Outline { plate: Disc, spokes: List<Vec>, reach: List<F64>, room: List<F64> }
 
-// Names and tumblers stand outside the dosa, at the table's edge. The outline keeps clear of the
-// names, but a tumbler may take a bite out of it. With a `spill` of 1 it's an oval. With more, that
-// oval is enlarged and pressed against the table's edge, which feeds the sheets in the corners.
-// `stretch` enlarges it only to the left and right, which feeds the ends of a long table.
-// Returns none if there's no room around the plate.
+// Names and tumblers stand outside the dosa, at the edge of the block of mats. The outline keeps
+// clear of the names, but a tumbler may take a bite out of it. With a `spill` of 1 it's an oval.
+// With more, that oval is enlarged and pressed against the block's edge, which feeds the sheets in
+// the corners. `stretch` enlarges it only to the left and right, which feeds the ends of a long
+// block. Returns none if there's no room around the plate.
 pub fn Outline.new(
   seating: Seating,
   plate: Disc,
@@ -29,7 +29,7 @@ pub fn Outline.new(
     return none
   }
 
-  farthest = walls.map(disc => disc.distance(plate.center)).max() else panic("a table has an edge")
+  farthest = walls.map(disc => disc.distance(plate.center)).max() else panic("a block has an edge")
   spokes = spread_spokes(whole(tau * farthest / scale.grain))
   shape = Oval.fit(middle, hard_walls, scale).stretched(stretch)
   spilled = spokes.map(spoke => spill * shape.reach(plate.center, spoke))
@@ -46,7 +46,7 @@ pub fn Outline.new(
 fn press(wanted: [F64], room: [F64], blur: Int) -> List<F64> {
   var rough = List.filled_by(room.size, i => min(wanted[i], room[i]))
   for _ in 0..30 {
-    // The blur bulges over a notch in the table's edge, so the shape is dug back there to allow for
+    // The blur bulges over a notch in the block's edge, so the shape is dug back there to allow for
     // it.
     for i, radius in blur_ring(rough, blur) { rough[i] -= max(radius - room[i], 0.0) }
   }
@@ -62,7 +62,7 @@ fn spread_spokes(count: Int) -> List<Vec> {
   List.filled_by(count, i => heading(tau * F64(i) / F64(count)))
 }
 
-// How far each spoke goes before it meets a wall. A long table has very many of both, so each wall
+// How far each spoke goes before it meets a wall. A long block has very many of both, so each wall
 // is only tried against the spokes that point at it.
 fn room_around(from: Vec, spokes: [Vec], walls: [Disc]) -> List<F64> {
   var room = List.filled(spokes.size, F64.infinity())
@@ -103,7 +103,7 @@ fn Oval.fit(center: Vec, walls: [Disc], scale: Scale) -> Oval {
   spokes = spread_spokes(720)
   room = room_around(center, spokes, walls)
 
-  // A larger table has to be followed more closely, or its corner sheets would go without.
+  // A larger block has to be followed more closely, or its corner sheets would go without.
   squareness = max(2.4, 1.7 * room.sum() / F64(room.size) / scale.page)
   var oval = Oval { center, axes: List.filled_by(4, i => room[i * room.size / 4]), squareness }
   loop {
@@ -145,7 +145,7 @@ fn axes_beside(offset: Vec) -> (Int, Int) {
   (if offset.x >= 0.0 { 0 } else { 2 }, if offset.y >= 0.0 { 1 } else { 3 })
 }
 
-// Lines the edge of the table with overlapping discs.
+// Lines the edge of the block of mats with overlapping discs.
 fn edge_of(seating: Seating, radius: F64) -> List<Disc> {
   var discs = List<Disc>()
   for sheet in seating.sheets {

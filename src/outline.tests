@@ -3,7 +3,7 @@ import ./paper
 import ./plate
 import ./seating
 
-test "the outline stays on the table, and reaches every sheet" {
+test "the outline stays on the sheets, and reaches every sheet" {
   layout = seating.options(each(1..=12), paper.a4)[0]
   outline =
     Outline(layout, plate.place(layout, on_a4), [], [], 1.0, on_a4) else panic("there is room")

@@ -6,7 +6,7 @@ import ./sketch { Sketch }
 import ./svg { Stroke, inked }
 
 // The plate stands against an edge of the host's sheet, as near as it can to the middle of the
-// table. That shares out the closest turns, and leaves the host some room for dishes.
+// block of mats. That shares out the closest turns, and leaves the host some room for dishes.
 pub fn place(seating: Seating, scale: Scale) -> Disc {
   host = seating.sheets[0].rect
   sheet_area = to_mm(host.right - host.left) * to_mm(host.bottom - host.top)

@@ -23,7 +23,7 @@ const negligible = 0.02
 const steepest = 1.9
 
 // One island's ripples can wash a turn back against another, so all are gone over several times.
-// On a crowded table that may not be enough, which the inspection will find.
+// On crowded sheets that may not be enough, which the inspection will find.
 const rounds = 6
 
 pub fn ease_around(edit spiral: Spiral, islands: [Island], outline: Outline, scale: Scale) {
@@ -33,12 +33,13 @@ pub fn ease_around(edit spiral: Spiral, islands: [Island], outline: Outline, sca
       clear(edit spiral, insides[i] + spiral.spokes.size, :outward, island, scale)
     }
 
-    keep_on_table(edit spiral, outline, scale)
+    keep_on_sheets(edit spiral, outline, scale)
     for i, island in islands { clear(edit spiral, insides[i], :inward, island, scale) }
   }
 }
 
-// Parts the turns around one island, with no regard for the others or for the table's edge.
+// Parts the turns around one island, with no regard for the others or for the edge of the block of
+// mats.
 pub fn part_around(edit spiral: Spiral, island: Island, outline: Outline, scale: Scale) {
   inside = last_turn_inside(spiral, island, outline, scale)
   clear(edit spiral, inside + spiral.spokes.size, :outward, island, scale)
@@ -98,7 +99,7 @@ fn clear(edit spiral: Spiral, at: Int, way: Way, island: Island, scale: Scale) {
   push(edit spiral, window, way, need, scale)
 }
 
-fn keep_on_table(edit spiral: Spiral, outline: Outline, scale: Scale) {
+fn keep_on_sheets(edit spiral: Spiral, outline: Outline, scale: Scale) {
   count = spiral.spokes.size
   for at in max(spiral.radii.size - count, 0)..spiral.radii.size {
     if spiral.radii[at] - outline.room[at % count] < 0.25 * scale.spacing() { continue }

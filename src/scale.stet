@@ -28,7 +28,7 @@ pub fn Scale.inspected_nib(self) -> Int {
 // The farthest that the lace swings to each side of a turn.
 pub fn Scale.lace_width(self) -> F64 { 2.0 * @grain }
 
-// The distance from the table's edge to the last turn, before that is frilled.
+// The distance from the edge of the block of mats to the last turn, before that is frilled.
 pub fn Scale.margin(self) -> F64 { 0.03 * @page + @lace_width() }
 
 pub fn Scale.rim_width(self) -> F64 { max(2.1 * @grain, 0.02 * @page) }

@@ -1,4 +1,5 @@
-// Lays the placemats edge to edge, in centered rows, and seats a guest at each.
+// Lays the placemats edge to edge, in centered rows, and seats a guest at each. Together they're
+// "the block", which may lie well inside a real table.
 import math { tau }
 import ./geometry { Dot, Rect, Vec, bearing, vec }
 import ./paper { Paper }
@@ -13,16 +14,16 @@ pub table Side | x: Int | y: Int {
   east         | 1      | 0
 }
 
-// `is_outer` says that the guest's edge of the sheet is also the edge of the table.
+// `is_outer` says that the guest's edge of the sheet is also the edge of the block.
 pub data Sheet { rect: Rect, side: Side, is_outer: Bool }
 
-// The first sheet is the host's, in the middle of the table. The others follow clockwise.
+// The first sheet is the host's, in the middle of the block. The others follow clockwise.
 pub data Seating { sheets: List<Sheet> }
 
 // The size of each sheet in a row.
 data Row { width: Int, height: Int }
 
-// Returns the ways to lay the table, best first.
+// Returns the ways to lay the sheets, best first.
 pub fn options(count: GuestCount, paper: Paper) -> List<Seating> {
   var seatings = List<Seating>()
   landscape = Row { width: paper.long, height: paper.short }
@@ -41,7 +42,7 @@ pub fn options(count: GuestCount, paper: Paper) -> List<Seating> {
   seatings
 }
 
-// A good table is compact, has few notches in its edge, and leaves nobody sitting in the middle.
+// A good block is compact, has few notches in its edge, and leaves nobody sitting in the middle.
 fn Seating.awkwardness(self) -> F64 {
   middle = @middle()
   bounds = @bounds()
@@ -51,7 +52,7 @@ fn Seating.awkwardness(self) -> F64 {
 }
 
 // Gives every row a sheet, and adds each of the rest where it keeps the rows most even. The longest
-// rows then go in the middle, so that the table has no waist.
+// rows then go in the middle, so that the block has no waist.
 fn lay_rows(count: Int, rows: [Row]) -> List<Rect> {
   var counted = rows.map(row => (row, 1))
   for _ in rows.size..count {

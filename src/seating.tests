@@ -1,14 +1,14 @@
 import ./fixtures { SmallCount }
 import ./paper
 
-test "six guests make a table that's nearly square, with an edge for each" {
+test "six guests make a block that's nearly square, with an edge for each" {
   seating = options(6, paper.a4)[0]
   expect seating.bounds() == Rect { left: -31_500, top: 0, right: 31_500, bottom: 59_400 }
   expect seating.sheets.map(sheet => sheet.side) == [:south, :west, :west, :north, :east, :east]
   expect seating.sheets.all(sheet => sheet.is_outer)
 }
 
-test "five guests make a table that's nearly a rectangle, with one row turned" {
+test "five guests make a block that's nearly a rectangle, with one row turned" {
   expect options(5, paper.a4)[0].bounds()
     == Rect { left: -31_500, top: 0, right: 31_500, bottom: 50_700 }
 }
