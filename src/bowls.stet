@@ -59,14 +59,14 @@ fn elbow_room(spot: Vec, sheet: Rect, outline: Outline, others: [Disc], scale: S
 pub fn draw(bowl: Disc, edit rng: Rng) -> List<Stroke> {
   claim result[0].pen is :steel and result[0].dots.first() == result[0].dots.last()
 
-  // A full turn falls a hair short of its start, which is enough to round to another dot.
-  var wall = sketch.ring(_ => 1.0)
+  // The wall has to end on the very dot where it began, which a sweep may not.
+  var wall = sketch.sweep(_ => 1.0)
   wall[wall.size - 1] = wall[0]
 
   turn = tau * rng.float()
   lumps = tau * rng.float()
   dollop =
-    sketch.ring(angle => 0.71 + 0.035 * (7.0 * angle).sin() + 0.02 * (3.0 * angle + lumps).sin())
+    sketch.sweep(angle => 0.71 + 0.035 * (7.0 * angle).sin() + 0.02 * (3.0 * angle + lumps).sin())
   leaf = sketch.parse("M-0.36,0.1 Q-0.2,-0.48 0.36,-0.3 Q0.2,0.24 -0.36,0.1 M-0.45,0.15 0.02,-0.11")
   seeds = sketch.parse("M-0.14,0.42 -0.13,0.42 M0.16,0.36 0.17,0.36 M0.42,0.13 0.43,0.13")
   inked(:steel, sketch.placed([wall], bowl.radius, bowl.center))

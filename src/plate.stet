@@ -36,7 +36,7 @@ pub fn draw(plate: Disc, line: [Dot], scale: Scale) -> List<Stroke> {
   var arcs = Sketch()
   for radius in [plate.radius, plate.radius - scale.rim_width()] {
     var arc = List<Vec>()
-    for offset in sketch.ring(_ => radius) {
+    for offset in sketch.sweep(_ => radius) {
       point = plate.center + offset
       if batter.all(other => (other - point).length() >= 1.2 * scale.grain) {
         arc.push(point)

@@ -6,7 +6,7 @@ import ./geometry { Vec, heading, vec }
 pub type Sketch = List<List<Vec>>
 
 const curve_steps = 8
-const ring_steps = 96
+const sweep_steps = 96
 
 // The notation is only ever the program's own, so a mistake in it is a bug.
 pub fn parse(notation: Str) -> Sketch {
@@ -42,10 +42,11 @@ fn add_curve(edit stroke: List<Vec>, toward: Vec, to: Vec) {
   }
 }
 
-// A closed curve about the origin, with a radius for each angle.
-pub fn ring(radius: fn(F64) -> F64) -> List<Vec> {
-  List.filled_by(ring_steps + 1, i => {
-    angle = tau * F64(i) / F64(ring_steps)
+// One full turn about the origin, with a radius for each angle. It isn't closed: its last point is
+// a hair from its first, which can be enough to round to another dot.
+pub fn sweep(radius: fn(F64) -> F64) -> List<Vec> {
+  List.filled_by(sweep_steps + 1, i => {
+    angle = tau * F64(i) / F64(sweep_steps)
     heading(angle) * radius(angle)
   })
 }
