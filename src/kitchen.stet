@@ -121,25 +121,14 @@ fn recipes(count: GuestCount, paper: Paper) -> List<Recipe> {
   recipes_for(count, best) + recipes_for(count, others.first_items(other_shapes_to_try))
 }
 
-// The handsomest come first. A thinner and squarer dosa has more room for the dishes, and for the
-// pores that even out the shares. Each worse seating counts as much as thinning it twice.
+// These spill further as they're thinned, since a squarer dosa has more room. Each worse seating
+// counts as much as thinning it twice.
 fn recipes_for(count: GuestCount, layouts: [Seating]) -> List<Recipe> {
   claim every recipe in result { layouts.has(recipe.seating) }
 
-  var ranked = List<(Int, Recipe)>()
-  for rank, layout in layouts {
-    for thinning in 0..thinnings_to_try {
-      openness = openness_for(count, thinning)
-      ranked.push(
-        (
-          thinning + 2 * rank,
-          Recipe { seating: layout, openness, spill: 1.0 + 0.008 * F64(thinning * thinning) },
-        )
-      )
-    }
-  }
-
-  ranked.sorted_by(((cost, _)) => cost).map(((_, recipe)) => recipe)
+  thickest =
+    layouts.map(layout => Recipe { seating: layout, openness: least_openness(count), spill: 1.0 })
+  thin_and_rank(thickest, rank_cost: 2, spill_growth: 0.008)
 }
 
 // An oval that fits inside two rows hardly reaches their ends, or the head, so it's stretched along
@@ -148,19 +137,36 @@ fn recipes_for(count: GuestCount, layouts: [Seating]) -> List<Recipe> {
 fn recipes_for_rows(count: GuestCount, layout: Seating) -> List<Recipe> {
   claim every recipe in result { recipe.seating == layout }
 
+  thickest = shapes_for_rows.map(((stretch, spill)) => Recipe {
+    seating: layout,
+    openness: least_openness(count),
+    spill,
+    stretch,
+  })
+
+  thin_and_rank(thickest, rank_cost: 1, spill_growth: 0.0) + recipes_for(count, [layout])
+}
+
+fn least_openness(count: GuestCount) -> F64 { min(1.15 * F64(count).sqrt(), 5.0) }
+
+// Returns each recipe at every thinness, with the handsomest first. A thinner dosa has more room
+// for the dishes, and for the pores that even out the shares. Each place further down `thickest`
+// counts as `rank_cost` thinnings, and a tie goes to the earlier place.
+fn thin_and_rank(thickest: [Recipe], rank_cost: Int, spill_growth: F64) -> List<Recipe> {
+  claim every recipe in result {
+    any thick in thickest { recipe.seating == thick.seating }
+  }
+
   var ranked = List<(Int, Recipe)>()
-  for rank, (stretch, spill) in shapes_for_rows {
+  for rank, thick in thickest {
     for thinning in 0..thinnings_to_try {
-      openness = openness_for(count, thinning)
-      ranked.push((thinning + rank, Recipe { seating: layout, openness, spill, stretch }))
+      openness = thick.openness * 1.22.powi(thinning)
+      spill = thick.spill + spill_growth * F64(thinning * thinning)
+      ranked.push((thinning + rank_cost * rank, Recipe { ..thick, openness, spill }))
     }
   }
 
-  ranked.sorted_by(((cost, _)) => cost).map(((_, recipe)) => recipe) + recipes_for(count, [layout])
-}
-
-fn openness_for(count: GuestCount, thinning: Int) -> F64 {
-  min(1.15 * F64(count).sqrt(), 5.0) * 1.22.powi(thinning)
+  ranked.sorted_by(((cost, _)) => cost).map(((_, recipe)) => recipe)
 }
 
 fn set_table(names: [Lettering], recipe: Recipe, scale: Scale, edit rng: Rng) -> Setting? {
