@@ -113,7 +113,7 @@ fn fit_together(sheets: [Rect], paper: Paper) -> Bool {
   claim result == are_laid_out(sheets, paper)
 
   for i, sheet in sheets {
-    size = (sheet.right - sheet.left, sheet.bottom - sheet.top)
+    size = (sheet.width(), sheet.height())
     if size != (paper.short, paper.long) and size != (paper.long, paper.short) { return false }
     if sheets[..i].any(other => seating.overlaps(sheet, other)) { return false }
   }

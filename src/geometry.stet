@@ -72,7 +72,7 @@ pub fn Rect.depth(self, point: Vec) -> F64 {
 // The middles of the cells of a grid over the rectangle, with this many to a side.
 pub fn Rect.grid(self, cells: Int) -> List<Vec> {
   corner = vec(to_mm(@left), to_mm(@top))
-  cell = vec(to_mm(@right - @left), to_mm(@bottom - @top)) / F64(cells)
+  cell = vec(to_mm(@width()), to_mm(@height())) / F64(cells)
   List.filled_by(cells * cells, i => corner + cell.times(vec(F64(i % cells), F64(i / cells)) + 0.5))
 }
 

@@ -9,7 +9,7 @@ import ./svg { Stroke, inked }
 // block of mats. That shares out the closest turns, and leaves the host some room for dishes.
 pub fn place(seating: Seating, scale: Scale) -> Disc {
   host = seating.sheets[0].rect
-  sheet_area = to_mm(host.right - host.left) * to_mm(host.bottom - host.top)
+  sheet_area = to_mm(host.width()) * to_mm(host.height())
   modest = min(0.14 * scale.page, 0.07 * (sheet_area * F64(seating.sheets.size)).sqrt())
   radius = max(modest, 7.0 * scale.grain)  // That has room for the rim and one turn.
   middle = seating.middle()

@@ -47,7 +47,7 @@ fn Seating.awkwardness(self) -> F64 {
   middle = @middle()
   bounds = @bounds()
   spread = @sheets.sum(sheet => (sheet.rect.center() - middle).length_squared()).round()
-  area = F64(bounds.right - bounds.left) * F64(bounds.bottom - bounds.top)
+  area = F64(bounds.width()) * F64(bounds.height())
   spread * area * area * if @sheets.all(sheet => sheet.is_outer) { 1.0 } else { 1.25 }
 }
 
@@ -104,7 +104,7 @@ fn seat_guests(rects: [Rect]) -> Seating {
 fn seat_guest(rect: Rect, rects: [Rect], middle: Vec) -> Sheet {
   outward = rect.center() - middle
   side = Side.all.min_by(side => {
-    is_long = (side.x == 0) == (rect.right - rect.left >= rect.bottom - rect.top)
+    is_long = (side.x == 0) == (rect.width() >= rect.height())
     rank = if not is_free(rect, side, rects) { 2 } else if is_long { 0 } else { 1 }
     (rank, -outward.dot(vec(F64(side.x), F64(side.y))).round())
   }) else panic("there is a side")
@@ -153,8 +153,8 @@ pub fn Seating.bounds(self) -> Rect {
 
 // A sheet's page is the sheet as its guest sees it, with (0, 0) at the far left corner.
 pub fn Sheet.page(self) -> Rect {
-  width = @rect.right - @rect.left
-  height = @rect.bottom - @rect.top
+  width = @rect.width()
+  height = @rect.height()
   match @side {
     :south | :north => Rect { left: 0, top: 0, right: width, bottom: height }
     :west | :east => Rect { left: 0, top: 0, right: height, bottom: width }

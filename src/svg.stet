@@ -52,8 +52,8 @@ pub fn document(
   sheets: [Rect] = [],
   tabletop: Rect? = none,
 ) -> Text {
-  width = to_mm(page.right - page.left)
-  height = to_mm(page.bottom - page.top)
+  width = to_mm(page.width())
+  height = to_mm(page.height())
   layers = Pen.all
     .filter(pen => drawing.strokes.any(stroke => stroke.pen == pen))
     .map(pen => layer(pen, pens.width(pen), drawing))
