@@ -281,7 +281,7 @@ def check_widths(files, party):
 
 
 def check_directions(mats, picture):
-    """Rule 17: a name reads the way that its first letter does, on its mat and in the picture."""
+    """Rule 16: a name reads the way that its first letter does, on its mat and in the picture."""
     for mat in mats:
         assert all(way == direction_of(mat.guest) for _, way in lines_in(mat.file)), "a name reads backward"
     lines = [line for mat in mats for line in lines_in(mat.file)]
