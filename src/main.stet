@@ -121,7 +121,11 @@ type Name = Text
 type Guests = List<Name> where it.size > 0
 type PenWidths = List<Widths> where pens.names_each_once(pens.entries_of(it)), "names a pen twice"
 
-fn Options.kit(self) -> Pens { Pens { nib: @nib, named: pens.entries_of(@widths) } }
+fn Options.kit(self) -> Pens {
+  claim every pen: Pen { has_its_width(pen, result, self) }
+
+  Pens { nib: @nib, named: pens.entries_of(@widths) }
+}
 
 fn Options.folder(self) -> Path {
   if @out is some(out) { out.path() } else { "placemats" }
